@@ -1,0 +1,15 @@
+# Notes
+
+## Open questions
+- **Is a set's "value" its level, or something more?** Both readings are served. Every set has a level, and may also carry one value of the caller's type.
+- **Are "the largest sets" those inside no other, or those with the most keys?** Both are offered, as `maximal` and `largest`.
+- **What should inserting a stored set at a higher level do?** It keeps the lower level, since a group that has formed stays formed. To raise a level, remove the set and insert it again.
+
+## Rules that must always hold
+1. If a set is stored, so is every nonempty subset of it, at a level no higher.
+2. Inserting a set adds or lowers it and its subsets, and touches nothing else.
+3. Removing a set removes exactly it and its supersets.
+4. The tree never holds more sets than its budget. An insertion is refused only if it wouldn't fit, and a refusal changes nothing.
+5. Cutting at a level removes exactly the sets above it.
+6. Merging two keys loses no group and invents none: each set lives on under the kept key, at the lowest level of the sets that became it.
+7. A listing has every set that was asked for, once, and no other.
