@@ -1,0 +1,58 @@
+const nan = 0.0 / 0.0
+
+fn new_tree(budget: Size = 1000) -> SimplexTree<Int> { SimplexTree.new(budget) }
+
+test "a set brings its subsets with it" {
+  var tree = new_tree()
+  expect tree.insert([1, 2, 3], 0.5) == 7
+  expect tree.size == 7
+  expect tree.level([1, 3]) == 0.5 and tree.level([2]) == 0.5
+  expect not tree.has([1, 4]) and not tree.has([])
+}
+
+test "the order of keys and their repeats don't matter" {
+  var tree = new_tree(3)
+  expect tree.insert([2, 1, 2, 2, 1], 1.0) == 3
+  expect tree.level([1, 2]) == 1.0 and tree.level([2, 2, 1]) == 1.0
+}
+
+test "an insertion lowers levels, and never raises one" {
+  var tree = new_tree()
+  tree.insert([1], 0.0)
+  tree.insert([1, 2, 3], 5.0)
+  expect tree.insert([1, 2], 2.0) == 0
+  expect tree.insert([2], 9.0) == 0
+  expect tree.level([1]) == 0.0 and tree.level([2]) == 2.0 and tree.level([1, 2]) == 2.0
+  expect tree.level([3]) == 5.0 and tree.level([1, 2, 3]) == 5.0
+}
+
+test "the budget can be filled exactly, and a refusal lowers no level" {
+  var tree = new_tree(5)
+  tree.insert([1, 2], 3.0)
+  expect tree.insert([1, 2, 3], 1.0) fails :over_budget(5)
+  expect tree.size == 3 and tree.level([1, 2]) == 3.0 and not tree.has([3])
+  expect tree.insert([2, 3], 4.0) == 2
+  expect tree.insert([4], 4.0) fails :over_budget(5)
+  expect tree.insert([1, 2], 1.0) == 0
+  expect tree.level([1]) == 1.0
+}
+
+test "a set whose subsets outnumber any budget is refused" {
+  var tree = new_tree(1 << 56)
+  tree.insert([0, 1, 2], 0.0)
+  keys = List.filled_by(each(57, 58, 63, 64, 65, 100_000), key => key)
+  expect tree.insert(keys, 0.0) fails :over_budget(_)
+  expect tree.size == 7 and not tree.has(keys)
+}
+
+test "the empty set and NaN are refused, and infinite levels aren't" {
+  var tree = new_tree()
+  expect tree.insert([], 0.0) fails :empty_set
+  expect tree.insert([1], nan) fails :nan_level
+  expect tree.size == 0
+  tree.insert([1, 2], F64.infinity())
+  tree.insert([1], -F64.infinity())
+  expect tree.level([1]) == -F64.infinity() and tree.level([2]) == F64.infinity()
+}
+
+expect "{Refusal.over_budget(1)}" == "the tree would exceed its budget of 1 set"

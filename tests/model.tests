@@ -1,0 +1,82 @@
+// Compares the tree with a model that has a slot for every set of six keys. The model numbers a set
+// by its bits, and does everything by looking at all 63.
+import simplextree { Refusal, SimplexTree }
+
+const key_count = 6
+const set_count = 1 << key_count
+
+type SmallKey = Int where 0 <= it < key_count
+type Bits = Int where 0 < it < set_count
+
+// With so few levels, ties are common.
+table Height | level: F64 {
+  bottom     | -F64.infinity()
+  low        | -1.5
+  middle     | 0.0
+  high       | 2.0
+  top        | F64.infinity()
+}
+
+type Step = insert(Bits, Height) | insert_pair(SmallKey, SmallKey, Height)
+
+type Model { budget: Size, levels: List<F64?> = List.filled(set_count, none) }
+
+fn keys_of(set: Int) -> List<Int> {
+  List.filled_by(key_count, key => key).filter(key => (set >> key) & 1 == 1)
+}
+
+fn is_inside(part: Int, whole: Int) -> Bool { part & whole == part }
+
+fn Model.size(self) -> Size { @levels.count(level => level is not none) }
+
+fn Model.lower(edit self, set: Int, level: F64) {
+  @levels[set] = min(level, @levels[set] else level)
+}
+
+fn insert(edit tree: SimplexTree<Int>, edit model: Model, set: Int, level: F64) {
+  var next = copy model
+  for part in 1..set_count {
+    if is_inside(part, set) { next.lower(part, level) }
+  }
+
+  keys = keys_of(set).reversed()
+  if next.size() > model.budget {
+    expect tree.insert(keys, level) fails Refusal.over_budget(_)
+  } else {
+    expect tree.insert(keys, level) == next.size() - model.size()
+    model = next
+  }
+}
+
+fn take_step(edit tree: SimplexTree<Int>, edit model: Model, step: Step) {
+  match step {
+    :insert(set, height) => insert(edit tree, edit model, set, height.level)
+    :insert_pair(a, b, height) => insert(edit tree, edit model, (1 << a) | (1 << b), height.level)
+  }
+}
+
+fn expect_same_sets(tree: SimplexTree<Int>, model: Model) {
+  expect tree.size == model.size() and tree.size <= model.budget
+  for set in 0..set_count { expect tree.level(keys_of(set)) == model.levels[set] }
+}
+
+// The model could be wrong in the same way as the tree, so this asks the tree alone.
+fn expect_closed(tree: SimplexTree<Int>) {
+  for set in 1..set_count {
+    level = tree.level(keys_of(set)) else continue
+    for key in keys_of(set) {
+      part = set - (1 << key)
+      expect part == 0 or (tree.level(keys_of(part)) is some(lower) and lower <= level)
+    }
+  }
+}
+
+test "every step agrees with the model" (steps: List<Step>, tight_budget: Bits?) {
+  budget: Size = tight_budget else set_count
+  var tree = SimplexTree<Int>.new(budget), model = Model { budget }
+  for step in steps {
+    take_step(edit tree, edit model, step)
+    expect_same_sets(tree, model)
+    expect_closed(tree)
+  }
+}

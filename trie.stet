@@ -1,0 +1,47 @@
+// The trie that holds the sets. A set is a path from the root, which spells its keys in ascending
+// order, and the root itself is the empty set.
+//
+// A set of n keys brings 2^n - 1 sets with it, so no path is longer than 56 keys, and recursion is
+// always shallow.
+
+pub type Level = F64 where not it.is_nan()
+
+pub type Node<K: Key + Ordered + Copy + Owned> {
+  pub readonly level: Level,
+  children: Map<K, Node<K>>,
+}
+
+pub fn Node.new(level: Level) -> Node<K> { Node { level, children: Map() } }
+
+pub fn Node.find(self, path: [K]) -> read Node<K>? {
+  from self
+
+  [first, ..] = path else return self
+  (try @children.get(first)).find(path[1..])
+}
+
+// Counts the subsets of `keys` that aren't stored. Returns none if no Size could hold the count.
+// It only visits nodes that exist, so a huge set takes no longer to refuse than a small one.
+pub fn Node.count_missing(self, keys: [K]) -> Size? {
+  if @find(keys) is not none { return 0 }
+
+  rest = keys[1..]
+  with_first = match @children.get(keys[0]) {
+    some(child) => try child.count_missing(rest)
+    none => if rest.size <= 56 { 1 << rest.size } else { return none }
+  }
+
+  Size.of(with_first + try @count_missing(rest))
+}
+
+// Stores each nonempty subset of `keys` at `level`, unless it's already stored that low.
+pub fn Node.add_subsets(edit self, keys: [K], level: Level) {
+  // A set that's low enough already has subsets that are too.
+  if keys.is_empty() or (@find(keys) is some(node) and node.level <= level) { return }
+
+  rest = keys[1..]
+  @add_subsets(rest, level)
+  edit child = @children.get_or_insert(keys[0], Node.new(level))
+  if level < child.level { child.level = level }
+  child.add_subsets(rest, level)
+}
