@@ -2,10 +2,16 @@
 // Every nonempty subset of a stored set is stored too, at a level no higher.
 //
 // A set is passed as a list of its keys. Their order doesn't matter, and nor do repeats.
+//
+// Every list of sets that the tree returns is in order of level, then of size, and then of keys. So
+// a set always comes after its subsets.
 
 pub module
 
 import ./trie { Level, Node }
+
+// A stored set. It has `keys`, in ascending order, and a `level`.
+pub type Simplex<K: Key + Ordered + Copy + Owned> = trie.Simplex<K>
 
 pub type SimplexTree<K: Key + Ordered + Copy + Owned> {
   // The most sets that the tree may hold, counting those that were added as subsets.
@@ -56,9 +62,34 @@ pub fn SimplexTree.insert(edit self, keys: [K], level: F64) -> ignorable Size fa
   added
 }
 
+// Lists every stored set.
+pub fn SimplexTree.sets(self) -> List<Simplex<K>> {
+  var found = List<Simplex<K>>()
+  @root.list_all([], edit found)
+  in_order(found)
+}
+
+// Lists the stored sets that have no keys but these. That includes the set itself if it's stored,
+// but it doesn't have to be.
+pub fn SimplexTree.subsets(self, keys: [K]) -> List<Simplex<K>> {
+  var found = List<Simplex<K>>()
+  @root.list_subsets(Set.of(keys), [], edit found)
+  in_order(found)
+}
+
 // Returns a set's path in the trie.
 fn ascending<K: Key + Ordered + Copy + Owned>(keys: [K]) -> List<K> {
   var path = keys.sorted()
   path.dedup()
   path
+}
+
+fn in_order<K: Key + Ordered + Copy + Owned>(take sets: List<Simplex<K>>) -> List<Simplex<K>> {
+  sets.sort_with((a, b) => {
+    if a.level != b.level { return a.level < b.level }
+    if a.keys.size != b.keys.size { return a.keys.size < b.keys.size }
+    a.keys < b.keys
+  })
+
+  sets
 }

@@ -2,6 +2,8 @@ const nan = 0.0 / 0.0
 
 fn new_tree(budget: Size = 1000) -> SimplexTree<Int> { SimplexTree.new(budget) }
 
+fn keys_of(sets: [Simplex<Int>]) -> List<List<Int>> { sets.map(set => set.keys) }
+
 test "a set brings its subsets with it" {
   var tree = new_tree()
   expect tree.insert([1, 2, 3], 0.5) == 7
@@ -56,3 +58,21 @@ test "the empty set and NaN are refused, and infinite levels aren't" {
 }
 
 expect "{Refusal.over_budget(1)}" == "the tree would exceed its budget of 1 set"
+
+test "sets are listed by level, then size, then keys" {
+  var tree = new_tree()
+  expect tree.sets().is_empty()
+  tree.insert([1, 5], 2.0)
+  tree.insert([9, 4], 1.0)
+  expect keys_of(tree.sets()) == [[4], [9], [4, 9], [1], [5], [1, 5]]
+  expect tree.sets().map(set => set.level) == [1.0, 1.0, 1.0, 2.0, 2.0, 2.0]
+}
+
+test "the subsets of a set that isn't stored are those that are" {
+  var tree = new_tree()
+  tree.insert([1, 2], 0.0)
+  tree.insert([2, 3], 0.0)
+  expect keys_of(tree.subsets([2, 1])) == [[1], [2], [1, 2]]
+  expect keys_of(tree.subsets([1, 3, 3, 7])) == [[1], [3]]
+  expect tree.subsets([]).is_empty()
+}

@@ -11,6 +11,9 @@ pub type Node<K: Key + Ordered + Copy + Owned> {
   children: Map<K, Node<K>>,
 }
 
+// A stored set, with its keys in ascending order.
+pub data Simplex<K: Key + Ordered + Copy + Owned> { keys: List<K>, level: F64 }
+
 pub fn Node.new(level: Level) -> Node<K> { Node { level, children: Map() } }
 
 pub fn Node.find(self, path: [K]) -> read Node<K>? {
@@ -44,4 +47,34 @@ pub fn Node.add_subsets(edit self, keys: [K], level: Level) {
   edit child = @children.get_or_insert(keys[0], Node.new(level))
   if level < child.level { child.level = level }
   child.add_subsets(rest, level)
+}
+
+// The functions that list sets add them to `out`. `path` is the way from the root to this node.
+
+// Lists this node and all that are under it.
+pub fn Node.list_all(self, take path: List<K>, edit out: List<Simplex<K>>) {
+  for key, child in @children { child.list_all(path + [key], edit out) }
+  if not path.is_empty() { out.push(Simplex { keys: path, level: @level }) }
+}
+
+// Lists this node, and those under it that can be reached by `keys` alone.
+pub fn Node.list_subsets(self, keys: Set<K>, take path: List<K>, edit out: List<Simplex<K>>) {
+  for key in @children_among(keys) { @children[key].list_subsets(keys, path + [key], edit out) }
+  if not path.is_empty() { out.push(Simplex { keys: path, level: @level }) }
+}
+
+// Either side may be huge, so this goes through the smaller one.
+fn Node.children_among(self, keys: Set<K>) -> List<K> {
+  var found = List<K>()
+  if keys.size < @children.size {
+    for key in keys {
+      if @children.has(key) { found.push(key) }
+    }
+  } else {
+    for key, _ in @children {
+      if keys.has(key) { found.push(key) }
+    }
+  }
+
+  found
 }

@@ -1,6 +1,6 @@
 // Compares the tree with a model that has a slot for every set of six keys. The model numbers a set
 // by its bits, and does everything by looking at all 63.
-import simplextree { Refusal, SimplexTree }
+import simplextree { Refusal, Simplex, SimplexTree }
 
 const key_count = 6
 const set_count = 1 << key_count
@@ -33,6 +33,15 @@ fn Model.lower(edit self, set: Int, level: F64) {
   @levels[set] = min(level, @levels[set] else level)
 }
 
+fn Model.list(self, is_wanted: fn(Int) -> Bool) -> List<Simplex<Int>> {
+  var sets = List<Simplex<Int>>()
+  for set, stored in @levels {
+    if stored is some(level) and is_wanted(set) { sets.push(Simplex { keys: keys_of(set), level }) }
+  }
+
+  sets.sorted_by(set => (set.level, set.keys.size, set.keys))
+}
+
 fn insert(edit tree: SimplexTree<Int>, edit model: Model, set: Int, level: F64) {
   var next = copy model
   for part in 1..set_count {
@@ -60,6 +69,12 @@ fn expect_same_sets(tree: SimplexTree<Int>, model: Model) {
   for set in 0..set_count { expect tree.level(keys_of(set)) == model.levels[set] }
 }
 
+fn expect_same_listings(tree: SimplexTree<Int>, model: Model, asked: Int) {
+  keys = keys_of(asked).reversed()
+  expect tree.sets() == model.list(_ => true)
+  expect tree.subsets(keys) == model.list(set => is_inside(set, asked))
+}
+
 // The model could be wrong in the same way as the tree, so this asks the tree alone.
 fn expect_closed(tree: SimplexTree<Int>) {
   for set in 1..set_count {
@@ -71,12 +86,13 @@ fn expect_closed(tree: SimplexTree<Int>) {
   }
 }
 
-test "every step agrees with the model" (steps: List<Step>, tight_budget: Bits?) {
+test "every step agrees with the model" (steps: List<Step>, tight_budget: Bits?, asked: Bits) {
   budget: Size = tight_budget else set_count
   var tree = SimplexTree<Int>.new(budget), model = Model { budget }
   for step in steps {
     take_step(edit tree, edit model, step)
     expect_same_sets(tree, model)
+    expect_same_listings(tree, model, asked)
     expect_closed(tree)
   }
 }
