@@ -8,6 +8,7 @@
 
 pub module
 
+import ./pairs { Pairs }
 import ./trie { Level, Node }
 
 // A stored set. It has `keys`, in ascending order, and a `level`.
@@ -19,6 +20,7 @@ pub type SimplexTree<K: Key + Ordered + Copy + Owned> {
   // How many sets it holds.
   pub readonly size: Size,
   root: Node<K>,
+  pairs: Pairs<K>,
 }
 
 // Why a call was refused. A call that's refused changes nothing.
@@ -37,7 +39,7 @@ Refusal is Shown {
 
 // Makes an empty tree that will hold at most `budget` sets. A set of n keys takes up to 2^n - 1.
 pub fn SimplexTree.new(budget: Size) -> SimplexTree<K> {
-  SimplexTree { budget, size: 0, root: Node.new(-F64.infinity()) }
+  SimplexTree { budget, size: 0, root: Node.new(-F64.infinity()), pairs: Pairs.new() }
 }
 
 // Returns a set's level, or none if it isn't stored.
@@ -58,6 +60,7 @@ pub fn SimplexTree.insert(edit self, keys: [K], level: F64) -> ignorable Size fa
   if added > @budget - @size { fail :over_budget(@budget) }
 
   @root.add_subsets(path, checked_level)
+  @pairs.add_all(path)
   @size += added
   added
 }
@@ -74,6 +77,13 @@ pub fn SimplexTree.sets(self) -> List<Simplex<K>> {
 pub fn SimplexTree.subsets(self, keys: [K]) -> List<Simplex<K>> {
   var found = List<Simplex<K>>()
   @root.list_subsets(Set.of(keys), [], edit found)
+  in_order(found)
+}
+
+// Lists the stored sets that have all of these keys, which includes the set itself.
+pub fn SimplexTree.supersets(self, keys: [K]) -> List<Simplex<K>> {
+  var found = List<Simplex<K>>()
+  @root.list_supersets(ascending(keys), @pairs, [], edit found)
   in_order(found)
 }
 

@@ -76,3 +76,14 @@ test "the subsets of a set that isn't stored are those that are" {
   expect keys_of(tree.subsets([1, 3, 3, 7])) == [[1], [3]]
   expect tree.subsets([]).is_empty()
 }
+
+test "supersets are found wherever their other keys fall" {
+  var tree = new_tree()
+  tree.insert([1, 2, 4], 0.0)
+  tree.insert([2, 3, 4], 0.0)
+  tree.insert([2, 4, 5], 0.0)
+  tree.insert([0, 2], 0.0)
+  expect keys_of(tree.supersets([4, 2])) == [[2, 4], [1, 2, 4], [2, 3, 4], [2, 4, 5]]
+  expect tree.supersets([1, 3]).is_empty() and tree.supersets([7]).is_empty()
+  expect tree.supersets([]) == tree.sets()
+}

@@ -4,6 +4,8 @@
 // A set of n keys brings 2^n - 1 sets with it, so no path is longer than 56 keys, and recursion is
 // always shallow.
 
+import ./pairs { Pairs }
+
 pub type Level = F64 where not it.is_nan()
 
 pub type Node<K: Key + Ordered + Copy + Owned> {
@@ -61,6 +63,32 @@ pub fn Node.list_all(self, take path: List<K>, edit out: List<Simplex<K>>) {
 pub fn Node.list_subsets(self, keys: Set<K>, take path: List<K>, edit out: List<Simplex<K>>) {
   for key in @children_among(keys) { @children[key].list_subsets(keys, path + [key], edit out) }
   if not path.is_empty() { out.push(Simplex { keys: path, level: @level }) }
+}
+
+// Lists the nodes under this one whose paths from here have all of `keys`.
+pub fn Node.list_supersets(
+  self,
+  keys: [K],
+  pairs: Pairs<K>,
+  take path: List<K>,
+  edit out: List<Simplex<K>>,
+) {
+  if keys.is_empty() { return @list_all(path, edit out) }
+
+  // A set that isn't stored has no stored supersets.
+  if @find(keys) is none { return }
+
+  first = keys[0]
+  for key in @children_before(first, pairs) {
+    @children[key].list_supersets(keys, pairs, path + [key], edit out)
+  }
+
+  @children[first].list_supersets(keys[1..], pairs, path + [first], edit out)
+}
+
+// Returns the keys of the children that may have `key` somewhere under them.
+fn Node.children_before(self, key: K, pairs: Pairs<K>) -> List<K> {
+  @children_among(pairs.below(key) else return [])
 }
 
 // Either side may be huge, so this goes through the smaller one.

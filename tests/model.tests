@@ -73,6 +73,10 @@ fn expect_same_listings(tree: SimplexTree<Int>, model: Model, asked: Int) {
   keys = keys_of(asked).reversed()
   expect tree.sets() == model.list(_ => true)
   expect tree.subsets(keys) == model.list(set => is_inside(set, asked))
+  expect tree.supersets(keys) == model.list(set => is_inside(asked, set))
+  for key in keys {
+    expect tree.supersets([key]) == model.list(set => is_inside(1 << key, set))
+  }
 }
 
 // The model could be wrong in the same way as the tree, so this asks the tree alone.
