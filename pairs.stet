@@ -20,3 +20,12 @@ pub fn Pairs.add_all(edit self, keys: [K]) {
     for low in keys[..at] { @add(low, high) }
   }
 }
+
+pub fn Pairs.remove(edit self, low: K, high: K) {
+  edit lows = @smaller.get(high) else return
+  lows.swap_remove(low)
+  if lows.is_empty() { @smaller.swap_remove(high) }
+}
+
+// Removes the pairs whose larger key is `high`.
+pub fn Pairs.remove_below(edit self, high: K) { @smaller.swap_remove(high) }

@@ -65,6 +65,29 @@ pub fn SimplexTree.insert(edit self, keys: [K], level: F64) -> ignorable Size fa
   added
 }
 
+// Removes a set and its supersets, and returns how many sets that was. The empty set is refused,
+// since every set is a superset of it, and a list that's empty by mistake would clear the tree.
+pub fn SimplexTree.remove(edit self, keys: [K]) -> ignorable Size fails Refusal {
+  if keys.is_empty() { fail :empty_set }
+  @remove_path(ascending(keys))
+}
+
+fn SimplexTree.remove_path(edit self, path: [K]) -> Size {
+  node = @root.find(path) else return 0
+  larger_keys = if path.size == 1 { node.child_keys() } else { [] }
+  removed = @root.remove_supersets(path, @pairs)
+  @size -= removed
+
+  if path.size == 1 {
+    @pairs.remove_below(path[0])
+    for high in larger_keys { @pairs.remove(path[0], high) }
+  } else if path.size == 2 {
+    @pairs.remove(path[0], path[1])
+  }
+
+  removed
+}
+
 // Lists every stored set.
 pub fn SimplexTree.sets(self) -> List<Simplex<K>> {
   var found = List<Simplex<K>>()

@@ -87,3 +87,35 @@ test "supersets are found wherever their other keys fall" {
   expect tree.supersets([1, 3]).is_empty() and tree.supersets([7]).is_empty()
   expect tree.supersets([]) == tree.sets()
 }
+
+test "removing a set takes its supersets and leaves its subsets" {
+  var tree = new_tree()
+  tree.insert([1, 2, 3], 0.0)
+  expect tree.remove([3, 2]) == 2
+  expect keys_of(tree.sets()) == [[1], [2], [3], [1, 2], [1, 3]]
+  expect tree.remove([2, 3]) == 0 and tree.remove([8]) == 0
+  expect tree.remove([]) fails :empty_set
+  expect tree.size == 5
+}
+
+test "removed sets give their room back" {
+  var tree = new_tree(3)
+  tree.insert([1, 2], 0.0)
+  expect tree.remove([2]) == 2
+  expect tree.insert([1, 3], 0.0) == 2
+}
+
+// A stale pair would change no answer, but the index could then outgrow the budget.
+fn expect_no_stale_pairs(tree: SimplexTree<Int>) {
+  var fresh = Pairs<Int>.new()
+  for set in tree.sets() { fresh.add_all(set.keys) }
+  for key in 0..5 { expect tree.pairs.below(key) == fresh.below(key) }
+}
+
+test "the index of pairs forgets what's removed" {
+  var tree = new_tree()
+  tree.insert([0, 1, 2, 3], 0.0)
+  tree.insert([1, 4], 0.0)
+  tree.remove([each(0..5), each(0..5), each(0..5)])
+  expect_no_stale_pairs(tree)
+}

@@ -25,6 +25,15 @@ pub fn Node.find(self, path: [K]) -> read Node<K>? {
   (try @children.get(first)).find(path[1..])
 }
 
+pub fn Node.child_keys(self) -> List<K> { @children.keys() }
+
+// Counts the nodes under this one.
+fn Node.count(self) -> Size {
+  var total = 0
+  for _, child in @children { total += 1 + child.count() }
+  total
+}
+
 // Counts the subsets of `keys` that aren't stored. Returns none if no Size could hold the count.
 // It only visits nodes that exist, so a huge set takes no longer to refuse than a small one.
 pub fn Node.count_missing(self, keys: [K]) -> Size? {
@@ -49,6 +58,28 @@ pub fn Node.add_subsets(edit self, keys: [K], level: Level) {
   edit child = @children.get_or_insert(keys[0], Node.new(level))
   if level < child.level { child.level = level }
   child.add_subsets(rest, level)
+}
+
+// Removes the nodes whose paths from here have all of `keys`, and returns how many there were.
+pub fn Node.remove_supersets(edit self, keys: [K], pairs: Pairs<K>) -> Size {
+  require not keys.is_empty()
+
+  // A set that isn't stored has no stored supersets.
+  if @find(keys) is none { return 0 }
+
+  first = keys[0]
+  var removed = 0
+  for key in @children_before(first, pairs) {
+    removed += @children[key].remove_supersets(keys, pairs)
+  }
+
+  if keys.size > 1 {
+    return removed + @children[first].remove_supersets(keys[1..], pairs)
+  }
+
+  removed += 1 + @children[first].count()
+  @children.swap_remove(first)
+  removed
 }
 
 // The functions that list sets add them to `out`. `path` is the way from the root to this node.

@@ -17,7 +17,11 @@ table Height | level: F64 {
   top        | F64.infinity()
 }
 
-type Step = insert(Bits, Height) | insert_pair(SmallKey, SmallKey, Height)
+type Step =
+  | insert(Bits, Height)
+  | insert_pair(SmallKey, SmallKey, Height)
+  | remove(Bits)
+  | remove_pair(SmallKey, SmallKey)
 
 type Model { budget: Size, levels: List<F64?> = List.filled(set_count, none) }
 
@@ -57,10 +61,29 @@ fn insert(edit tree: SimplexTree<Int>, edit model: Model, set: Int, level: F64) 
   }
 }
 
+fn Model.remove_where(edit self, is_doomed: fn(Int, F64) -> Bool) -> Size {
+  var removed = 0
+  for set in 1..set_count {
+    if @levels[set] is some(level) and is_doomed(set, level) {
+      @levels[set] = none
+      removed += 1
+    }
+  }
+
+  removed
+}
+
+fn remove(edit tree: SimplexTree<Int>, edit model: Model, doomed: Int) {
+  removed = model.remove_where((set, _) => is_inside(doomed, set))
+  expect tree.remove(keys_of(doomed).reversed()) == removed
+}
+
 fn take_step(edit tree: SimplexTree<Int>, edit model: Model, step: Step) {
   match step {
     :insert(set, height) => insert(edit tree, edit model, set, height.level)
     :insert_pair(a, b, height) => insert(edit tree, edit model, (1 << a) | (1 << b), height.level)
+    :remove(set) => remove(edit tree, edit model, set)
+    :remove_pair(a, b) => remove(edit tree, edit model, (1 << a) | (1 << b))
   }
 }
 
