@@ -88,6 +88,15 @@ fn SimplexTree.remove_path(edit self, path: [K]) -> Size {
   removed
 }
 
+// Removes every set whose level is above `level`, and returns how many that was.
+pub fn SimplexTree.cut_above(edit self, level: F64) -> ignorable Size fails Refusal {
+  checked_level = Level.of(level) else fail :nan_level
+  size_before = @size
+  @size = @root.cut_above(checked_level)
+  @pairs = @root.pairs()
+  size_before - @size
+}
+
 // Lists every stored set.
 pub fn SimplexTree.sets(self) -> List<Simplex<K>> {
   var found = List<Simplex<K>>()

@@ -119,3 +119,24 @@ test "the index of pairs forgets what's removed" {
   tree.remove([each(0..5), each(0..5), each(0..5)])
   expect_no_stale_pairs(tree)
 }
+
+test "a cut keeps the sets that are exactly at its level" {
+  var tree = new_tree()
+  tree.insert([1, 2], 1.0)
+  tree.insert([1, 2, 3], 2.0)
+  expect tree.cut_above(nan) fails :nan_level
+  expect tree.cut_above(2.0) == 0
+  expect tree.cut_above(1.0) == 4
+  expect keys_of(tree.sets()) == [[1], [2], [1, 2]]
+  expect_no_stale_pairs(tree)
+  expect tree.cut_above(0.999) == 3
+  expect tree.size == 0
+}
+
+test "zero and negative zero are one level" {
+  var tree = new_tree()
+  tree.insert([1, 2], -0.0)
+  tree.insert([0], 0.0)
+  expect tree.cut_above(-0.0) == 0
+  expect keys_of(tree.sets()) == [[0], [1], [2], [1, 2]]
+}

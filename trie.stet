@@ -82,6 +82,24 @@ pub fn Node.remove_supersets(edit self, keys: [K], pairs: Pairs<K>) -> Size {
   removed
 }
 
+// Removes the nodes under this one that are above `level`, and returns how many are left.
+pub fn Node.cut_above(edit self, level: Level) -> Size {
+  @children.retain((_, child) => child.level <= level)
+  var kept = 0
+  for _, edit child in @children { kept += 1 + child.cut_above(level) }
+  kept
+}
+
+// Makes an index of the pairs under this node.
+pub fn Node.pairs(self) -> Pairs<K> {
+  var pairs = Pairs<K>.new()
+  for low, child in @children {
+    for high, _ in child.children { pairs.add(low, high) }
+  }
+
+  pairs
+}
+
 // The functions that list sets add them to `out`. `path` is the way from the root to this node.
 
 // Lists this node and all that are under it.

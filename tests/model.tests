@@ -22,6 +22,7 @@ type Step =
   | insert_pair(SmallKey, SmallKey, Height)
   | remove(Bits)
   | remove_pair(SmallKey, SmallKey)
+  | cut_above(Height)
 
 type Model { budget: Size, levels: List<F64?> = List.filled(set_count, none) }
 
@@ -84,6 +85,10 @@ fn take_step(edit tree: SimplexTree<Int>, edit model: Model, step: Step) {
     :insert_pair(a, b, height) => insert(edit tree, edit model, (1 << a) | (1 << b), height.level)
     :remove(set) => remove(edit tree, edit model, set)
     :remove_pair(a, b) => remove(edit tree, edit model, (1 << a) | (1 << b))
+    :cut_above(height) => {
+      removed = model.remove_where((_, level) => level > height.level)
+      expect tree.cut_above(height.level) == removed
+    }
   }
 }
 
