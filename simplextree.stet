@@ -119,6 +119,38 @@ pub fn SimplexTree.supersets(self, keys: [K]) -> List<Simplex<K>> {
   in_order(found)
 }
 
+// Lists the stored sets that are inside no other. Every stored set is a subset of one of them.
+pub fn SimplexTree.maximal(self) -> List<Simplex<K>> {
+  // No larger key can be added to a leaf's set. If a smaller one can, that makes another leaf, so
+  // the leaves to drop are those that are one key short of another.
+  var leaves = @leaves(), covered = Set<List<K>>(), part = List<K>()
+  for leaf in leaves {
+    for at in 0..leaf.keys.size - 1 {
+      part.clear()
+      part.extend(leaf.keys[..at])
+      part.extend(leaf.keys[at + 1..])
+      covered.add(part)
+    }
+  }
+
+  leaves.retain(leaf => not covered.has(leaf.keys))
+  in_order(leaves)
+}
+
+// Lists the stored sets that have the most keys.
+pub fn SimplexTree.largest(self) -> List<Simplex<K>> {
+  var leaves = @leaves()
+  most_keys = leaves.map(leaf => leaf.keys.size).max() else return []
+  leaves.retain(leaf => leaf.keys.size == most_keys)
+  in_order(leaves)
+}
+
+fn SimplexTree.leaves(self) -> List<Simplex<K>> {
+  var found = List<Simplex<K>>()
+  @root.list_leaves([], edit found)
+  found
+}
+
 // Returns a set's path in the trie.
 fn ascending<K: Key + Ordered + Copy + Owned>(keys: [K]) -> List<K> {
   var path = keys.sorted()

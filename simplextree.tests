@@ -140,3 +140,15 @@ test "zero and negative zero are one level" {
   expect tree.cut_above(-0.0) == 0
   expect keys_of(tree.sets()) == [[0], [1], [2], [1, 2]]
 }
+
+test "a maximal set needn't be among the largest" {
+  var tree = new_tree()
+  expect tree.maximal().is_empty() and tree.largest().is_empty()
+  tree.insert([1, 2, 3], 0.0)
+  tree.insert([3, 4], 0.0)
+  tree.insert([5], 0.0)
+  expect keys_of(tree.maximal()) == [[5], [3, 4], [1, 2, 3]]
+  expect keys_of(tree.largest()) == [[1, 2, 3]]
+  tree.remove([1, 2, 3])
+  expect keys_of(tree.largest()) == [[1, 2], [1, 3], [2, 3], [3, 4]]
+}

@@ -108,6 +108,14 @@ pub fn Node.list_all(self, take path: List<K>, edit out: List<Simplex<K>>) {
   if not path.is_empty() { out.push(Simplex { keys: path, level: @level }) }
 }
 
+// Lists the nodes that have no children.
+pub fn Node.list_leaves(self, take path: List<K>, edit out: List<Simplex<K>>) {
+  for key, child in @children { child.list_leaves(path + [key], edit out) }
+  if @children.is_empty() and not path.is_empty() {
+    out.push(Simplex { keys: path, level: @level })
+  }
+}
+
 // Lists this node, and those under it that can be reached by `keys` alone.
 pub fn Node.list_subsets(self, keys: Set<K>, take path: List<K>, edit out: List<Simplex<K>>) {
   for key in @children_among(keys) { @children[key].list_subsets(keys, path + [key], edit out) }

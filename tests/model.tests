@@ -107,6 +107,13 @@ fn expect_same_listings(tree: SimplexTree<Int>, model: Model, asked: Int) {
   }
 }
 
+fn expect_same_largest(tree: SimplexTree<Int>, model: Model) {
+  stored = List.filled_by(set_count, set => set).filter(set => model.levels[set] is not none)
+  expect tree.maximal() == model.list(set => stored.count(other => is_inside(set, other)) == 1)
+  most_keys = stored.map(set => keys_of(set).size).max()
+  expect tree.largest() == model.list(set => keys_of(set).size == most_keys)
+}
+
 // The model could be wrong in the same way as the tree, so this asks the tree alone.
 fn expect_closed(tree: SimplexTree<Int>) {
   for set in 1..set_count {
@@ -125,6 +132,7 @@ test "every step agrees with the model" (steps: List<Step>, tight_budget: Bits?,
     take_step(edit tree, edit model, step)
     expect_same_sets(tree, model)
     expect_same_listings(tree, model, asked)
+    expect_same_largest(tree, model)
     expect_closed(tree)
   }
 }
