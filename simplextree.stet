@@ -14,23 +14,25 @@ import ./trie { Level, Node }
 // A stored set. It has `keys`, in ascending order, and a `level`.
 pub type Simplex<K: Key + Ordered + Copy + Owned> = trie.Simplex<K>
 
-pub type SimplexTree<K: Key + Ordered + Copy + Owned> {
+// K is the type of the keys. A set may also carry a value of type V, which is `()` if none will.
+pub type SimplexTree<K: Key + Ordered + Copy + Owned, V: Owned> {
   // The most sets that the tree may hold, counting those that were added as subsets.
   pub readonly budget: Size,
   // How many sets it holds.
   pub readonly size: Size,
-  root: Node<K>,
+  root: Node<K, V>,
   pairs: Pairs<K>,
 }
 
 // Why a call was refused. A call that's refused changes nothing.
-pub type Refusal = empty_set | nan_level | over_budget(Size)
+pub type Refusal = empty_set | nan_level | over_budget(Size) | not_stored
 
 Refusal is Shown {
   fn text(self) -> Text {
     match self {
       :empty_set => "a set needs at least one key"
       :nan_level => "a level can't be NaN"
+      :not_stored => "the set isn't stored"
       :over_budget(budget) =>
         "the tree would exceed its budget of {budget.with_noun("set", "sets")}"
     }
@@ -38,7 +40,7 @@ Refusal is Shown {
 }
 
 // Makes an empty tree that will hold at most `budget` sets. A set of n keys takes up to 2^n - 1.
-pub fn SimplexTree.new(budget: Size) -> SimplexTree<K> {
+pub fn SimplexTree.new(budget: Size) -> SimplexTree<K, V> {
   SimplexTree { budget, size: 0, root: Node.new(-F64.infinity()), pairs: Pairs.new() }
 }
 
@@ -63,6 +65,25 @@ pub fn SimplexTree.insert(edit self, keys: [K], level: F64) -> ignorable Size fa
   @pairs.add_all(path)
   @size += added
   added
+}
+
+// Returns a set's value, or none if it has no value or isn't stored.
+pub fn SimplexTree.value(self, keys: [K]) -> read V? {
+  from self
+
+  (try @root.find(ascending(keys))).value
+}
+
+// Puts a value on a stored set, and returns the one that it had. Its subsets don't get the value.
+pub fn SimplexTree.set_value(edit self, keys: [K], take value: V) -> ignorable V? fails Refusal {
+  if not @has(keys) { fail :not_stored }
+  @root.replace_value(ascending(keys), value)
+}
+
+// Takes a set's value off it, if it has one. The set stays.
+pub fn SimplexTree.take_value(edit self, keys: [K]) -> V? {
+  if not @has(keys) { return none }
+  @root.replace_value(ascending(keys), none)
 }
 
 // Removes a set and its supersets, and returns how many sets that was. The empty set is refused,

@@ -1,6 +1,8 @@
+type Tree = SimplexTree<Int, Text>
+
 const nan = 0.0 / 0.0
 
-fn new_tree(budget: Size = 1000) -> SimplexTree<Int> { SimplexTree.new(budget) }
+fn new_tree(budget: Size = 1000) -> Tree { SimplexTree.new(budget) }
 
 fn keys_of(sets: [Simplex<Int>]) -> List<List<Int>> { sets.map(set => set.keys) }
 
@@ -106,7 +108,7 @@ test "removed sets give their room back" {
 }
 
 // A stale pair would change no answer, but the index could then outgrow the budget.
-fn expect_no_stale_pairs(tree: SimplexTree<Int>) {
+fn expect_no_stale_pairs(tree: Tree) {
   var fresh = Pairs<Int>.new()
   for set in tree.sets() { fresh.add_all(set.keys) }
   for key in 0..5 { expect tree.pairs.below(key) == fresh.below(key) }
@@ -151,4 +153,27 @@ test "a maximal set needn't be among the largest" {
   expect keys_of(tree.largest()) == [[1, 2, 3]]
   tree.remove([1, 2, 3])
   expect keys_of(tree.largest()) == [[1, 2], [1, 3], [2, 3], [3, 4]]
+}
+
+test "a value belongs to one set, and goes when the set does" {
+  var tree = new_tree()
+  tree.insert([1, 2], 5.0)
+  expect tree.set_value([2, 1], "pair") is none
+  expect tree.value([1]) is none
+  tree.insert([1, 2, 3], 1.0)
+  expect tree.value([1, 2]) == "pair"
+  expect tree.set_value([1, 2], "couple") == "pair"
+  tree.remove([2])
+  tree.insert([1, 2], 5.0)
+  expect tree.value([1, 2]) is none
+}
+
+test "a value needs a stored set, and can be taken off it" {
+  var tree = new_tree()
+  tree.insert([1], 0.0)
+  expect tree.set_value([2], "lost") fails :not_stored
+  expect tree.set_value([], "lost") fails :not_stored
+  tree.set_value([1], "point")
+  expect tree.take_value([1]) == "point"
+  expect tree.take_value([1]) is none and tree.take_value([2]) is none and tree.has([1])
 }

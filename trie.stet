@@ -8,17 +8,18 @@ import ./pairs { Pairs }
 
 pub type Level = F64 where not it.is_nan()
 
-pub type Node<K: Key + Ordered + Copy + Owned> {
+pub type Node<K: Key + Ordered + Copy + Owned, V: Owned> {
   pub readonly level: Level,
-  children: Map<K, Node<K>>,
+  pub readonly value: V?,
+  children: Map<K, Node<K, V>>,
 }
 
 // A stored set, with its keys in ascending order.
 pub data Simplex<K: Key + Ordered + Copy + Owned> { keys: List<K>, level: F64 }
 
-pub fn Node.new(level: Level) -> Node<K> { Node { level, children: Map() } }
+pub fn Node.new(level: Level) -> Node<K, V> { Node { level, value: none, children: Map() } }
 
-pub fn Node.find(self, path: [K]) -> read Node<K>? {
+pub fn Node.find(self, path: [K]) -> read Node<K, V>? {
   from self
 
   [first, ..] = path else return self
@@ -60,6 +61,12 @@ pub fn Node.add_subsets(edit self, keys: [K], level: Level) {
   child.add_subsets(rest, level)
 }
 
+// Swaps the value at `path`, which has to be stored, for another.
+pub fn Node.replace_value(edit self, path: [K], take value: V?) -> V? {
+  if path.is_empty() { return replace(edit @value, value) }
+  @children[path[0]].replace_value(path[1..], value)
+}
+
 // Removes the nodes whose paths from here have all of `keys`, and returns how many there were.
 pub fn Node.remove_supersets(edit self, keys: [K], pairs: Pairs<K>) -> Size {
   require not keys.is_empty()
@@ -78,7 +85,7 @@ pub fn Node.remove_supersets(edit self, keys: [K], pairs: Pairs<K>) -> Size {
   }
 
   removed += 1 + @children[first].count()
-  @children.swap_remove(first)
+  _ = @children.swap_remove(first)
   removed
 }
 

@@ -5,6 +5,7 @@ import simplextree { Refusal, Simplex, SimplexTree }
 const key_count = 6
 const set_count = 1 << key_count
 
+type Tree = SimplexTree<Int, Int>
 type SmallKey = Int where 0 <= it < key_count
 type Bits = Int where 0 < it < set_count
 
@@ -23,8 +24,15 @@ type Step =
   | remove(Bits)
   | remove_pair(SmallKey, SmallKey)
   | cut_above(Height)
+  | set_value(Bits, Int)
+  | label_all
+  | take_value(Bits)
 
-type Model { budget: Size, levels: List<F64?> = List.filled(set_count, none) }
+type Model {
+  budget: Size,
+  levels: List<F64?> = List.filled(set_count, none),
+  values: List<Int?> = List.filled(set_count, none),
+}
 
 fn keys_of(set: Int) -> List<Int> {
   List.filled_by(key_count, key => key).filter(key => (set >> key) & 1 == 1)
@@ -47,7 +55,7 @@ fn Model.list(self, is_wanted: fn(Int) -> Bool) -> List<Simplex<Int>> {
   sets.sorted_by(set => (set.level, set.keys.size, set.keys))
 }
 
-fn insert(edit tree: SimplexTree<Int>, edit model: Model, set: Int, level: F64) {
+fn insert(edit tree: Tree, edit model: Model, set: Int, level: F64) {
   var next = copy model
   for part in 1..set_count {
     if is_inside(part, set) { next.lower(part, level) }
@@ -67,6 +75,7 @@ fn Model.remove_where(edit self, is_doomed: fn(Int, F64) -> Bool) -> Size {
   for set in 1..set_count {
     if @levels[set] is some(level) and is_doomed(set, level) {
       @levels[set] = none
+      @values[set] = none
       removed += 1
     }
   }
@@ -74,12 +83,21 @@ fn Model.remove_where(edit self, is_doomed: fn(Int, F64) -> Bool) -> Size {
   removed
 }
 
-fn remove(edit tree: SimplexTree<Int>, edit model: Model, doomed: Int) {
+fn remove(edit tree: Tree, edit model: Model, doomed: Int) {
   removed = model.remove_where((set, _) => is_inside(doomed, set))
   expect tree.remove(keys_of(doomed).reversed()) == removed
 }
 
-fn take_step(edit tree: SimplexTree<Int>, edit model: Model, step: Step) {
+fn set_value(edit tree: Tree, edit model: Model, set: Int, value: Int) {
+  if model.levels[set] is none {
+    expect tree.set_value(keys_of(set), value) fails Refusal.not_stored
+  } else {
+    expect tree.set_value(keys_of(set).reversed(), value) == model.values[set]
+    model.values[set] = value
+  }
+}
+
+fn take_step(edit tree: Tree, edit model: Model, step: Step) {
   match step {
     :insert(set, height) => insert(edit tree, edit model, set, height.level)
     :insert_pair(a, b, height) => insert(edit tree, edit model, (1 << a) | (1 << b), height.level)
@@ -89,15 +107,24 @@ fn take_step(edit tree: SimplexTree<Int>, edit model: Model, step: Step) {
       removed = model.remove_where((_, level) => level > height.level)
       expect tree.cut_above(height.level) == removed
     }
+    :set_value(set, value) => set_value(edit tree, edit model, set, value)
+    :label_all => for set in 1..set_count { set_value(edit tree, edit model, set, set) }
+    :take_value(set) => {
+      expect tree.take_value(keys_of(set).reversed()) == model.values[set]
+      model.values[set] = none
+    }
   }
 }
 
-fn expect_same_sets(tree: SimplexTree<Int>, model: Model) {
+fn expect_same_sets(tree: Tree, model: Model) {
   expect tree.size == model.size() and tree.size <= model.budget
-  for set in 0..set_count { expect tree.level(keys_of(set)) == model.levels[set] }
+  for set in 0..set_count {
+    keys = keys_of(set).reversed()
+    expect tree.level(keys) == model.levels[set] and tree.value(keys) == model.values[set]
+  }
 }
 
-fn expect_same_listings(tree: SimplexTree<Int>, model: Model, asked: Int) {
+fn expect_same_listings(tree: Tree, model: Model, asked: Int) {
   keys = keys_of(asked).reversed()
   expect tree.sets() == model.list(_ => true)
   expect tree.subsets(keys) == model.list(set => is_inside(set, asked))
@@ -107,7 +134,7 @@ fn expect_same_listings(tree: SimplexTree<Int>, model: Model, asked: Int) {
   }
 }
 
-fn expect_same_largest(tree: SimplexTree<Int>, model: Model) {
+fn expect_same_largest(tree: Tree, model: Model) {
   stored = List.filled_by(set_count, set => set).filter(set => model.levels[set] is not none)
   expect tree.maximal() == model.list(set => stored.count(other => is_inside(set, other)) == 1)
   most_keys = stored.map(set => keys_of(set).size).max()
@@ -115,7 +142,7 @@ fn expect_same_largest(tree: SimplexTree<Int>, model: Model) {
 }
 
 // The model could be wrong in the same way as the tree, so this asks the tree alone.
-fn expect_closed(tree: SimplexTree<Int>) {
+fn expect_closed(tree: Tree) {
   for set in 1..set_count {
     level = tree.level(keys_of(set)) else continue
     for key in keys_of(set) {
@@ -127,7 +154,7 @@ fn expect_closed(tree: SimplexTree<Int>) {
 
 test "every step agrees with the model" (steps: List<Step>, tight_budget: Bits?, asked: Bits) {
   budget: Size = tight_budget else set_count
-  var tree = SimplexTree<Int>.new(budget), model = Model { budget }
+  var tree = Tree.new(budget), model = Model { budget }
   for step in steps {
     take_step(edit tree, edit model, step)
     expect_same_sets(tree, model)
