@@ -24,6 +24,9 @@ pub type SimplexTree<K: Key + Ordered + Copy + Owned, V: Owned> {
   pairs: Pairs<K>,
 }
 
+// A value that lost its place in a merge, because the set at `keys` already had one.
+pub data Displaced<K: Key + Ordered + Copy + Owned, V: Owned> { keys: List<K>, value: V }
+
 // Why a call was refused. A call that's refused changes nothing.
 pub type Refusal = empty_set | nan_level | over_budget(Size) | not_stored
 
@@ -118,6 +121,51 @@ pub fn SimplexTree.cut_above(edit self, level: F64) -> ignorable Size fails Refu
   size_before - @size
 }
 
+// Replaces `key` with `into` in every set. If `into` isn't in the tree, that's just a renaming.
+//
+// Sets that become the same get the lowest of their levels. They keep the first value that one of
+// them has, in this order: the set with only `into`, the set with only `key`, the set with both.
+// The other values are returned. A merge never makes the tree larger, so it can't be refused.
+pub fn SimplexTree.merge(edit self, key: K, into: K) -> List<Displaced<K, V>> {
+  if key == into { return [] }
+
+  // A set is listed before its supersets, which gives the values their order.
+  moving = @supersets([key])
+  var values = List<Displaced<K, V>>()
+  for set in moving {
+    if @take_value(set.keys) is some(value) {
+      values.push(Displaced { keys: renamed(set.keys, key, into), value })
+    }
+  }
+
+  // The old sets go first, so that the new ones have room.
+  _ = @remove_path([key])
+  for set in moving {
+    @insert(renamed(set.keys, key, into), set.level) catch _ {
+      panic("a merge adds no more sets than it removes")
+    }
+  }
+
+  @place_values(values)
+}
+
+// Puts each value on its set, which has to be stored. Returns those whose sets had one already.
+fn SimplexTree.place_values(
+  edit self,
+  take values: List<Displaced<K, V>>,
+) -> List<Displaced<K, V>> {
+  var left_over = List<Displaced<K, V>>()
+  for each in take values {
+    if @value(each.keys) is none {
+      _ = @root.replace_value(each.keys, take each.value)
+    } else {
+      left_over.push(each)
+    }
+  }
+
+  left_over
+}
+
 // Lists every stored set.
 pub fn SimplexTree.sets(self) -> List<Simplex<K>> {
   var found = List<Simplex<K>>()
@@ -177,6 +225,10 @@ fn ascending<K: Key + Ordered + Copy + Owned>(keys: [K]) -> List<K> {
   var path = keys.sorted()
   path.dedup()
   path
+}
+
+fn renamed<K: Key + Ordered + Copy + Owned>(keys: [K], key: K, into: K) -> List<K> {
+  ascending(keys.map(each => if each == key { into } else { each }))
 }
 
 fn in_order<K: Key + Ordered + Copy + Owned>(take sets: List<Simplex<K>>) -> List<Simplex<K>> {

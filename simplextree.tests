@@ -177,3 +177,55 @@ test "a value needs a stored set, and can be taken off it" {
   expect tree.take_value([1]) == "point"
   expect tree.take_value([1]) is none and tree.take_value([2]) is none and tree.has([1])
 }
+
+test "merging the ends of a path makes a ring" {
+  var tree = new_tree()
+  for key in 1..4 { tree.insert([key, key + 1], F64(key)) }
+  expect tree.merge(4, into: 1).is_empty()
+  expect keys_of(tree.sets()) == [[1], [2], [1, 2], [3], [2, 3], [1, 3]]
+  expect tree.level([1]) == 1.0 and tree.level([1, 3]) == 3.0
+  expect_no_stale_pairs(tree)
+}
+
+test "sets that a merge makes the same get the lowest level" {
+  var tree = new_tree()
+  tree.insert([1, 3], 7.0)
+  tree.insert([2, 3], 4.0)
+  tree.insert([1, 2, 3], 9.0)
+  _ = tree.merge(2, into: 1)
+  expect keys_of(tree.sets()) == [[1], [3], [1, 3]]
+  expect tree.sets().all(set => set.level == 4.0)
+}
+
+test "a merge hands back the values that it has no place for" {
+  var tree = new_tree()
+  tree.insert([1, 2, 3], 0.0)
+  tree.set_value([1], "one")
+  tree.set_value([2], "two")
+  tree.set_value([2, 3], "edge")
+  tree.set_value([1, 2, 3], "face")
+  expect tree.merge(2, into: 1)
+    == [Displaced { keys: [1], value: "two" }, Displaced { keys: [1, 3], value: "face" }]
+  expect tree.value([1]) == "one" and tree.value([1, 3]) == "edge"
+}
+
+test "a full tree can have a key renamed" {
+  var tree = new_tree(7)
+  tree.insert([1, 2, 3], 0.0)
+  _ = tree.merge(1, into: 9)
+  expect tree.size == 7 and keys_of(tree.maximal()) == [[2, 3, 9]]
+}
+
+test "merging a key into itself, or one that isn't there, changes nothing" {
+  var tree = new_tree()
+  tree.insert([1, 2], 0.0)
+  expect tree.merge(each(1, 8), into: 1).is_empty()
+  expect keys_of(tree.sets()) == [[1], [2], [1, 2]]
+}
+
+test "keys can be text" {
+  var tree = SimplexTree<Text, ()>.new(10)
+  tree.insert(["cy", "ann", "bo"], 1.0)
+  _ = tree.merge("ann", into: "cy")
+  expect tree.maximal() == [Simplex<Text> { keys: ["bo", "cy"], level: 1.0 }]
+}

@@ -27,6 +27,7 @@ type Step =
   | set_value(Bits, Int)
   | label_all
   | take_value(Bits)
+  | merge(SmallKey, SmallKey)
 
 type Model {
   budget: Size,
@@ -97,6 +98,29 @@ fn set_value(edit tree: Tree, edit model: Model, set: Int, value: Int) {
   }
 }
 
+fn merge(edit tree: Tree, edit model: Model, key: Int, into: Int) {
+  var next = Model { budget: model.budget }, displaced = List<(List<Int>, Int)>()
+
+  // The sets without `key` go first. After them, a set's number is lower than its supersets'.
+  for has_key in [false, true] {
+    for set in 1..set_count {
+      level = model.levels[set] else continue
+      if is_inside(1 << key, set) != has_key { continue }
+      merged = if has_key { (set - (1 << key)) | (1 << into) } else { set }
+      next.lower(merged, level)
+      value = model.values[set] else continue
+      if next.values[merged] is none {
+        next.values[merged] = value
+      } else {
+        displaced.push((keys_of(merged), value))
+      }
+    }
+  }
+
+  expect tree.merge(key, into).map(each => (each.keys, each.value)).sorted() == displaced.sorted()
+  model = next
+}
+
 fn take_step(edit tree: Tree, edit model: Model, step: Step) {
   match step {
     :insert(set, height) => insert(edit tree, edit model, set, height.level)
@@ -113,6 +137,7 @@ fn take_step(edit tree: Tree, edit model: Model, step: Step) {
       expect tree.take_value(keys_of(set).reversed()) == model.values[set]
       model.values[set] = none
     }
+    :merge(key, into) => merge(edit tree, edit model, key, into)
   }
 }
 
@@ -162,4 +187,17 @@ test "every step agrees with the model" (steps: List<Step>, tight_budget: Bits?,
     expect_same_largest(tree, model)
     expect_closed(tree)
   }
+}
+
+// Random steps seldom fill the budget just before a merge.
+test "a merge fits in a full tree" (sets: List<(Bits, Height)>, key: SmallKey, into: SmallKey) {
+  var sizing = Tree.new(set_count)
+  for (set, height) in sets { sizing.insert(keys_of(set), height.level) }
+
+  var tree = Tree.new(sizing.size), model = Model { budget: sizing.size }
+  for (set, height) in sets { take_step(edit tree, edit model, :insert(set, height)) }
+  take_step(edit tree, edit model, :label_all)
+  take_step(edit tree, edit model, :merge(key, into))
+  expect_same_sets(tree, model)
+  expect_same_listings(tree, model, set_count - 1)
 }
