@@ -110,13 +110,13 @@ pub fn Node.pairs(self) -> Pairs<K> {
 // The functions that list sets add them to `out`. `path` is the way from the root to this node.
 
 // Lists this node and all that are under it.
-pub fn Node.list_all(self, take path: List<K>, edit out: List<Simplex<K>>) {
+pub fn Node.list_all(self, path: [K], edit out: List<Simplex<K>>) {
   for key, child in @children { child.list_all(path + [key], edit out) }
   if not path.is_empty() { out.push(Simplex { keys: path, level: @level }) }
 }
 
 // Lists the nodes that have no children.
-pub fn Node.list_leaves(self, take path: List<K>, edit out: List<Simplex<K>>) {
+pub fn Node.list_leaves(self, path: [K], edit out: List<Simplex<K>>) {
   for key, child in @children { child.list_leaves(path + [key], edit out) }
   if @children.is_empty() and not path.is_empty() {
     out.push(Simplex { keys: path, level: @level })
@@ -124,7 +124,7 @@ pub fn Node.list_leaves(self, take path: List<K>, edit out: List<Simplex<K>>) {
 }
 
 // Lists this node, and those under it that can be reached by `keys` alone.
-pub fn Node.list_subsets(self, keys: Set<K>, take path: List<K>, edit out: List<Simplex<K>>) {
+pub fn Node.list_subsets(self, keys: Set<K>, path: [K], edit out: List<Simplex<K>>) {
   for key in @children_among(keys) { @children[key].list_subsets(keys, path + [key], edit out) }
   if not path.is_empty() { out.push(Simplex { keys: path, level: @level }) }
 }
@@ -134,7 +134,7 @@ pub fn Node.list_supersets(
   self,
   keys: [K],
   pairs: Pairs<K>,
-  take path: List<K>,
+  path: [K],
   edit out: List<Simplex<K>>,
 ) {
   if keys.is_empty() { return @list_all(path, edit out) }

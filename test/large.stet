@@ -1,0 +1,91 @@
+// Runs each call on large trees of several shapes, and prints how long it took. A call that slips
+// into quadratic time would stand out here. An argument doubles the sizes that many times.
+import simplextree { SimplexTree }
+
+type Tree = SimplexTree<Int, Int>
+
+fn timed(name: Str, expected: Int, work: fn() -> Int fails simplextree.Refusal) {
+  start = Clock.monotonic()
+  found = work()
+  Console.print("{name}: {found} in {Clock.monotonic() - start}")
+  if found != expected { panic("{name} should have been {expected}") }
+}
+
+// Each run of four keys is a set.
+fn strip(length: Int) {
+  var tree = Tree.new(8 * length + 7)
+  timed(
+    "strip, insert",
+    tree.budget,
+    () => total(length, at => tree.insert([at, at + 1, at + 2, at + 3], F64(at))),
+  )
+  timed("strip, sets", tree.size, () => tree.sets().size)
+  timed(
+    "strip, subsets",
+    tree.size,
+    () => tree.subsets(List.filled_by(length + 3, key => key)).size,
+  )
+  timed(
+    "strip, supersets",
+    20 * (length - 3),
+    () => total(length - 3, at => tree.supersets([at + 3]).size),
+  )
+  timed("strip, maximal", length, () => tree.maximal().size)
+  timed("strip, largest", length, () => tree.largest().size)
+  timed("strip, cut", 8 * (length / 2), () => tree.cut_above(F64(length / 2 - 1)))
+  timed("strip, merge", 1, () => {
+    for key in 1..length { _ = tree.merge(key, into: 0) }
+    tree.size
+  })
+}
+
+// One key is paired with every other.
+fn star(spokes: Int, hub: Int) {
+  var tree = Tree.new(2 * spokes + 1)
+  timed("star, insert", tree.budget, () => total(spokes, key => tree.insert([key, hub], 1.0)))
+  timed("star, supersets", 2 * spokes, () => total(spokes, key => tree.supersets([key]).size))
+  timed("star, maximal", spokes, () => tree.maximal().size)
+  timed("star, merge", tree.budget, () => {
+    _ = tree.merge(hub, into: -5)
+    _ = tree.merge(-5, into: hub)
+    tree.size
+  })
+
+  timed("star, remove", 2 * spokes, () => total(spokes, key => tree.remove([key])))
+}
+
+// One set, with all of its subsets.
+fn solid(key_count: Int) {
+  keys = List.filled_by(key_count, key => key)
+  half = 1 << (key_count - 1)
+  var tree = Tree.new(2 * half - 1)
+  timed("solid, insert", tree.budget, () => tree.insert(keys, 1.0))
+  timed("solid, lower", 0, () => tree.insert(keys, 0.0))
+  timed("solid, supersets", half, () => tree.supersets([key_count - 1]).size)
+  timed("solid, maximal", 1, () => tree.maximal().size)
+  timed("solid, merge", tree.budget, () => {
+    _ = tree.merge(0, into: key_count)
+    tree.size
+  })
+
+  timed("solid, remove", half, () => tree.remove([key_count]))
+}
+
+fn total(count: Int, each: fn(Int) -> Int fails simplextree.Refusal) -> Int {
+  var sum = 0
+  for at in 0..count { sum += each(at) }
+  sum
+}
+
+fn main() {
+  doublings = match Env.args() {
+    [] => 0
+    [arg] => arg.to_int() else panic("the argument is a number")
+    else => panic("there's at most one argument")
+  }
+
+  scale = 1 << doublings
+  strip(40_000 * scale)
+  for hub in [-1, Int.max_value()] { star(100_000 * scale, hub) }
+  solid(17 + doublings)
+}
