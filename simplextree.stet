@@ -116,7 +116,8 @@ fn SimplexTree.remove_path(edit self, path: [K]) -> Size {
 pub fn SimplexTree.cut_above(edit self, level: F64) -> ignorable Size fails Refusal {
   checked_level = Level.of(level) else fail :nan_level
   size_before = @size
-  @size = @root.cut_above(checked_level)
+  @root.cut_above(checked_level)
+  @size = @root.size
   @pairs = @root.pairs()
   size_before - @size
 }

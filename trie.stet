@@ -11,13 +11,18 @@ pub type Level = F64 where not it.is_nan()
 pub type Node<K: Key + Ordered + Copy + Owned, V: Owned> {
   pub readonly level: Level,
   pub readonly value: V?,
+  // How many nodes are under this one.
+  pub readonly size: Size,
   children: Map<K, Node<K, V>>,
 }
+  claim @size == total_size(@children)
 
 // A stored set, with its keys in ascending order.
 pub data Simplex<K: Key + Ordered + Copy + Owned> { keys: List<K>, level: F64 }
 
-pub fn Node.new(level: Level) -> Node<K, V> { Node { level, value: none, children: Map() } }
+pub fn Node.new(level: Level) -> Node<K, V> {
+  Node { level, value: none, size: 0, children: Map() }
+}
 
 pub fn Node.find(self, path: [K]) -> read Node<K, V>? {
   from self
@@ -27,13 +32,6 @@ pub fn Node.find(self, path: [K]) -> read Node<K, V>? {
 }
 
 pub fn Node.child_keys(self) -> List<K> { @children.keys() }
-
-// Counts the nodes under this one.
-fn Node.count(self) -> Size {
-  var total = 0
-  for _, child in @children { total += 1 + child.count() }
-  total
-}
 
 // Counts the subsets of `keys` that aren't stored. Returns none if no Size could hold the count.
 // It only visits nodes that exist, so a huge set takes no longer to refuse than a small one.
@@ -56,9 +54,16 @@ pub fn Node.add_subsets(edit self, keys: [K], level: Level) {
 
   rest = keys[1..]
   @add_subsets(rest, level)
-  edit child = @children.get_or_insert(keys[0], Node.new(level))
+  if not @children.has(keys[0]) {
+    @children[keys[0]] = Node.new(level)
+    @size += 1
+  }
+
+  edit child = @children[keys[0]]
+  size_before = child.size
   if level < child.level { child.level = level }
   child.add_subsets(rest, level)
+  @size += child.size - size_before
 }
 
 // Swaps the value at `path`, which has to be stored, for another.
@@ -71,30 +76,38 @@ pub fn Node.replace_value(edit self, path: [K], take value: V?) -> V? {
 pub fn Node.remove_supersets(edit self, keys: [K], pairs: Pairs<K>) -> Size {
   require not keys.is_empty()
 
+  claim result == old @size - @size
+
   // A set that isn't stored has no stored supersets.
   if @find(keys) is none { return 0 }
 
   first = keys[0]
   var removed = 0
   for key in @children_before(first, pairs) {
+    invariant total_size(@children) == @size - removed
+
     removed += @children[key].remove_supersets(keys, pairs)
   }
 
   if keys.size > 1 {
-    return removed + @children[first].remove_supersets(keys[1..], pairs)
+    removed += @children[first].remove_supersets(keys[1..], pairs)
+  } else {
+    removed += 1 + @children[first].size
+    _ = @children.swap_remove(first)
   }
 
-  removed += 1 + @children[first].count()
-  _ = @children.swap_remove(first)
+  @size -= removed
   removed
 }
 
-// Removes the nodes under this one that are above `level`, and returns how many are left.
-pub fn Node.cut_above(edit self, level: Level) -> Size {
+// Removes the nodes under this one that are above `level`.
+pub fn Node.cut_above(edit self, level: Level) {
   @children.retain((_, child) => child.level <= level)
+  for _, edit child in @children { child.cut_above(level) }
+
   var kept = 0
-  for _, edit child in @children { kept += 1 + child.cut_above(level) }
-  kept
+  for _, child in @children { kept += 1 + child.size }
+  @size = kept
 }
 
 // Makes an index of the pairs under this node.
@@ -169,4 +182,10 @@ fn Node.children_among(self, keys: Set<K>) -> List<K> {
   }
 
   found
+}
+
+// The claims above are written in terms of these definitions.
+
+spec fn total_size<K: Key + Ordered + Copy + Owned, V: Owned>(children: Map<K, Node<K, V>>) -> Int {
+  children.entry_list().sum(entry => 1 + entry.value.size)
 }
