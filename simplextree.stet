@@ -9,6 +9,7 @@
 pub module
 
 import ./pairs { Pairs }
+import ./paths { ascending }
 import ./trie { Level, Node }
 
 // A stored set. It has `keys`, in ascending order, and a `level`.
@@ -219,13 +220,6 @@ fn SimplexTree.leaves(self) -> List<Simplex<K>> {
   var found = List<Simplex<K>>()
   @root.list_leaves([], edit found)
   found
-}
-
-// Returns a set's path in the trie.
-fn ascending<K: Key + Ordered + Copy + Owned>(keys: [K]) -> List<K> {
-  var path = keys.sorted()
-  path.dedup()
-  path
 }
 
 fn renamed<K: Key + Ordered + Copy + Owned>(keys: [K], key: K, into: K) -> List<K> {

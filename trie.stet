@@ -5,6 +5,7 @@
 // always shallow.
 
 import ./pairs { Pairs }
+import ./paths { Keys }
 
 pub type Level = F64 where not it.is_nan()
 
@@ -26,6 +27,12 @@ pub fn Node.new(level: Level) -> Node<K, V> {
 
 pub fn Node.find(self, path: [K]) -> read Node<K, V>? {
   from self
+
+  claim if result is some(node) {
+    identical(@at(path), some(node.slot()))
+  } else {
+    @at(path) is none
+  }
 
   [first, ..] = path else return self
   (try @children.get(first)).find(path[1..])
@@ -68,8 +75,26 @@ pub fn Node.add_subsets(edit self, keys: [K], level: Level) {
 
 // Swaps the value at `path`, which has to be stored, for another.
 pub fn Node.replace_value(edit self, path: [K], take value: V?) -> V? {
+  claim (old self).at(path) is some(slot) and identical(result, slot.value)
+  claim is_revalued(old self, self, path, old value)
+  claim @size == old @size
+
   if path.is_empty() { return replace(edit @value, value) }
-  @children[path[0]].replace_value(path[1..], value)
+  replaced = @children[path[0]].replace_value(path[1..], value)
+  prove every other: Keys<K> {
+    identical(@at(other.list), revalued((old self).at(other.list), other.list == path, old value))
+  } by {
+    if other.list.size > 0 and other.list[0] == path[0] {
+      tail = Keys<K> { list: other.list[1..] }
+      prove (tail.list == path[1..]) == (other.list == path)
+      prove identical(
+        @children[path[0]].at(tail.list),
+        revalued((old @children)[path[0]].at(tail.list), tail.list == path[1..], old value),
+      )
+    }
+  }
+
+  replaced
 }
 
 // Removes the nodes whose paths from here have all of `keys`, and returns how many there were.
@@ -102,6 +127,10 @@ pub fn Node.remove_supersets(edit self, keys: [K], pairs: Pairs<K>) -> Size {
 
 // Removes the nodes under this one that are above `level`.
 pub fn Node.cut_above(edit self, level: Level) {
+  decreases @size
+  claim terminates
+  claim is_cut(old self, self, level)
+
   @children.retain((_, child) => child.level <= level)
   for _, edit child in @children { child.cut_above(level) }
 
@@ -185,6 +214,52 @@ fn Node.children_among(self, keys: Set<K>) -> List<K> {
 }
 
 // The claims above are written in terms of these definitions.
+
+// What the trie holds for one set.
+pub spec data Slot<V: Owned> { level: Level, value: V? }
+
+spec fn Node.slot(self) -> Slot<V> { Slot { level: @level, value: @value } }
+
+pub spec fn Node.at(self, path: [K]) -> Slot<V>? {
+  if path.size == 0 { return @slot() }
+  (try @children.get(path[0])).at(path[1..])
+}
+
+pub spec fn is_revalued<K: Key + Ordered + Copy + Owned, V: Owned>(
+  before: Node<K, V>,
+  after: Node<K, V>,
+  changed: [K],
+  value: V?,
+) -> Bool {
+  every path: Keys<K> {
+    identical(after.at(path.list), revalued(before.at(path.list), path.list == changed, value))
+  }
+}
+
+spec fn revalued<V: Owned>(slot: Slot<V>?, is_changed: Bool, value: V?) -> Slot<V>? {
+  if is_changed { Slot { level: (try slot).level, value } } else { slot }
+}
+
+// Whether the node at `path` and all those on the way to it are at or below `level`.
+pub spec fn Node.is_low(self, path: [K], level: Level) -> Bool {
+  path.size == 0
+    or (@children.get(path[0]) is some(child)
+      and child.level <= level
+      and child.is_low(path[1..], level))
+}
+
+pub spec fn is_cut<K: Key + Ordered + Copy + Owned, V: Owned>(
+  before: Node<K, V>,
+  after: Node<K, V>,
+  level: Level,
+) -> Bool {
+  every path: Keys<K> {
+    identical(
+      after.at(path.list),
+      if before.is_low(path.list, level) { before.at(path.list) } else { none },
+    )
+  }
+}
 
 spec fn total_size<K: Key + Ordered + Copy + Owned, V: Owned>(children: Map<K, Node<K, V>>) -> Int {
   children.entry_list().sum(entry => 1 + entry.value.size)
