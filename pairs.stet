@@ -1,7 +1,16 @@
 // An index of the stored pairs by their larger key. The trie only leads from a key to larger ones,
 // so without this, a search for supersets would have to try every smaller key in the tree.
 
+import ./paths { is_path }
+
 pub type Pairs<K: Key + Ordered + Copy + Owned> { smaller: Map<K, Set<K>> }
+  claim every high, lows in @smaller {
+    every low in lows { low < high }
+  }
+
+pub spec fn Pairs.has(self, low: K, high: K) -> Bool {
+  @smaller.get(high) is some(lows) and lows.has(low)
+}
 
 pub fn Pairs.new() -> Pairs<K> { Pairs { smaller: Map() } }
 
@@ -12,16 +21,62 @@ pub fn Pairs.below(self, key: K) -> read Set<K>? {
   @smaller.get(key)
 }
 
-pub fn Pairs.add(edit self, low: K, high: K) { @smaller.get_or_insert(high, Set()).add(low) }
+pub fn Pairs.add(edit self, low: K, high: K) {
+  proved require low < high
+  claim every a: K {
+    every b: K {
+      @has(a, b) == ((old self).has(a, b) or (a == low and b == high))
+    }
+  }
+
+  @smaller.get_or_insert(high, Set()).add(low)
+}
 
 // Adds every pair of these keys, which are in ascending order.
 pub fn Pairs.add_all(edit self, keys: [K]) {
+  proved require is_path(keys)
+  claim every a: K {
+    every b: K {
+      if (old self).has(a, b) or (a < b and keys.has(a) and keys.has(b)) { @has(a, b) }
+    }
+  }
+
   for at, high in keys {
-    for low in keys[..at] { @add(low, high) }
+    invariant every a: K {
+      every b: K {
+        if (old self).has(a, b) { @has(a, b) }
+      }
+    }
+
+    invariant every j in 0..at {
+      every i in 0..j { @has(keys[i], keys[j]) }
+    }
+
+    for done, low in keys[..at] {
+      invariant every a: K {
+        every b: K {
+          if (old self).has(a, b) { @has(a, b) }
+        }
+      }
+
+      invariant every j in 0..at {
+        every i in 0..j { @has(keys[i], keys[j]) }
+      }
+
+      invariant every i in 0..done { @has(keys[i], high) }
+
+      @add(low, high)
+    }
   }
 }
 
 pub fn Pairs.remove(edit self, low: K, high: K) {
+  claim every a: K {
+    every b: K {
+      @has(a, b) == ((old self).has(a, b) and not (a == low and b == high))
+    }
+  }
+
   edit lows = @smaller.get(high) else return
   lows.swap_remove(low)
   if lows.is_empty() { @smaller.swap_remove(high) }

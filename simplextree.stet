@@ -9,7 +9,7 @@
 pub module
 
 import ./pairs { Pairs }
-import ./paths { ascending }
+import ./paths { ascending, is_path }
 import ./trie { Level, Node }
 
 // A stored set. It has `keys`, in ascending order, and a `level`.
@@ -24,6 +24,9 @@ pub type SimplexTree<K: Key + Ordered + Copy + Owned, V: Owned> {
   root: Node<K, V>,
   pairs: Pairs<K>,
 }
+  // Every nonempty subset of a stored set is stored, at a level no higher.
+  claim @root.is_closed()
+  claim @root.is_indexed(@pairs)
 
 // A value that lost its place in a merge, because the set at `keys` already had one.
 pub data Displaced<K: Key + Ordered + Copy + Owned, V: Owned> { keys: List<K>, value: V }
@@ -45,7 +48,9 @@ Refusal is Shown {
 
 // Makes an empty tree that will hold at most `budget` sets. A set of n keys takes up to 2^n - 1.
 pub fn SimplexTree.new(budget: Size) -> SimplexTree<K, V> {
-  SimplexTree { budget, size: 0, root: Node.new(-F64.infinity()), pairs: Pairs.new() }
+  root = Node<K, V>.new(-F64.infinity())
+  proof trie.empty_is_closed(root)
+  SimplexTree { budget, size: 0, root, pairs: Pairs.new() }
 }
 
 // Returns a set's level, or none if it isn't stored.
@@ -68,6 +73,11 @@ pub fn SimplexTree.insert(edit self, keys: [K], level: F64) -> ignorable Size fa
   @root.add_subsets(path, checked_level)
   @pairs.add_all(path)
   @size += added
+  proof {
+    trie.insert_keeps_closed(old @root, @root, path, checked_level)
+    trie.pairs_after_insert(old @root, @root, path, checked_level)
+  }
+
   added
 }
 
@@ -81,13 +91,23 @@ pub fn SimplexTree.value(self, keys: [K]) -> read V? {
 // Puts a value on a stored set, and returns the one that it had. Its subsets don't get the value.
 pub fn SimplexTree.set_value(edit self, keys: [K], take value: V) -> ignorable V? fails Refusal {
   if not @has(keys) { fail :not_stored }
-  @root.replace_value(ascending(keys), value)
+  @replace_value(ascending(keys), value)
 }
 
 // Takes a set's value off it, if it has one. The set stays.
 pub fn SimplexTree.take_value(edit self, keys: [K]) -> V? {
   if not @has(keys) { return none }
-  @root.replace_value(ascending(keys), none)
+  @replace_value(ascending(keys), none)
+}
+
+fn SimplexTree.replace_value(edit self, path: [K], take value: V?) -> V? {
+  replaced = @root.replace_value(path, value)
+  proof {
+    trie.new_value_keeps_closed(old @root, @root, path, old value)
+    trie.pairs_after_new_value(old @root, @root, path, old value)
+  }
+
+  replaced
 }
 
 // Removes a set and its supersets, and returns how many sets that was. The empty set is refused,
@@ -98,14 +118,24 @@ pub fn SimplexTree.remove(edit self, keys: [K]) -> ignorable Size fails Refusal 
 }
 
 fn SimplexTree.remove_path(edit self, path: [K]) -> Size {
+  proved require is_path(path)
+
   node = @root.find(path) else return 0
   larger_keys = if path.size == 1 { node.child_keys() } else { [] }
   removed = @root.remove_supersets(path, @pairs)
   @size -= removed
+  proof {
+    trie.prune_keeps_closed(old @root, @root, path)
+    trie.pairs_after_prune(old @root, @root, path)
+  }
 
   if path.size == 1 {
     @pairs.remove_below(path[0])
-    for high in larger_keys { @pairs.remove(path[0], high) }
+    for high in larger_keys {
+      invariant @root.is_indexed(@pairs)
+
+      @pairs.remove(path[0], high)
+    }
   } else if path.size == 2 {
     @pairs.remove(path[0], path[1])
   }
@@ -118,6 +148,7 @@ pub fn SimplexTree.cut_above(edit self, level: F64) -> ignorable Size fails Refu
   checked_level = Level.of(level) else fail :nan_level
   size_before = @size
   @root.cut_above(checked_level)
+  proof trie.cut_keeps_closed(old @root, @root, checked_level)
   @size = @root.size
   @pairs = @root.pairs()
   size_before - @size
@@ -159,7 +190,7 @@ fn SimplexTree.place_values(
   var left_over = List<Displaced<K, V>>()
   for each in take values {
     if @value(each.keys) is none {
-      _ = @root.replace_value(each.keys, take each.value)
+      _ = @replace_value(each.keys, take each.value)
     } else {
       left_over.push(each)
     }

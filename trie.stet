@@ -4,8 +4,10 @@
 // A set of n keys brings 2^n - 1 sets with it, so no path is longer than 56 keys, and recursion is
 // always shallow.
 
+part proofs/trie
+
 import ./pairs { Pairs }
-import ./paths { Keys }
+import ./paths { Keys, has_all, is_part, is_path }
 
 pub type Level = F64 where not it.is_nan()
 
@@ -56,11 +58,21 @@ pub fn Node.count_missing(self, keys: [K]) -> Size? {
 
 // Stores each nonempty subset of `keys` at `level`, unless it's already stored that low.
 pub fn Node.add_subsets(edit self, keys: [K], level: Level) {
+  proved require @is_closed() and is_path(keys)
+  claim is_inserted(old self, self, keys, level)
+  claim every key: K {
+    keys.has(key) or identical(@children.get(key), (old @children).get(key))
+  }
+
   // A set that's low enough already has subsets that are too.
-  if keys.is_empty() or (@find(keys) is some(node) and node.level <= level) { return }
+  if keys.is_empty() or (@find(keys) is some(node) and node.level <= level) {
+    proof already_inserted(self, keys, level)
+    return
+  }
 
   rest = keys[1..]
   @add_subsets(rest, level)
+  spec middle = self
   if not @children.has(keys[0]) {
     @children[keys[0]] = Node.new(level)
     @size += 1
@@ -69,8 +81,11 @@ pub fn Node.add_subsets(edit self, keys: [K], level: Level) {
   edit child = @children[keys[0]]
   size_before = child.size
   if level < child.level { child.level = level }
+  spec lowered_child = child
+  proof children_are_closed(old self, keys[0], child)
   child.add_subsets(rest, level)
   @size += child.size - size_before
+  proof insert_step(old self, middle, lowered_child, self, keys, level)
 }
 
 // Swaps the value at `path`, which has to be stored, for another.
@@ -101,19 +116,36 @@ pub fn Node.replace_value(edit self, path: [K], take value: V?) -> V? {
 pub fn Node.remove_supersets(edit self, keys: [K], pairs: Pairs<K>) -> Size {
   require not keys.is_empty()
 
+  proved require @is_closed() and @is_indexed(pairs) and is_path(keys)
   claim result == old @size - @size
+  claim is_pruned(old self, self, keys)
 
   // A set that isn't stored has no stored supersets.
-  if @find(keys) is none { return 0 }
+  if @find(keys) is none {
+    proof already_pruned(self, keys)
+    return 0
+  }
 
   first = keys[0]
+  branches = @children_before(first, pairs)
   var removed = 0
-  for key in @children_before(first, pairs) {
+  for at, key in branches {
     invariant total_size(@children) == @size - removed
+    invariant every each: K {
+      if branches[..at].has(each) {
+        @children.get(each) is some(child) and is_pruned((old @children)[each], child, keys)
+      } else {
+        identical(@children.get(each), (old @children).get(each))
+      }
+    }
 
+    prove not branches[..at].has(key)
+    proof child_is_sound(old self, key, pairs)
     removed += @children[key].remove_supersets(keys, pairs)
   }
 
+  prove not branches.has(first)
+  proof child_is_sound(old self, first, pairs)
   if keys.size > 1 {
     removed += @children[first].remove_supersets(keys[1..], pairs)
   } else {
@@ -122,6 +154,7 @@ pub fn Node.remove_supersets(edit self, keys: [K], pairs: Pairs<K>) -> Size {
   }
 
   @size -= removed
+  proof prune_step(old self, self, keys, pairs)
   removed
 }
 
@@ -141,9 +174,33 @@ pub fn Node.cut_above(edit self, level: Level) {
 
 // Makes an index of the pairs under this node.
 pub fn Node.pairs(self) -> Pairs<K> {
+  proved require @is_closed()
+  claim @is_indexed(result)
+
   var pairs = Pairs<K>.new()
   for low, child in @children {
-    for high, _ in child.children { pairs.add(low, high) }
+    invariant every a: K {
+      every b: K {
+        if @has_pair(a, b) and not _rest.has(a) { pairs.has(a, b) }
+      }
+    }
+
+    spec earlier = pairs
+    for high, _ in child.children {
+      invariant every a: K {
+        every b: K {
+          if earlier.has(a, b) { pairs.has(a, b) }
+        }
+      }
+
+      invariant every b: K {
+        if child.children.has(b) and not _rest.has(b) { pairs.has(low, b) }
+      }
+
+      proof closed_at(self, [low, high], [])
+      proof pair_at(self, low, high)
+      pairs.add(low, high)
+    }
   }
 
   pairs
@@ -194,11 +251,20 @@ pub fn Node.list_supersets(
 
 // Returns the keys of the children that may have `key` somewhere under them.
 fn Node.children_before(self, key: K, pairs: Pairs<K>) -> List<K> {
+  claim every each: K {
+    result.has(each) == (@children.has(each) and pairs.has(each, key))
+  }
+
+  claim result.all_distinct(each => each)
+
   @children_among(pairs.below(key) else return [])
 }
 
 // Either side may be huge, so this goes through the smaller one.
 fn Node.children_among(self, keys: Set<K>) -> List<K> {
+  claim every each: K { result.has(each) == (@children.has(each) and keys.has(each)) }
+  claim result.all_distinct(each => each)
+
   var found = List<K>()
   if keys.size < @children.size {
     for key in keys {
@@ -238,6 +304,70 @@ pub spec fn is_revalued<K: Key + Ordered + Copy + Owned, V: Owned>(
 
 spec fn revalued<V: Owned>(slot: Slot<V>?, is_changed: Bool, value: V?) -> Slot<V>? {
   if is_changed { Slot { level: (try slot).level, value } } else { slot }
+}
+
+// Every path is in ascending order, and has each of its parts at a level no higher.
+pub spec fn Node.is_closed(self) -> Bool {
+  opaque
+  every whole: Keys<K> {
+    every part: Keys<K> { @is_closed_at(whole.list, part.list) }
+  }
+}
+
+pub spec fn Node.is_closed_at(self, whole: [K], part: [K]) -> Bool {
+  above = @at(whole) else return true
+  is_path(whole)
+    and if is_part(part, whole) { @at(part) is some(below) and below.level <= above.level }
+}
+
+pub spec fn is_inserted<K: Key + Ordered + Copy + Owned, V: Owned>(
+  before: Node<K, V>,
+  after: Node<K, V>,
+  keys: [K],
+  level: Level,
+) -> Bool {
+  opaque
+  every path: Keys<K> {
+    identical(
+      after.at(path.list),
+      if is_part(path.list, keys) {
+        some(lowered(before.at(path.list), level))
+      } else {
+        before.at(path.list)
+      },
+    )
+  }
+}
+
+pub spec fn is_pruned<K: Key + Ordered + Copy + Owned, V: Owned>(
+  before: Node<K, V>,
+  after: Node<K, V>,
+  keys: [K],
+) -> Bool {
+  opaque
+  every path: Keys<K> {
+    identical(
+      after.at(path.list),
+      if has_all(path.list, keys) { none } else { before.at(path.list) },
+    )
+  }
+}
+
+pub spec fn Node.has_pair(self, low: K, high: K) -> Bool {
+  @children.get(low) is some(child) and child.children.has(high)
+}
+
+pub spec fn Node.is_indexed(self, pairs: Pairs<K>) -> Bool {
+  every low: K {
+    every high: K {
+      if @has_pair(low, high) { pairs.has(low, high) }
+    }
+  }
+}
+
+pub spec fn lowered<V: Owned>(slot: Slot<V>?, level: Level) -> Slot<V> {
+  stored = slot else return Slot { level, value: none }
+  if level < stored.level { Slot { level, value: stored.value } } else { stored }
 }
 
 // Whether the node at `path` and all those on the way to it are at or below `level`.
