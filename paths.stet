@@ -2,10 +2,11 @@
 // paths.
 
 pub fn ascending<K: Key + Ordered + Copy + Owned>(keys: [K]) -> List<K> {
-  claim is_path(result) and has_all(result, keys) and has_all(keys, result)
+  claim result == path_of(keys)
 
   var path = keys.sorted()
   path.dedup()
+  proof same_path(path, path_of(keys))
   path
 }
 
@@ -25,4 +26,25 @@ pub spec fn has_all<K: Exact + Equal>(whole: [K], part: [K]) -> Bool {
 // Whether `part` is the path of a nonempty subset of `whole`.
 pub spec fn is_part<K: Exact + Ordered>(part: [K], whole: [K]) -> Bool {
   part.size > 0 and is_path(part) and has_all(whole, part)
+}
+
+pub spec fn has_same<K: Exact + Equal>(a: [K], b: [K]) -> Bool { has_all(a, b) and has_all(b, a) }
+
+pub spec fn path_of<K: Exact + Ordered>(keys: [K]) -> List<K> {
+  opaque
+
+  claim is_path(result) and has_same(result, keys)
+  claim (result.size == 0) == (keys.size == 0)
+
+  first = keys.first() else return []
+  rest = path_of(keys[1..])
+  rest.filter(key => key < first) + [first] + rest.filter(key => first < key)
+}
+
+// A set has only one path.
+pub proof fn same_path<K: Exact + Ordered>(a: [K], b: [K]) {
+  require is_path(a), is_path(b)
+  claim (a == b) == has_same(a, b)
+
+  if has_same(a, b) { same_members_sorted(a, b, (x, y) => x < y) }
 }

@@ -8,9 +8,15 @@
 
 pub module
 
+part proofs/simplextree
+
 import ./pairs { Pairs }
-import ./paths { ascending, is_path }
-import ./trie { Level, Node }
+import ./paths { Keys, ascending, has_all, has_same, is_path, path_of }
+import ./trie { Node, lowered, revalued }
+
+pub type Level = trie.Level
+
+pub type Slot<V> = trie.Slot<V>
 
 // A stored set. It has `keys`, in ascending order, and a `level`.
 pub type Simplex<K: Key + Ordered + Copy + Owned> = trie.Simplex<K>
@@ -48,6 +54,9 @@ Refusal is Shown {
 
 // Makes an empty tree that will hold at most `budget` sets. A set of n keys takes up to 2^n - 1.
 pub fn SimplexTree.new(budget: Size) -> SimplexTree<K, V> {
+  claim result.budget == budget and result.size == 0
+  claim every set: Keys<K> { result.stored(set.list) is none }
+
   root = Node<K, V>.new(-F64.infinity())
   proof trie.empty_is_closed(root)
   SimplexTree { budget, size: 0, root, pairs: Pairs.new() }
@@ -55,15 +64,30 @@ pub fn SimplexTree.new(budget: Size) -> SimplexTree<K, V> {
 
 // Returns a set's level, or none if it isn't stored.
 pub fn SimplexTree.level(self, keys: [K]) -> F64? {
+  claim if @stored(keys) is some(slot) {
+    result is some(level) and identical(level, slot.level)
+  } else {
+    result is none
+  }
+
   if keys.is_empty() { return none }
   (try @root.find(ascending(keys))).level
 }
 
-pub fn SimplexTree.has(self, keys: [K]) -> Bool { @level(keys) is not none }
+pub fn SimplexTree.has(self, keys: [K]) -> Bool {
+  claim result == (@stored(keys) is not none)
+
+  @level(keys) is not none
+}
 
 // Stores a set and its missing subsets at `level`, and returns how many sets that added. Any of
 // them that's already stored keeps the lower of its own level and this one.
 pub fn SimplexTree.insert(edit self, keys: [K], level: F64) -> ignorable Size fails Refusal {
+  claim if fails { identical(self, old self) }
+  claim if succeeds {
+    every set: Keys<K> { @is_insert_of(old self, keys, level, set.list) }
+  }
+
   if keys.is_empty() { fail :empty_set }
   checked_level = Level.of(level) else fail :nan_level
   path = ascending(keys)
@@ -78,6 +102,11 @@ pub fn SimplexTree.insert(edit self, keys: [K], level: F64) -> ignorable Size fa
     trie.pairs_after_insert(old @root, @root, path, checked_level)
   }
 
+  prove every set: Keys<K> { @is_insert_of(old self, keys, level, set.list) } by {
+    trie.inserted_at(old @root, @root, path, checked_level, path_of(set.list))
+    prove has_all(keys, set.list) == has_all(path, path_of(set.list))
+  }
+
   added
 }
 
@@ -85,26 +114,61 @@ pub fn SimplexTree.insert(edit self, keys: [K], level: F64) -> ignorable Size fa
 pub fn SimplexTree.value(self, keys: [K]) -> read V? {
   from self
 
+  claim if @stored(keys) is some(slot) { identical(result, slot.value) } else { result is none }
+
+  if keys.is_empty() { return none }
   (try @root.find(ascending(keys))).value
 }
 
 // Puts a value on a stored set, and returns the one that it had. Its subsets don't get the value.
 pub fn SimplexTree.set_value(edit self, keys: [K], take value: V) -> ignorable V? fails Refusal {
+  claim if (old self).stored(keys) is some(slot) {
+    succeeds and identical(result, slot.value)
+  } else {
+    fails and identical(self, old self)
+  }
+
+  claim if succeeds {
+    every set: Keys<K> { @is_new_value_of(old self, keys, some(old value), set.list) }
+  }
+
   if not @has(keys) { fail :not_stored }
-  @replace_value(ascending(keys), value)
+  @replace_value(keys, value)
 }
 
 // Takes a set's value off it, if it has one. The set stays.
 pub fn SimplexTree.take_value(edit self, keys: [K]) -> V? {
+  claim if (old self).stored(keys) is some(slot) {
+    identical(result, slot.value)
+      and every set: Keys<K> { @is_new_value_of(old self, keys, none, set.list) }
+  } else {
+    result is none and identical(self, old self)
+  }
+
   if not @has(keys) { return none }
-  @replace_value(ascending(keys), none)
+  @replace_value(keys, none)
 }
 
-fn SimplexTree.replace_value(edit self, path: [K], take value: V?) -> V? {
+fn SimplexTree.replace_value(edit self, keys: [K], take value: V?) -> V? {
+  claim if (old self).stored(keys) is some(slot) { identical(result, slot.value) }
+  claim every set: Keys<K> { @is_new_value_of(old self, keys, old value, set.list) }
+  claim @size == old @size and @budget == old @budget
+
+  path = ascending(keys)
   replaced = @root.replace_value(path, value)
   proof {
     trie.new_value_keeps_closed(old @root, @root, path, old value)
     trie.pairs_after_new_value(old @root, @root, path, old value)
+  }
+
+  prove every set: Keys<K> { @is_new_value_of(old self, keys, old value, set.list) } by {
+    own = Keys<K> { list: path_of(set.list) }
+    paths.same_path(own.list, path)
+    prove (own.list == path) == has_same(set.list, keys)
+    prove identical(
+      @root.at(own.list),
+      revalued((old @root).at(own.list), own.list == path, old value),
+    )
   }
 
   replaced
@@ -113,15 +177,33 @@ fn SimplexTree.replace_value(edit self, path: [K], take value: V?) -> V? {
 // Removes a set and its supersets, and returns how many sets that was. The empty set is refused,
 // since every set is a superset of it, and a list that's empty by mistake would clear the tree.
 pub fn SimplexTree.remove(edit self, keys: [K]) -> ignorable Size fails Refusal {
+  claim if keys.size == 0 {
+    fails and identical(self, old self)
+  } else {
+    succeeds and result == old @size - @size
+  }
+
+  claim if succeeds {
+    every set: Keys<K> { @is_removal_of(old self, keys, set.list) }
+  }
+
   if keys.is_empty() { fail :empty_set }
-  @remove_path(ascending(keys))
+  @remove_supersets(keys)
 }
 
-fn SimplexTree.remove_path(edit self, path: [K]) -> Size {
-  proved require is_path(path)
+fn SimplexTree.remove_supersets(edit self, keys: [K]) -> Size {
+  require not keys.is_empty()
 
-  node = @root.find(path) else return 0
-  larger_keys = if path.size == 1 { node.child_keys() } else { [] }
+  claim result == old @size - @size and @budget == old @budget
+  claim every set: Keys<K> { @is_removal_of(old self, keys, set.list) }
+
+  path = ascending(keys)
+  larger_keys = if path.size == 1 and @root.find(path) is some(node) {
+    node.child_keys()
+  } else {
+    []
+  }
+
   removed = @root.remove_supersets(path, @pairs)
   @size -= removed
   proof {
@@ -140,17 +222,36 @@ fn SimplexTree.remove_path(edit self, path: [K]) -> Size {
     @pairs.remove(path[0], path[1])
   }
 
+  prove every set: Keys<K> { @is_removal_of(old self, keys, set.list) } by {
+    trie.pruned_at(old @root, @root, path, path_of(set.list))
+    prove has_all(set.list, keys) == has_all(path_of(set.list), path)
+  }
+
   removed
 }
 
 // Removes every set whose level is above `level`, and returns how many that was.
 pub fn SimplexTree.cut_above(edit self, level: F64) -> ignorable Size fails Refusal {
+  claim if level.is_nan() {
+    fails and identical(self, old self)
+  } else {
+    succeeds and result == old @size - @size
+  }
+
+  claim if succeeds {
+    every set: Keys<K> { @is_cut_of(old self, level, set.list) }
+  }
+
   checked_level = Level.of(level) else fail :nan_level
   size_before = @size
   @root.cut_above(checked_level)
   proof trie.cut_keeps_closed(old @root, @root, checked_level)
   @size = @root.size
   @pairs = @root.pairs()
+  prove every set: Keys<K> { @is_cut_of(old self, level, set.list) } by {
+    trie.cut_at(old @root, @root, checked_level, path_of(set.list))
+  }
+
   size_before - @size
 }
 
@@ -172,7 +273,7 @@ pub fn SimplexTree.merge(edit self, key: K, into: K) -> List<Displaced<K, V>> {
   }
 
   // The old sets go first, so that the new ones have room.
-  _ = @remove_path([key])
+  _ = @remove_supersets([key])
   for set in moving {
     @insert(renamed(set.keys, key, into), set.level) catch _ {
       panic("a merge adds no more sets than it removes")
@@ -265,4 +366,50 @@ fn in_order<K: Key + Ordered + Copy + Owned>(take sets: List<Simplex<K>>) -> Lis
   })
 
   sets
+}
+
+// The claims above are written in terms of these definitions. Each `is_…_of` says what a change
+// does to one set.
+
+// The level and the value of the set that has these keys.
+pub spec fn SimplexTree.stored(self, keys: [K]) -> Slot<V>? {
+  if keys.size == 0 { none } else { @root.at(path_of(keys)) }
+}
+
+pub spec fn SimplexTree.is_insert_of(
+  self,
+  before: SimplexTree<K, V>,
+  keys: [K],
+  level: F64,
+  set: [K],
+) -> Bool {
+  if set.size > 0 and has_all(keys, set) {
+    not level.is_nan() and identical(@stored(set), some(lowered(before.stored(set), level)))
+  } else {
+    identical(@stored(set), before.stored(set))
+  }
+}
+
+pub spec fn SimplexTree.is_removal_of(
+  self,
+  before: SimplexTree<K, V>,
+  keys: [K],
+  set: [K],
+) -> Bool {
+  identical(@stored(set), if has_all(set, keys) { none } else { before.stored(set) })
+}
+
+pub spec fn SimplexTree.is_cut_of(self, before: SimplexTree<K, V>, level: F64, set: [K]) -> Bool {
+  is_above = before.stored(set) is some(slot) and slot.level > level
+  identical(@stored(set), if is_above { none } else { before.stored(set) })
+}
+
+pub spec fn SimplexTree.is_new_value_of(
+  self,
+  before: SimplexTree<K, V>,
+  keys: [K],
+  value: V?,
+  set: [K],
+) -> Bool {
+  identical(@stored(set), revalued(before.stored(set), has_same(set, keys), value))
 }

@@ -302,7 +302,7 @@ pub spec fn is_revalued<K: Key + Ordered + Copy + Owned, V: Owned>(
   }
 }
 
-spec fn revalued<V: Owned>(slot: Slot<V>?, is_changed: Bool, value: V?) -> Slot<V>? {
+pub spec fn revalued<V: Owned>(slot: Slot<V>?, is_changed: Bool, value: V?) -> Slot<V>? {
   if is_changed { Slot { level: (try slot).level, value } } else { slot }
 }
 
