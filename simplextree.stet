@@ -33,6 +33,9 @@ pub type SimplexTree<K: Key + Ordered + Copy + Owned, V: Owned> {
   // Every nonempty subset of a stored set is stored, at a level no higher.
   claim @root.is_closed()
   claim @root.is_indexed(@pairs)
+  claim @size == @root.size
+  claim @size <= @budget
+  claim every method { @budget == old @budget }
 
 // A value that lost its place in a merge, because the set at `keys` already had one.
 pub data Displaced<K: Key + Ordered + Copy + Owned, V: Owned> { keys: List<K>, value: V }
@@ -83,7 +86,15 @@ pub fn SimplexTree.has(self, keys: [K]) -> Bool {
 // Stores a set and its missing subsets at `level`, and returns how many sets that added. Any of
 // them that's already stored keeps the lower of its own level and this one.
 pub fn SimplexTree.insert(edit self, keys: [K], level: F64) -> ignorable Size fails Refusal {
-  claim if fails { identical(self, old self) }
+  spec needed = (old @root).missing(path_of(keys))
+
+  claim fails == (keys.size == 0 or level.is_nan() or old @size + needed > old @budget)
+  claim if fails {
+    identical(self, old self)
+  } else {
+    result == needed and @size == old @size + result
+  }
+
   claim if succeeds {
     every set: Keys<K> { @is_insert_of(old self, keys, level, set.list) }
   }

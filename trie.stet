@@ -45,9 +45,16 @@ pub fn Node.child_keys(self) -> List<K> { @children.keys() }
 // Counts the subsets of `keys` that aren't stored. Returns none if no Size could hold the count.
 // It only visits nodes that exist, so a huge set takes no longer to refuse than a small one.
 pub fn Node.count_missing(self, keys: [K]) -> Size? {
-  if @find(keys) is not none { return 0 }
+  proved require @is_closed() and is_path(keys)
+  claim if result is some(count) { count == @missing(keys) } else { @missing(keys) > 1 << 56 }
+
+  if @find(keys) is not none {
+    proof none_missing(self, keys)
+    return 0
+  }
 
   rest = keys[1..]
+  proof if @children.get(keys[0]) is some(child) { children_are_closed(self, keys[0], child) }
   with_first = match @children.get(keys[0]) {
     some(child) => try child.count_missing(rest)
     none => if rest.size <= 56 { 1 << rest.size } else { return none }
@@ -60,6 +67,7 @@ pub fn Node.count_missing(self, keys: [K]) -> Size? {
 pub fn Node.add_subsets(edit self, keys: [K], level: Level) {
   proved require @is_closed() and is_path(keys)
   claim is_inserted(old self, self, keys, level)
+  claim @size == old @size + (old self).missing(keys)
   claim every key: K {
     keys.has(key) or identical(@children.get(key), (old @children).get(key))
   }
@@ -67,6 +75,7 @@ pub fn Node.add_subsets(edit self, keys: [K], level: Level) {
   // A set that's low enough already has subsets that are too.
   if keys.is_empty() or (@find(keys) is some(node) and node.level <= level) {
     proof already_inserted(self, keys, level)
+    proof none_missing(self, keys)
     return
   }
 
@@ -83,6 +92,7 @@ pub fn Node.add_subsets(edit self, keys: [K], level: Level) {
   if level < child.level { child.level = level }
   spec lowered_child = child
   proof children_are_closed(old self, keys[0], child)
+  proof missing_under_child(old self, keys[0], child, rest)
   child.add_subsets(rest, level)
   @size += child.size - size_before
   proof insert_step(old self, middle, lowered_child, self, keys, level)
@@ -163,6 +173,7 @@ pub fn Node.cut_above(edit self, level: Level) {
   decreases @size
   claim terminates
   claim is_cut(old self, self, level)
+  claim @size <= old @size
 
   @children.retain((_, child) => child.level <= level)
   for _, edit child in @children { child.cut_above(level) }
@@ -337,6 +348,16 @@ pub spec fn is_inserted<K: Key + Ordered + Copy + Owned, V: Owned>(
       },
     )
   }
+}
+
+// How many nonempty subsets of `keys` aren't stored.
+pub spec fn Node.missing(self, keys: [K]) -> Int {
+  claim result >= 0
+
+  first = keys.first() else return 0
+  rest = keys[1..]
+  @missing(rest)
+    + if @children.get(first) is some(child) { child.missing(rest) } else { 1 << rest.size }
 }
 
 pub spec fn is_pruned<K: Key + Ordered + Copy + Owned, V: Owned>(

@@ -180,6 +180,34 @@ proof fn insert_step<K: Key + Ordered + Copy + Owned, V: Owned>(
   unfold is_inserted(before, after, keys, level)
 }
 
+proof fn none_missing<K: Key + Ordered + Copy + Owned, V: Owned>(node: Node<K, V>, keys: [K]) {
+  require node.is_closed(), node.at(keys) is not none
+  decreases keys.size
+  claim node.missing(keys) == 0
+
+  if keys.size > 0 {
+    closed_at(node, keys, keys[1..])
+    prove keys.size == 1 or is_part(keys[1..], keys)
+    none_missing(node, keys[1..])
+    children_are_closed(node, keys[0], node.children[keys[0]])
+    none_missing(node.children[keys[0]], keys[1..])
+  }
+}
+
+proof fn missing_under_child<K: Key + Ordered + Copy + Owned, V: Owned>(
+  node: Node<K, V>,
+  key: K,
+  child: Node<K, V>,
+  keys: [K],
+) {
+  require stands_for_child(child, node, key)
+  decreases keys.size
+  claim child.missing(keys)
+    == if node.children.get(key) is some(real) { real.missing(keys) } else { (1 << keys.size) - 1 }
+
+  if keys.size > 0 { missing_under_child(node, key, child, keys[1..]) }
+}
+
 // Applies `is_pruned` to one path.
 pub proof fn pruned_at<K: Key + Ordered + Copy + Owned, V: Owned>(
   before: Node<K, V>,
