@@ -12,7 +12,7 @@ part proofs/simplextree
 
 import ./pairs { Pairs }
 import ./paths { Keys, ascending, has_all, has_same, is_path, path_of }
-import ./trie { Node, lowered, revalued }
+import ./trie { Node, lowered, revalued, times }
 
 pub type Level = trie.Level
 
@@ -313,6 +313,10 @@ fn SimplexTree.place_values(
 
 // Lists every stored set.
 pub fn SimplexTree.sets(self) -> List<Simplex<K>> {
+  claim every set: Simplex<K> { times(result, set) == Int(@holds(set)) }
+  claim result.size == @size
+
+  proof held_by_root(self)
   var found = List<Simplex<K>>()
   @root.list_all([], edit found)
   in_order(found)
@@ -321,6 +325,11 @@ pub fn SimplexTree.sets(self) -> List<Simplex<K>> {
 // Lists the stored sets that have no keys but these. That includes the set itself if it's stored,
 // but it doesn't have to be.
 pub fn SimplexTree.subsets(self, keys: [K]) -> List<Simplex<K>> {
+  claim every set: Simplex<K> {
+    times(result, set) == Int(@holds(set) and has_all(keys, set.keys))
+  }
+
+  proof held_by_root(self)
   var found = List<Simplex<K>>()
   @root.list_subsets(Set.of(keys), [], edit found)
   in_order(found)
@@ -328,6 +337,11 @@ pub fn SimplexTree.subsets(self, keys: [K]) -> List<Simplex<K>> {
 
 // Lists the stored sets that have all of these keys, which includes the set itself.
 pub fn SimplexTree.supersets(self, keys: [K]) -> List<Simplex<K>> {
+  claim every set: Simplex<K> {
+    times(result, set) == Int(@holds(set) and has_all(set.keys, keys))
+  }
+
+  proof held_by_root(self)
   var found = List<Simplex<K>>()
   @root.list_supersets(ascending(keys), @pairs, [], edit found)
   in_order(found)
@@ -370,6 +384,9 @@ fn renamed<K: Key + Ordered + Copy + Owned>(keys: [K], key: K, into: K) -> List<
 }
 
 fn in_order<K: Key + Ordered + Copy + Owned>(take sets: List<Simplex<K>>) -> List<Simplex<K>> {
+  claim every set: Simplex<K> { times(result, set) == times(old sets, set) }
+  claim result.size == (old sets).size
+
   sets.sort_with((a, b) => {
     if a.level != b.level { return a.level < b.level }
     if a.keys.size != b.keys.size { return a.keys.size < b.keys.size }
@@ -385,6 +402,11 @@ fn in_order<K: Key + Ordered + Copy + Owned>(take sets: List<Simplex<K>>) -> Lis
 // The level and the value of the set that has these keys.
 pub spec fn SimplexTree.stored(self, keys: [K]) -> Slot<V>? {
   if keys.size == 0 { none } else { @root.at(path_of(keys)) }
+}
+
+// Whether a listed set has its keys in ascending order, and is stored at the level that it gives.
+pub spec fn SimplexTree.holds(self, set: Simplex<K>) -> Bool {
+  is_path(set.keys) and @stored(set.keys) is some(slot) and identical(F64(slot.level), set.level)
 }
 
 pub spec fn SimplexTree.is_insert_of(

@@ -221,22 +221,56 @@ pub fn Node.pairs(self) -> Pairs<K> {
 
 // Lists this node and all that are under it.
 pub fn Node.list_all(self, path: [K], edit out: List<Simplex<K>>) {
-  for key, child in @children { child.list_all(path + [key], edit out) }
-  if not path.is_empty() { out.push(Simplex { keys: path, level: @level }) }
+  claim every set: Simplex<K> {
+    times(out, set) == times(old out, set) + Int(@holds(path, set))
+  }
+
+  claim out.size == old out.size + @size + Int(path.size > 0)
+
+  for key, child in @children {
+    invariant every set: Simplex<K> {
+      times(out, set)
+        == times(old out, set) + Int(
+          @holds(path, set) and set.keys.size > path.size and not _rest.has(set.keys[path.size])
+        )
+    }
+
+    invariant out.size + _rest.entry_list().sum(entry => 1 + entry.value.size)
+      == old out.size + @size
+
+    proof held_by_child(self, path, key)
+    child.list_all(path + [key], edit out)
+  }
+
+  @list_self(path, edit out)
 }
 
 // Lists the nodes that have no children.
 pub fn Node.list_leaves(self, path: [K], edit out: List<Simplex<K>>) {
   for key, child in @children { child.list_leaves(path + [key], edit out) }
-  if @children.is_empty() and not path.is_empty() {
-    out.push(Simplex { keys: path, level: @level })
-  }
+  if @children.is_empty() { @list_self(path, edit out) }
 }
 
 // Lists this node, and those under it that can be reached by `keys` alone.
 pub fn Node.list_subsets(self, keys: Set<K>, path: [K], edit out: List<Simplex<K>>) {
-  for key in @children_among(keys) { @children[key].list_subsets(keys, path + [key], edit out) }
-  if not path.is_empty() { out.push(Simplex { keys: path, level: @level }) }
+  claim every set: Simplex<K> {
+    times(out, set) == times(old out, set) + Int(@holds_subset(path, set, keys))
+  }
+
+  branches = @children_among(keys)
+  for at, key in branches {
+    invariant every set: Simplex<K> {
+      times(out, set)
+        == times(old out, set)
+          + Int(@holds_subset(path, set, keys) and goes_through(set, path, branches[..at]))
+    }
+
+    prove not branches[..at].has(key)
+    proof held_by_child(self, path, key)
+    @children[key].list_subsets(keys, path + [key], edit out)
+  }
+
+  @list_self(path, edit out)
 }
 
 // Lists the nodes under this one whose paths from here have all of `keys`.
@@ -247,17 +281,51 @@ pub fn Node.list_supersets(
   path: [K],
   edit out: List<Simplex<K>>,
 ) {
+  proved require @is_closed() and @is_indexed(pairs) and is_path(keys)
+  claim every set: Simplex<K> {
+    times(out, set) == times(old out, set) + Int(@holds_superset(path, set, keys))
+  }
+
   if keys.is_empty() { return @list_all(path, edit out) }
 
   // A set that isn't stored has no stored supersets.
-  if @find(keys) is none { return }
+  if @find(keys) is none {
+    prove every set: Simplex<K> { not @holds_superset(path, set, keys) } by {
+      closed_at(self, set.keys[path.size..], keys)
+    }
+
+    return
+  }
 
   first = keys[0]
-  for key in @children_before(first, pairs) {
+  branches = @children_before(first, pairs)
+  for at, key in branches {
+    invariant every set: Simplex<K> {
+      times(out, set)
+        == times(old out, set)
+          + Int(@holds_superset(path, set, keys) and goes_through(set, path, branches[..at]))
+    }
+
+    prove not branches[..at].has(key)
+    proof child_is_sound(self, key, pairs)
+    proof superset_held_by_child(self, pairs, keys, path, key)
     @children[key].list_supersets(keys, pairs, path + [key], edit out)
   }
 
+  prove not branches.has(first)
+  proof child_is_sound(self, first, pairs)
+  proof superset_held_by_child(self, pairs, keys, path, first)
   @children[first].list_supersets(keys[1..], pairs, path + [first], edit out)
+}
+
+fn Node.list_self(self, path: [K], edit out: List<Simplex<K>>) {
+  claim every set: Simplex<K> {
+    times(out, set) == times(old out, set) + Int(@holds(path, set) and set.keys.size == path.size)
+  }
+
+  claim out.size == old out.size + Int(path.size > 0)
+
+  if not path.is_empty() { out.push(Simplex { keys: path, level: @level }) }
 }
 
 // Returns the keys of the children that may have `key` somewhere under them.
@@ -410,6 +478,36 @@ pub spec fn is_cut<K: Key + Ordered + Copy + Owned, V: Owned>(
       if before.is_low(path.list, level) { before.at(path.list) } else { none },
     )
   }
+}
+
+// How many times a list has a set, at its level.
+pub spec fn times<K: Key + Ordered + Copy + Owned>(sets: [Simplex<K>], set: Simplex<K>) -> Int {
+  sets.count(each => identical(each, set))
+}
+
+// Whether the set is at this node or under it, if `path` is the way to this node.
+pub spec fn Node.holds(self, path: [K], set: Simplex<K>) -> Bool {
+  set.keys.size > 0
+    and path.is_prefix_of(set.keys)
+    and @at(set.keys[path.size..]) is some(slot)
+    and identical(F64(slot.level), set.level)
+}
+
+pub spec fn Node.holds_subset(self, path: [K], set: Simplex<K>, keys: Set<K>) -> Bool {
+  @holds(path, set) and every at in path.size..set.keys.size { keys.has(set.keys[at]) }
+}
+
+pub spec fn Node.holds_superset(self, path: [K], set: Simplex<K>, keys: [K]) -> Bool {
+  @holds(path, set) and has_all(set.keys[path.size..], keys)
+}
+
+// Whether the set's next key after `path` is one of `branches`.
+spec fn goes_through<K: Key + Ordered + Copy + Owned>(
+  set: Simplex<K>,
+  path: [K],
+  branches: [K],
+) -> Bool {
+  set.keys.size > path.size and branches.has(set.keys[path.size])
 }
 
 spec fn total_size<K: Key + Ordered + Copy + Owned, V: Owned>(children: Map<K, Node<K, V>>) -> Int {

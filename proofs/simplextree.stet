@@ -16,3 +16,10 @@ pub proof fn subsets_are_stored<K: Key + Ordered + Copy + Owned, V: Owned>(
 
   trie.closed_at(tree.root, path_of(set), path_of(subset))
 }
+
+proof fn held_by_root<K: Key + Ordered + Copy + Owned, V: Owned>(tree: SimplexTree<K, V>) {
+  claim every set: Simplex<K> { tree.root.holds([], set) == tree.holds(set) } by {
+    trie.closed_at(tree.root, set.keys, [])
+    if is_path(set.keys) { paths.same_path(set.keys, path_of(set.keys)) }
+  }
+}

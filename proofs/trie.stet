@@ -533,3 +533,65 @@ pub proof fn pairs_after_new_value<K: Key + Ordered + Copy + Owned, V: Owned>(
     prove (after.at(Keys<K> { list: [low, high] }.list) is none) == (before.at([low, high]) is none)
   }
 }
+
+// A child holds those of its parent's sets that go through it.
+proof fn held_by_child<K: Key + Ordered + Copy + Owned, V: Owned>(
+  node: Node<K, V>,
+  path: [K],
+  key: K,
+) {
+  require node.children.has(key)
+  claim every set: Simplex<K> {
+    node.children[key].holds(path + [key], set)
+      == (node.holds(path, set) and set.keys.size > path.size and set.keys[path.size] == key)
+  } by {
+    if set.keys.size > path.size {
+      prove set.keys[..path.size + 1] == set.keys[..path.size] + [set.keys[path.size]]
+      prove (path + [key]).is_prefix_of(set.keys)
+        == (path.is_prefix_of(set.keys) and set.keys[path.size] == key)
+      prove set.keys[path.size..][1..] == set.keys[path.size + 1..]
+    }
+  }
+}
+
+proof fn superset_held_by_child<K: Key + Ordered + Copy + Owned, V: Owned>(
+  node: Node<K, V>,
+  pairs: Pairs<K>,
+  keys: [K],
+  path: [K],
+  key: K,
+) {
+  require node.is_closed(),
+    node.is_indexed(pairs),
+    is_path(keys),
+    keys.size > 0,
+    node.children.has(key)
+  require key == keys[0] or pairs.has(key, keys[0])
+  claim every set: Simplex<K> {
+    node.children[key].holds_superset(
+      path + [key],
+      set,
+      if key == keys[0] { keys[1..] } else { keys },
+    )
+      == (node.holds_superset(path, set, keys)
+        and set.keys.size > path.size
+        and set.keys[path.size] == key)
+  } by {
+    held_by_child(node, path, key)
+    if set.keys.size > path.size {
+      split_superset(node, pairs, keys, set.keys[path.size..])
+      prove set.keys[path.size..][1..] == set.keys[path.size + 1..]
+    }
+  }
+
+  claim every set: Simplex<K> {
+    if node.holds_superset(path, set, keys) {
+      set.keys.size > path.size
+        and node.children.has(set.keys[path.size])
+        and (set.keys[path.size] == keys[0] or pairs.has(set.keys[path.size], keys[0]))
+    }
+  } by {
+    prove set.keys[path.size..].has(keys[0])
+    split_superset(node, pairs, keys, set.keys[path.size..])
+  }
+}
