@@ -35,9 +35,11 @@ pub spec fn path_of<K: Exact + Ordered>(keys: [K]) -> List<K> {
 
   claim is_path(result) and has_same(result, keys)
   claim (result.size == 0) == (keys.size == 0)
+  claim result.size <= keys.size
 
   first = keys.first() else return []
   rest = path_of(keys[1..])
+  prove rest.count(key => key < first) + rest.count(key => first < key) <= rest.size
   rest.filter(key => key < first) + [first] + rest.filter(key => first < key)
 }
 
@@ -47,4 +49,25 @@ pub proof fn same_path<K: Exact + Ordered>(a: [K], b: [K]) {
   claim (a == b) == has_same(a, b)
 
   if has_same(a, b) { same_members_sorted(a, b, (x, y) => x < y) }
+}
+
+pub spec fn replaced<K: Exact + Equal>(keys: [K], gone: K, new: K) -> List<K> {
+  opaque
+
+  claim result.size == keys.size
+  claim every i in 0..keys.size {
+    result[i] == if keys[i] == gone { new } else { keys[i] }
+  }
+
+  keys.map(key => if key == gone { new } else { key })
+}
+
+pub proof fn replaced_members<K: Exact + Equal>(keys: [K], gone: K, new: K) {
+  claim every key in replaced(keys, gone, new) {
+    (key == new and keys.has(gone)) or (key != gone and keys.has(key))
+  }
+
+  claim every key in keys {
+    replaced(keys, gone, new).has(if key == gone { new } else { key })
+  }
 }

@@ -11,7 +11,7 @@ pub module
 part proofs/simplextree
 
 import ./pairs { Pairs }
-import ./paths { Keys, ascending, has_all, has_same, is_path, path_of }
+import ./paths { Keys, ascending, has_all, has_same, is_path, path_of, replaced }
 import ./trie { Node, lowered, revalued, times }
 
 pub type Level = trie.Level
@@ -272,26 +272,88 @@ pub fn SimplexTree.cut_above(edit self, level: F64) -> ignorable Size fails Refu
 // them has, in this order: the set with only `into`, the set with only `key`, the set with both.
 // The other values are returned. A merge never makes the tree larger, so it can't be refused.
 pub fn SimplexTree.merge(edit self, key: K, into: K) -> List<Displaced<K, V>> {
+  claim if key == into {
+    identical(self, old self)
+  } else {
+    every set: List<K> {
+      every level: F64 { @is_merge_of(old self, key, into, set, level) }
+    }
+  }
+
   if key == into { return [] }
 
   // A set is listed before its supersets, which gives the values their order.
   moving = @supersets([key])
-  var values = List<Displaced<K, V>>()
-  for set in moving {
-    if @take_value(set.keys) is some(value) {
-      values.push(Displaced { keys: renamed(set.keys, key, into), value })
-    }
-  }
+  values = @take_values(moving, key, into)
+  spec emptied = self
 
   // The old sets go first, so that the new ones have room.
   _ = @remove_supersets([key])
-  for set in moving {
+  spec pruned = self
+  @insert_renamed(moving, key, into)
+  spec filled = self
+  left_over = @place_values(values)
+
+  prove every set: List<K> {
+    every level: F64 { @is_merge_of(old self, key, into, set, level) }
+  } by {
+    each = Keys<K> { list: set }
+    prove emptied.is_formed(each.list, level) == (old self).is_formed(each.list, level)
+    prove pruned.is_removal_of(emptied, [key], each.list)
+    prove has_all(set, [key]) == set.has(key)
+    prove filled.is_formed(each.list, level)
+      == (pruned.is_formed(each.list, level) or is_brought(moving, key, into, each.list, level))
+    prove @is_formed(each.list, level) == filled.is_formed(each.list, level)
+    brought_was_formed(old self, moving, key, into, set, level)
+    formed_is_brought(old self, moving, key, into, set, level)
+  }
+
+  left_over
+}
+
+// Takes the values off these sets, and pairs each with the set that it's bound for.
+fn SimplexTree.take_values(
+  edit self,
+  sets: [Simplex<K>],
+  key: K,
+  into: K,
+) -> List<Displaced<K, V>> {
+  claim @has_levels_of(old self)
+
+  var values = List<Displaced<K, V>>()
+  for set in sets {
+    invariant @has_levels_of(old self) and @budget == old @budget
+
+    if @take_value(set.keys) is some(value) {
+      values.push(Displaced { keys: ascending(renamed(set.keys, key, into)), value })
+    }
+  }
+
+  values
+}
+
+fn SimplexTree.insert_renamed(edit self, sets: [Simplex<K>], key: K, into: K) {
+  claim every each: Keys<K> {
+    every level: F64 {
+      @is_formed(each.list, level)
+        == ((old self).is_formed(each.list, level) or is_brought(sets, key, into, each.list, level))
+    }
+  }
+
+  for at, set in sets {
+    invariant @budget == old @budget
+    invariant every each: Keys<K> {
+      every level: F64 {
+        @is_formed(each.list, level)
+          == ((old self).is_formed(each.list, level)
+            or is_brought(sets[..at], key, into, each.list, level))
+      }
+    }
+
     @insert(renamed(set.keys, key, into), set.level) catch _ {
       panic("a merge adds no more sets than it removes")
     }
   }
-
-  @place_values(values)
 }
 
 // Puts each value on its set, which has to be stored. Returns those whose sets had one already.
@@ -299,8 +361,12 @@ fn SimplexTree.place_values(
   edit self,
   take values: List<Displaced<K, V>>,
 ) -> List<Displaced<K, V>> {
+  claim @has_levels_of(old self)
+
   var left_over = List<Displaced<K, V>>()
   for each in take values {
+    invariant @has_levels_of(old self) and @budget == old @budget
+
     if @value(each.keys) is none {
       _ = @replace_value(each.keys, take each.value)
     } else {
@@ -380,7 +446,9 @@ fn SimplexTree.leaves(self) -> List<Simplex<K>> {
 }
 
 fn renamed<K: Key + Ordered + Copy + Owned>(keys: [K], key: K, into: K) -> List<K> {
-  ascending(keys.map(each => if each == key { into } else { each }))
+  claim result == replaced(keys, key, into)
+
+  keys.map(each => if each == key { into } else { each })
 }
 
 fn in_order<K: Key + Ordered + Copy + Owned>(take sets: List<Simplex<K>>) -> List<Simplex<K>> {
@@ -445,4 +513,21 @@ pub spec fn SimplexTree.is_new_value_of(
   set: [K],
 ) -> Bool {
   identical(@stored(set), revalued(before.stored(set), has_same(set, keys), value))
+}
+
+// Whether a set is stored at or below a level. Knowing that for each level tells its own.
+pub spec fn SimplexTree.is_formed(self, keys: [K], level: F64) -> Bool {
+  @stored(keys) is some(slot) and slot.level <= level
+}
+
+pub spec fn SimplexTree.is_merge_of(
+  self,
+  before: SimplexTree<K, V>,
+  key: K,
+  into: K,
+  set: [K],
+  level: F64,
+) -> Bool {
+  was_formed = before.is_formed(set, level) or before.is_formed(replaced(set, into, key), level)
+  @is_formed(set, level) == (was_formed and not set.has(key))
 }
