@@ -42,16 +42,6 @@ pub fn Pairs.add_all(edit self, keys: [K]) {
   }
 
   for at, high in keys {
-    invariant every a: K {
-      every b: K {
-        if (old self).has(a, b) { @has(a, b) }
-      }
-    }
-
-    invariant every j in 0..at {
-      every i in 0..j { @has(keys[i], keys[j]) }
-    }
-
     for done, low in keys[..at] {
       invariant every a: K {
         every b: K {

@@ -61,7 +61,6 @@ pub fn SimplexTree.new(budget: Size) -> SimplexTree<K, V> {
   claim every set: Keys<K> { result.stored(set.list) is none }
 
   root = Node<K, V>.new(-F64.infinity())
-  proof trie.empty_is_closed(root)
   SimplexTree { budget, size: 0, root, pairs: Pairs.new() }
 }
 
@@ -224,17 +223,12 @@ fn SimplexTree.remove_supersets(edit self, keys: [K]) -> Size {
 
   if path.size == 1 {
     @pairs.remove_below(path[0])
-    for high in larger_keys {
-      invariant @root.is_indexed(@pairs)
-
-      @pairs.remove(path[0], high)
-    }
+    for high in larger_keys { @pairs.remove(path[0], high) }
   } else if path.size == 2 {
     @pairs.remove(path[0], path[1])
   }
 
   prove every set: Keys<K> { @is_removal_of(old self, keys, set.list) } by {
-    trie.pruned_at(old @root, @root, path, path_of(set.list))
     prove has_all(set.list, keys) == has_all(path_of(set.list), path)
   }
 
@@ -256,7 +250,6 @@ pub fn SimplexTree.cut_above(edit self, level: F64) -> ignorable Size fails Refu
   checked_level = Level.of(level) else fail :nan_level
   size_before = @size
   @root.cut_above(checked_level)
-  proof trie.cut_keeps_closed(old @root, @root, checked_level)
   @size = @root.size
   @pairs = @root.pairs()
   prove every set: Keys<K> { @is_cut_of(old self, level, set.list) } by {
@@ -285,25 +278,15 @@ pub fn SimplexTree.merge(edit self, key: K, into: K) -> List<Displaced<K, V>> {
   // A set is listed before its supersets, which gives the values their order.
   moving = @supersets([key])
   values = @take_values(moving, key, into)
-  spec emptied = self
 
   // The old sets go first, so that the new ones have room.
   _ = @remove_supersets([key])
-  spec pruned = self
   @insert_renamed(moving, key, into)
-  spec filled = self
   left_over = @place_values(values)
 
   prove every set: List<K> {
     every level: F64 { @is_merge_of(old self, key, into, set, level) }
   } by {
-    each = Keys<K> { list: set }
-    prove emptied.is_formed(each.list, level) == (old self).is_formed(each.list, level)
-    prove pruned.is_removal_of(emptied, [key], each.list)
-    prove has_all(set, [key]) == set.has(key)
-    prove filled.is_formed(each.list, level)
-      == (pruned.is_formed(each.list, level) or is_brought(moving, key, into, each.list, level))
-    prove @is_formed(each.list, level) == filled.is_formed(each.list, level)
     brought_was_formed(old self, moving, key, into, set, level)
     formed_is_brought(old self, moving, key, into, set, level)
   }
@@ -341,7 +324,6 @@ fn SimplexTree.insert_renamed(edit self, sets: [Simplex<K>], key: K, into: K) {
   }
 
   for at, set in sets {
-    invariant @budget == old @budget
     invariant every each: Keys<K> {
       every level: F64 {
         @is_formed(each.list, level)

@@ -74,7 +74,6 @@ pub fn Node.add_subsets(edit self, keys: [K], level: Level) {
 
   // A set that's low enough already has subsets that are too.
   if keys.is_empty() or (@find(keys) is some(node) and node.level <= level) {
-    proof already_inserted(self, keys, level)
     proof none_missing(self, keys)
     return
   }
@@ -105,21 +104,7 @@ pub fn Node.replace_value(edit self, path: [K], take value: V?) -> V? {
   claim @size == old @size
 
   if path.is_empty() { return replace(edit @value, value) }
-  replaced = @children[path[0]].replace_value(path[1..], value)
-  prove every other: Keys<K> {
-    identical(@at(other.list), revalued((old self).at(other.list), other.list == path, old value))
-  } by {
-    if other.list.size > 0 and other.list[0] == path[0] {
-      tail = Keys<K> { list: other.list[1..] }
-      prove (tail.list == path[1..]) == (other.list == path)
-      prove identical(
-        @children[path[0]].at(tail.list),
-        revalued((old @children)[path[0]].at(tail.list), tail.list == path[1..], old value),
-      )
-    }
-  }
-
-  replaced
+  @children[path[0]].replace_value(path[1..], value)
 }
 
 // Removes the nodes whose paths from here have all of `keys`, and returns how many there were.
@@ -196,20 +181,12 @@ pub fn Node.pairs(self) -> Pairs<K> {
       }
     }
 
-    spec earlier = pairs
     for high, _ in child.children {
-      invariant every a: K {
-        every b: K {
-          if earlier.has(a, b) { pairs.has(a, b) }
-        }
-      }
-
       invariant every b: K {
         if child.children.has(b) and not _rest.has(b) { pairs.has(low, b) }
       }
 
       proof closed_at(self, [low, high], [])
-      proof pair_at(self, low, high)
       pairs.add(low, high)
     }
   }
@@ -238,7 +215,6 @@ pub fn Node.list_all(self, path: [K], edit out: List<Simplex<K>>) {
     invariant out.size + _rest.entry_list().sum(entry => 1 + entry.value.size)
       == old out.size + @size
 
-    proof held_by_child(self, path, key)
     child.list_all(path + [key], edit out)
   }
 

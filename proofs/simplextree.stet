@@ -19,7 +19,6 @@ pub proof fn subsets_are_stored<K: Key + Ordered + Copy + Owned, V: Owned>(
 
 proof fn held_by_root<K: Key + Ordered + Copy + Owned, V: Owned>(tree: SimplexTree<K, V>) {
   claim every set: Simplex<K> { tree.root.holds([], set) == tree.holds(set) } by {
-    trie.closed_at(tree.root, set.keys, [])
     if is_path(set.keys) { paths.same_path(set.keys, path_of(set.keys)) }
   }
 }
@@ -69,11 +68,7 @@ proof fn brought_was_formed<K: Key + Ordered + Copy + Owned, V: Owned>(
       not set.has(key) and tree.is_formed(replaced(set, into, key), level)
     }
   } by {
-    prove times(moving, source) > 0
-    prove tree.holds(source) and source.keys.has(key)
     paths.replaced_members(source.keys, key, into)
-    paths.replaced_members(set, into, key)
-    prove has_all(source.keys, replaced(set, into, key))
     subsets_are_stored(tree, source.keys, replaced(set, into, key))
   }
 }
@@ -92,15 +87,10 @@ proof fn formed_is_brought<K: Key + Ordered + Copy + Owned, V: Owned>(
   }
 
   keys = replaced(set, into, key)
-  paths.replaced_members(set, into, key)
-  if not set.has(into) {
-    prove keys == set
-  } else if not set.has(key) and tree.stored(keys) is some(slot) {
+  if set.has(into) and not set.has(key) and tree.stored(keys) is some(slot) {
     source = Simplex<K> { keys: path_of(keys), level: slot.level }
     paths.same_path(source.keys, path_of(source.keys))
     prove tree.holds(source) and has_all(source.keys, [key])
-    prove times(moving, source) == 1
-    prove any each in moving { identical(each, source) }
     paths.replaced_members(source.keys, key, into)
     prove has_all(replaced(source.keys, key, into), set)
   }
