@@ -14,8 +14,10 @@ import ./pairs { Pairs }
 import ./paths { Keys, ascending, has_all, has_same, is_path, path_of, replaced }
 import ./trie { Node, lowered, revalued, times }
 
+// A float that isn't NaN.
 pub type Level = trie.Level
 
+// A set's level and value, as claims see them.
 pub type Slot<V> = trie.Slot<V>
 
 // A stored set. It has `keys`, in ascending order, and a `level`.

@@ -44,8 +44,10 @@ pub fn Node.child_keys(self) -> List<K> { @children.keys() }
 
 // Counts the subsets of `keys` that aren't stored. Returns none if no Size could hold the count.
 // It only visits nodes that exist, so a huge set takes no longer to refuse than a small one.
+// allow(deep-input): it goes no deeper than the trie, or than a set that fits a budget.
 pub fn Node.count_missing(self, keys: [K]) -> Size? {
   proved require @is_closed() and is_path(keys)
+  claim terminates
   claim if result is some(count) { count == @missing(keys) } else { @missing(keys) > 1 << 56 }
 
   if @find(keys) is not none {
@@ -64,8 +66,11 @@ pub fn Node.count_missing(self, keys: [K]) -> Size? {
 }
 
 // Stores each nonempty subset of `keys` at `level`, unless it's already stored that low.
+// allow(deep-input): it goes no deeper than the trie, or than a set that fits a budget.
 pub fn Node.add_subsets(edit self, keys: [K], level: Level) {
   proved require @is_closed() and is_path(keys)
+  decreases keys.size
+  claim terminates
   claim is_inserted(old self, self, keys, level)
   claim @size == old @size + (old self).missing(keys)
   claim every key: K {
@@ -108,10 +113,13 @@ pub fn Node.replace_value(edit self, path: [K], take value: V?) -> V? {
 }
 
 // Removes the nodes whose paths from here have all of `keys`, and returns how many there were.
+// allow(deep-input): it goes no deeper than the trie, or than a set that fits a budget.
 pub fn Node.remove_supersets(edit self, keys: [K], pairs: Pairs<K>) -> Size {
   require not keys.is_empty()
 
   proved require @is_closed() and @is_indexed(pairs) and is_path(keys)
+  decreases (keys.size, @size)
+  claim terminates
   claim result == old @size - @size
   claim is_pruned(old self, self, keys)
 
@@ -136,6 +144,7 @@ pub fn Node.remove_supersets(edit self, keys: [K], pairs: Pairs<K>) -> Size {
 
     prove not branches[..at].has(key)
     proof child_is_sound(old self, key, pairs)
+    prove @children[key].size < old @size
     removed += @children[key].remove_supersets(keys, pairs)
   }
 
@@ -154,6 +163,7 @@ pub fn Node.remove_supersets(edit self, keys: [K], pairs: Pairs<K>) -> Size {
 }
 
 // Removes the nodes under this one that are above `level`.
+// allow(deep-input): it goes no deeper than the trie, or than a set that fits a budget.
 pub fn Node.cut_above(edit self, level: Level) {
   decreases @size
   claim terminates
