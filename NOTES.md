@@ -13,3 +13,12 @@
 5. Cutting at a level removes exactly the sets above it.
 6. Merging two keys loses no group and invents none: each set lives on under the kept key, at the lowest level of the sets that became it.
 7. A listing has every set that was asked for, once, and no other.
+
+## Other rules
+- The empty set is never stored. Inserting or removing it is refused, and its supersets are all the sets.
+- A level may be negative or infinite. Zero and negative zero are the same level.
+- A set that's exactly at a cut's level stays.
+- Removing a set that isn't stored does nothing. So does merging a key that isn't stored, or a key into itself.
+- Merging into a key that isn't stored renames the first key.
+- Of the sets that a merge makes the same, the value that stays is the first of these: the one on the set with only the kept key, with only the merged key, or with both.
+- A value belongs to one set. Subsets that an insertion adds have none, and a removal or a cut drops the values of the sets that it takes.
