@@ -52,7 +52,7 @@ A call that's refused fails with a `Refusal`, and changes nothing. `insert` can 
 A set of n keys has 2^n - 1 nonempty subsets, and each counts toward the budget, so choose one that your memory can hold. Ten million sets of up to four Int keys took 3 seconds to insert, and 1.3 GB. `sets`, `maximal`, `largest` and `cut_above` visit the whole tree. The other calls only visit the sets around their keys.
 
 ## What's proved
-These hold for every call that returns. The proofs are checked with Int keys, and with Text keys for the calls that the demo makes.
+These hold for every call that returns. The proofs are checked with Int keys, and most of them with text, tuples, lists and records too (proved.stet).
 - Every nonempty subset of a stored set is stored, at a level no higher.
 - An insertion adds or lowers the set and its subsets, and changes no other level and no value.
 - A removal takes exactly the set and its supersets, and a cut takes exactly the sets above its level. The other sets keep their levels and values.

@@ -171,11 +171,23 @@ pub fn Node.cut_above(edit self, level: Level) {
   claim @size <= old @size
 
   @children.retain((_, child) => child.level <= level)
-  for _, edit child in @children { child.cut_above(level) }
+
+  // The prover finds these steps by itself for some types of key, but not for all.
+  prove total_size(@children) <= old @size
+  for _, edit child in @children {
+    invariant total_size(@children) <= old @size
+
+    child.cut_above(level)
+  }
+
+  prove every key: K {
+    is_child_cut((old @children).get(key), @children.get(key), level)
+  }
 
   var kept = 0
   for _, child in @children { kept += 1 + child.size }
   @size = kept
+  proof cut_step(old self, self, level)
 }
 
 // Makes an index of the pairs under this node.

@@ -262,6 +262,50 @@ pub proof fn new_value_keeps_closed<K: Key + Ordered + Copy + Owned, V: Owned>(
   claim after.is_closed()
 }
 
+spec fn is_child_cut<K: Key + Ordered + Copy + Owned, V: Owned>(
+  before: Node<K, V>?,
+  after: Node<K, V>?,
+  level: Level,
+) -> Bool {
+  if before is some(child) and child.level <= level {
+    after is some(kept) and is_cut(child, kept, level)
+  } else {
+    after is none
+  }
+}
+
+proof fn cut_step<K: Key + Ordered + Copy + Owned, V: Owned>(
+  before: Node<K, V>,
+  after: Node<K, V>,
+  level: Level,
+) {
+  require identical(after.slot(), before.slot())
+  require every key: K {
+    is_child_cut(before.children.get(key), after.children.get(key), level)
+  }
+
+  claim is_cut(before, after, level)
+
+  prove every path: Keys<K> {
+    identical(
+      after.at(path.list),
+      if before.is_low(path.list, level) { before.at(path.list) } else { none },
+    )
+  } by {
+    if path.list.size > 0 {
+      prove is_child_cut(before.children.get(path.list[0]), after.children.get(path.list[0]), level)
+      if before.children.get(path.list[0]) is some(child)
+          and after.children.get(path.list[0]) is some(kept) {
+        tail = Keys<K> { list: path.list[1..] }
+        prove identical(
+          kept.at(tail.list),
+          if child.is_low(tail.list, level) { child.at(tail.list) } else { none },
+        )
+      }
+    }
+  }
+}
+
 // In a closed trie, a path's own level decides whether a cut keeps it.
 pub proof fn cut_at<K: Key + Ordered + Copy + Owned, V: Owned>(
   before: Node<K, V>,
