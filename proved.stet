@@ -1,6 +1,5 @@
-// A generic claim is proved once for each type that it's used with, and an importer's release
-// proves some again for its own keys. This uses each call with several kinds of key, so that a
-// proof that only works for Int is found here, and not by an importer.
+// A generic claim is proved once for each type that it's used with. This file uses the tree with
+// several kinds of key, so that the proofs cover those too.
 import ./simplextree { SimplexTree }
 
 pub data Member { team: Text, number: u16 }

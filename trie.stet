@@ -3,6 +3,9 @@
 //
 // A set of n keys brings 2^n - 1 sets with it, so no path is longer than 56 keys, and recursion is
 // always shallow.
+//
+// Many claims here begin with a condition, such as that the trie is closed. As a `proved require`,
+// it would have to be proved again by each importer's release, for their own type of key.
 
 part proofs/trie
 
@@ -46,17 +49,23 @@ pub fn Node.child_keys(self) -> List<K> { @children.keys() }
 // It only visits nodes that exist, so a huge set takes no longer to refuse than a small one.
 // allow(deep-input): it goes no deeper than the trie, or than a set that fits a budget.
 pub fn Node.count_missing(self, keys: [K]) -> Size? {
-  proved require @is_closed() and is_path(keys)
+  spec is_sound = @is_closed() and is_path(keys)
+
   claim terminates
-  claim if result is some(count) { count == @missing(keys) } else { @missing(keys) > 1 << 56 }
+  claim if is_sound {
+    if result is some(count) { count == @missing(keys) } else { @missing(keys) > 1 << 56 }
+  }
 
   if @find(keys) is not none {
-    proof none_missing(self, keys)
+    proof if is_sound { none_missing(self, keys) }
     return 0
   }
 
   rest = keys[1..]
-  proof if @children.get(keys[0]) is some(child) { children_are_closed(self, keys[0], child) }
+  proof if is_sound and @children.get(keys[0]) is some(child) {
+    children_are_closed(self, keys[0], child)
+  }
+
   with_first = match @children.get(keys[0]) {
     some(child) => try child.count_missing(rest)
     none => if rest.size <= 56 { 1 << rest.size } else { return none }
@@ -68,18 +77,19 @@ pub fn Node.count_missing(self, keys: [K]) -> Size? {
 // Stores each nonempty subset of `keys` at `level`, unless it's already stored that low.
 // allow(deep-input): it goes no deeper than the trie, or than a set that fits a budget.
 pub fn Node.add_subsets(edit self, keys: [K], level: Level) {
-  proved require @is_closed() and is_path(keys)
+  spec is_sound = (old self).is_closed() and is_path(keys)
+
   decreases keys.size
   claim terminates
-  claim is_inserted(old self, self, keys, level)
-  claim @size == old @size + (old self).missing(keys)
+  claim if is_sound { is_inserted(old self, self, keys, level) }
+  claim if is_sound { @size == old @size + (old self).missing(keys) }
   claim every key: K {
     keys.has(key) or identical(@children.get(key), (old @children).get(key))
   }
 
   // A set that's low enough already has subsets that are too.
   if keys.is_empty() or (@find(keys) is some(node) and node.level <= level) {
-    proof none_missing(self, keys)
+    proof if is_sound { none_missing(self, keys) }
     return
   }
 
@@ -95,11 +105,13 @@ pub fn Node.add_subsets(edit self, keys: [K], level: Level) {
   size_before = child.size
   if level < child.level { child.level = level }
   spec lowered_child = child
-  proof children_are_closed(old self, keys[0], child)
-  proof missing_under_child(old self, keys[0], child, rest)
+  proof if is_sound { children_are_closed(old self, keys[0], child) }
+  proof if is_sound { missing_under_child(old self, keys[0], child, rest) }
   child.add_subsets(rest, level)
   @size += child.size - size_before
-  proof insert_step(old self, middle, lowered_child, self, keys, level)
+  proof if is_sound {
+    insert_step(old self, middle, lowered_child, self, keys, level)
+  }
 }
 
 // Swaps the value at `path`, which has to be stored, for another.
@@ -115,17 +127,17 @@ pub fn Node.replace_value(edit self, path: [K], take value: V?) -> V? {
 // Removes the nodes whose paths from here have all of `keys`, and returns how many there were.
 // allow(deep-input): it goes no deeper than the trie, or than a set that fits a budget.
 pub fn Node.remove_supersets(edit self, keys: [K], pairs: Pairs<K>) -> Size {
-  require not keys.is_empty()
+  spec is_sound = (old self).is_closed() and (old self).is_indexed(pairs) and is_path(keys)
 
-  proved require @is_closed() and @is_indexed(pairs) and is_path(keys)
+  require not keys.is_empty()
   decreases (keys.size, @size)
   claim terminates
   claim result == old @size - @size
-  claim is_pruned(old self, self, keys)
+  claim if is_sound { is_pruned(old self, self, keys) }
 
   // A set that isn't stored has no stored supersets.
   if @find(keys) is none {
-    proof already_pruned(self, keys)
+    proof if is_sound { already_pruned(self, keys) }
     return 0
   }
 
@@ -136,20 +148,21 @@ pub fn Node.remove_supersets(edit self, keys: [K], pairs: Pairs<K>) -> Size {
     invariant total_size(@children) == @size - removed
     invariant every each: K {
       if branches[..at].has(each) {
-        @children.get(each) is some(child) and is_pruned((old @children)[each], child, keys)
+        @children.get(each) is some(child)
+          and if is_sound { is_pruned((old @children)[each], child, keys) }
       } else {
         identical(@children.get(each), (old @children).get(each))
       }
     }
 
     prove not branches[..at].has(key)
-    proof child_is_sound(old self, key, pairs)
+    proof if is_sound { child_is_sound(old self, key, pairs) }
     prove @children[key].size < old @size
     removed += @children[key].remove_supersets(keys, pairs)
   }
 
   prove not branches.has(first)
-  proof child_is_sound(old self, first, pairs)
+  proof if is_sound { child_is_sound(old self, first, pairs) }
   if keys.size > 1 {
     removed += @children[first].remove_supersets(keys[1..], pairs)
   } else {
@@ -158,7 +171,7 @@ pub fn Node.remove_supersets(edit self, keys: [K], pairs: Pairs<K>) -> Size {
   }
 
   @size -= removed
-  proof prune_step(old self, self, keys, pairs)
+  proof if is_sound { prune_step(old self, self, keys, pairs) }
   removed
 }
 
@@ -192,7 +205,6 @@ pub fn Node.cut_above(edit self, level: Level) {
 
 // Makes an index of the pairs under this node.
 pub fn Node.pairs(self) -> Pairs<K> {
-  proved require @is_closed()
   claim @is_indexed(result)
 
   var pairs = Pairs<K>.new()
@@ -208,7 +220,6 @@ pub fn Node.pairs(self) -> Pairs<K> {
         if child.children.has(b) and not _rest.has(b) { pairs.has(low, b) }
       }
 
-      proof closed_at(self, [low, high], [])
       pairs.add(low, high)
     }
   }
@@ -279,17 +290,22 @@ pub fn Node.list_supersets(
   path: [K],
   edit out: List<Simplex<K>>,
 ) {
-  proved require @is_closed() and @is_indexed(pairs) and is_path(keys)
-  claim every set: Simplex<K> {
-    times(out, set) == times(old out, set) + Int(@holds_superset(path, set, keys))
+  spec is_sound = @is_closed() and @is_indexed(pairs) and is_path(keys)
+
+  claim if is_sound {
+    every set: Simplex<K> {
+      times(out, set) == times(old out, set) + Int(@holds_superset(path, set, keys))
+    }
   }
 
   if keys.is_empty() { return @list_all(path, edit out) }
 
   // A set that isn't stored has no stored supersets.
   if @find(keys) is none {
-    prove every set: Simplex<K> { not @holds_superset(path, set, keys) } by {
-      closed_at(self, set.keys[path.size..], keys)
+    proof if is_sound {
+      prove every set: Simplex<K> { not @holds_superset(path, set, keys) } by {
+        closed_at(self, set.keys[path.size..], keys)
+      }
     }
 
     return
@@ -298,21 +314,29 @@ pub fn Node.list_supersets(
   first = keys[0]
   branches = @children_before(first, pairs)
   for at, key in branches {
-    invariant every set: Simplex<K> {
-      times(out, set)
-        == times(old out, set)
-          + Int(@holds_superset(path, set, keys) and goes_through(set, path, branches[..at]))
+    invariant if is_sound {
+      every set: Simplex<K> {
+        times(out, set)
+          == times(old out, set)
+            + Int(@holds_superset(path, set, keys) and goes_through(set, path, branches[..at]))
+      }
     }
 
     prove not branches[..at].has(key)
-    proof child_is_sound(self, key, pairs)
-    proof superset_held_by_child(self, pairs, keys, path, key)
+    proof if is_sound {
+      child_is_sound(self, key, pairs)
+      superset_held_by_child(self, pairs, keys, path, key)
+    }
+
     @children[key].list_supersets(keys, pairs, path + [key], edit out)
   }
 
   prove not branches.has(first)
-  proof child_is_sound(self, first, pairs)
-  proof superset_held_by_child(self, pairs, keys, path, first)
+  proof if is_sound {
+    child_is_sound(self, first, pairs)
+    superset_held_by_child(self, pairs, keys, path, first)
+  }
+
   @children[first].list_supersets(keys[1..], pairs, path + [first], edit out)
 }
 
