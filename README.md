@@ -63,4 +63,4 @@ These hold for every call that returns. The proofs are checked with Int keys, an
 
 That a merge fits the budget is checked on every call, which would panic if it didn't.
 
-These are only tested, against a plain model of every set of six keys: `maximal`, `largest`, the order of lists, and where values go in a merge. Tests also cover which `Refusal` is given, and that no call panics, on trees of up to a third of a million sets.
+These are only tested, against a plain model of every set of six keys: `maximal`, `largest`, the order of lists, and where values go in a merge. Which `Refusal` is given, and that calls don't panic, are only tested too. test/large.stet runs trees of up to 320,000 sets.
