@@ -42,6 +42,7 @@ fn main() {
   tree.cut_above(4.0)
   show("Within 4 km, the villages ring the lake", tree.maximal())
   show("Elm's groups", tree.supersets(["Elm"]))
+  show("Groups among Ash, Birch and Cedar", tree.subsets(["Ash", "Birch", "Cedar"]))
 
   _ = tree.merge("Cedar", into: "Dale")
   show("Once Cedar joins Dale", tree.maximal())

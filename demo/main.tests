@@ -15,6 +15,12 @@ test "the demo finds the ring, and shrinks it by a merge" {
       1.8 km  Ash, Elm
       1.8 km  Dale, Elm
       3.0 km  Ash, Dale, Elm
+    Groups among Ash, Birch and Cedar:
+      0.0 km  Ash
+      0.0 km  Birch
+      0.0 km  Cedar
+      3.0 km  Birch, Cedar
+      4.0 km  Ash, Birch
     Once Cedar joins Dale:
       3.0 km  Birch, Dale
       3.0 km  Ash, Dale, Elm
