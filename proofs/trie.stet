@@ -50,10 +50,7 @@ proof fn child_closed_at<K: Key + Ordered + Copy + Owned, V: Owned>(
   require stands_for_child(child, node, key)
   claim child.is_closed_at(whole, part)
 
-  if whole.size > 0 and child.at(whole) is not none {
-    closed_at(node, [key] + whole, [key] + part)
-    prove is_path(whole)
-  }
+  if whole.size > 0 and child.at(whole) is not none { closed_at(node, [key] + whole, [key] + part) }
 }
 
 proof fn children_are_closed<K: Key + Ordered + Copy + Owned, V: Owned>(
@@ -285,25 +282,6 @@ proof fn cut_step<K: Key + Ordered + Copy + Owned, V: Owned>(
   }
 
   claim is_cut(before, after, level)
-
-  prove every path: Keys<K> {
-    identical(
-      after.at(path.list),
-      if before.is_low(path.list, level) { before.at(path.list) } else { none },
-    )
-  } by {
-    if path.list.size > 0 {
-      prove is_child_cut(before.children.get(path.list[0]), after.children.get(path.list[0]), level)
-      if before.children.get(path.list[0]) is some(child)
-          and after.children.get(path.list[0]) is some(kept) {
-        tail = Keys<K> { list: path.list[1..] }
-        prove identical(
-          kept.at(tail.list),
-          if child.is_low(tail.list, level) { child.at(tail.list) } else { none },
-        )
-      }
-    }
-  }
 }
 
 // In a closed trie, a path's own level decides whether a cut keeps it.
