@@ -103,8 +103,7 @@ pub fn SimplexTree.insert(edit self, keys: [K], level: F64) -> ignorable Size fa
   if keys.is_empty() { fail :empty_set }
   checked_level = Level.of(level) else fail :nan_level
   path = ascending(keys)
-  added = @root.count_missing(path) else fail :over_budget(@budget)
-  if added > @budget - @size { fail :over_budget(@budget) }
+  added = @root.count_missing(path, @budget - @size) else fail :over_budget(@budget)
 
   @root.add_subsets(path, checked_level)
   @pairs.add_all(path)

@@ -45,15 +45,17 @@ pub fn Node.find(self, path: [K]) -> read Node<K, V>? {
 
 pub fn Node.child_keys(self) -> List<K> { @children.keys() }
 
-// Counts the subsets of `keys` that aren't stored. Returns none if no Size could hold the count.
-// It only visits nodes that exist, so a huge set takes no longer to refuse than a small one.
+// Counts the subsets of `keys` that aren't stored, or returns none as soon as it's past `limit`.
+// It only goes down branches where one is missing, so its work grows with the count that it
+// reaches, and not with the number of stored subsets.
 // allow(deep-input): it goes no deeper than the trie, or than a set that fits a budget.
-pub fn Node.count_missing(self, keys: [K]) -> Size? {
+pub fn Node.count_missing(self, keys: [K], limit: Size) -> Size? {
   spec is_sound = @is_closed() and is_path(keys)
 
   claim terminates
+  claim if result is some(count) { count <= limit }
   claim if is_sound {
-    if result is some(count) { count == @missing(keys) } else { @missing(keys) > 1 << 56 }
+    if result is some(count) { count == @missing(keys) } else { @missing(keys) > limit }
   }
 
   if @find(keys) is not none {
@@ -67,11 +69,12 @@ pub fn Node.count_missing(self, keys: [K]) -> Size? {
   }
 
   with_first = match @children.get(keys[0]) {
-    some(child) => try child.count_missing(rest)
+    some(child) => try child.count_missing(rest, limit)
     none => if rest.size <= 56 { 1 << rest.size } else { return none }
   }
 
-  Size.of(with_first + try @count_missing(rest))
+  if with_first > limit { return none }
+  with_first + try @count_missing(rest, limit - with_first)
 }
 
 // Stores each nonempty subset of `keys` at `level`, unless it's already stored that low.

@@ -1,14 +1,20 @@
 // Runs each call on large trees of several shapes, and prints how long it took. A call that slips
-// into quadratic time would stand out here. An argument doubles the sizes that many times.
+// into quadratic time fails here. An argument doubles the sizes that many times, with no time
+// limit.
 import simplextree { SimplexTree }
 
 type Tree = SimplexTree<Int, Int>
 
+// The slowest job takes about a seventh of a second, so this leaves room for a slow machine.
+const time_limit = 10s
+
 fn timed(name: Str, expected: Int, work: fn() -> Int fails simplextree.Refusal) {
   start = Clock.monotonic()
   found = work()
-  Console.print("{name}: {found} in {Clock.monotonic() - start}")
+  elapsed = Clock.monotonic() - start
+  Console.print("{name}: {found} in {elapsed}")
   if found != expected { panic("{name} should have been {expected}") }
+  if elapsed > time_limit and Env.args().is_empty() { panic("{name} took over {time_limit}") }
 }
 
 // Each run of four keys is a set.
@@ -61,6 +67,16 @@ fn solid(key_count: Int) {
   var tree = Tree.new(2 * half - 1)
   timed("solid, insert", tree.budget, () => tree.insert(keys, 1.0))
   timed("solid, lower", 0, () => tree.insert(keys, 0.0))
+
+  // The tree is full, so a refusal has no need to visit the stored subsets.
+  for size in [key_count + 1, 40, 56] {
+    too_many = List.filled_by(size, key => key)
+    timed("solid, refuse {size} keys", 10_000, () => total(10_000, _ => {
+      tree.insert(too_many, 0.0) catch :over_budget(_) { return 1 }
+      0
+    }))
+  }
+
   timed("solid, supersets", half, () => tree.supersets([key_count - 1]).size)
   timed("solid, maximal", 1, () => tree.maximal().size)
   timed("solid, merge", tree.budget, () => {
