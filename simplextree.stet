@@ -89,7 +89,16 @@ pub fn SimplexTree.has(self, keys: [K]) -> Bool {
 pub fn SimplexTree.insert(edit self, keys: [K], level: F64) -> ignorable Size fails Refusal {
   spec needed = (old @root).missing(path_of(keys))
 
-  claim fails == (keys.size == 0 or level.is_nan() or old @size + needed > old @budget)
+  claim if keys.size == 0 {
+    fails :empty_set
+  } else if level.is_nan() {
+    fails :nan_level
+  } else if old @size + needed > old @budget {
+    fails :over_budget(budget) and budget == @budget
+  } else {
+    succeeds
+  }
+
   claim if fails {
     identical(self, old self)
   } else {
@@ -136,7 +145,7 @@ pub fn SimplexTree.set_value(edit self, keys: [K], take value: V) -> ignorable V
   claim if (old self).stored(keys) is some(slot) {
     succeeds and identical(result, slot.value)
   } else {
-    fails and identical(self, old self)
+    fails :not_stored and identical(self, old self)
   }
 
   claim if succeeds {
@@ -189,7 +198,7 @@ fn SimplexTree.replace_value(edit self, keys: [K], take value: V?) -> V? {
 // since every set is a superset of it, and a list that's empty by mistake would clear the tree.
 pub fn SimplexTree.remove(edit self, keys: [K]) -> ignorable Size fails Refusal {
   claim if keys.size == 0 {
-    fails and identical(self, old self)
+    fails :empty_set and identical(self, old self)
   } else {
     succeeds and result == old @size - @size
   }
@@ -239,7 +248,7 @@ fn SimplexTree.remove_supersets(edit self, keys: [K]) -> Size {
 // Removes every set whose level is above `level`, and returns how many that was.
 pub fn SimplexTree.cut_above(edit self, level: F64) -> ignorable Size fails Refusal {
   claim if level.is_nan() {
-    fails and identical(self, old self)
+    fails :nan_level and identical(self, old self)
   } else {
     succeeds and result == old @size - @size
   }

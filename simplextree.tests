@@ -59,6 +59,13 @@ test "the empty set and NaN are refused, and infinite levels aren't" {
   expect tree.level([1]) == -F64.infinity() and tree.level([2]) == F64.infinity()
 }
 
+test "an insertion with several faults is refused for its keys, then its level, then its size" {
+  var tree = new_tree(0)
+  expect tree.insert([], nan) fails :empty_set
+  expect tree.insert([1], nan) fails :nan_level
+  expect tree.insert([1], 0.0) fails :over_budget(0)
+}
+
 expect "{Refusal.over_budget(1)}" == "the tree would exceed its budget of 1 set"
 
 test "sets are listed by level, then size, then keys" {
