@@ -5,7 +5,10 @@ pub fn ascending<K: Key + Ordered + Copy + Owned>(keys: [K]) -> List<K> {
   claim result == path_of(keys)
 
   var path = keys.sorted()
+  spec sorted = path
+  prove sorted.sorted((a, b) => a < b)
   path.dedup()
+  proof deduped_is_path(sorted)
   proof same_path(path, path_of(keys))
   path
 }
@@ -40,7 +43,26 @@ pub spec fn path_of<K: Exact + Ordered>(keys: [K]) -> List<K> {
   first = keys.first() else return []
   rest = path_of(keys[1..])
   prove rest.count(key => key < first) + rest.count(key => first < key) <= rest.size
-  rest.filter(key => key < first) + [first] + rest.filter(key => first < key)
+  lows = rest.filter(key => key < first)
+  highs = rest.filter(key => first < key)
+  prove is_path(lows) and is_path(highs)
+  proof joined_is_path(lows, first, highs)
+  lows + [first] + highs
+}
+
+proof fn joined_is_path<K: Exact + Ordered>(lows: [K], middle: K, highs: [K]) {
+  require is_path(lows), every low in lows { low < middle }
+  require is_path(highs), every high in highs { middle < high }
+  claim is_path(lows + [middle] + highs)
+
+  prove every low in lows {
+    every high in highs { low < high }
+  }
+}
+
+proof fn deduped_is_path<K: Exact + Ordered>(keys: [K]) {
+  require keys.sorted((a, b) => a < b)
+  claim is_path(keys.deduped())
 }
 
 // A set has only one path.

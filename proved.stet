@@ -9,14 +9,18 @@ pub fn with_small_numbers(a: u32, b: u32) -> Int { use_each_call(a, b) }
 pub fn with_text(a: Text, b: Text) -> Int { use_each_call<Text>(a, b) }
 pub fn with_tuples(a: (Int, Int), b: (Int, Int)) -> Int { use_each_call(a, b) }
 pub fn with_lists(a: List<u8>, b: List<u8>) -> Int { use_each_call<List<u8>>(a, b) }
+pub fn with_text_lists(a: List<Text>, b: List<Text>) -> Int { use_each_call<List<Text>>(a, b) }
 pub fn with_records(a: Member, b: Member) -> Int { use_each_call(a, b) }
 
+// A call that's left out here is only proved for Int keys.
 fn use_each_call<K: Key + Ordered + Copy + Owned>(a: K, b: K) -> Int {
-  var tree = SimplexTree<K, ()>.new(3)
+  var tree = SimplexTree<K, Text>.new(3)
   tree.insert([a, b], 1.0)
-  _ = tree.set_value([a], ())
-  tree.cut_above(2.0)
+  tree.set_value([a], "value")
+  tree.cut_above(tree.level([a]) else 2.0)
   _ = tree.merge(a, into: b)
-  tree.remove([a])
-  tree.sets().size + tree.subsets([b]).size
+  if tree.value([b]) is not none { _ = tree.take_value([b]) }
+  if tree.has([a]) { tree.remove([a]) }
+  listings = [tree.sets(), tree.subsets([b]), tree.supersets([b]), tree.maximal(), tree.largest()]
+  listings.count(sets => sets.is_empty())
 }
