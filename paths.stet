@@ -73,6 +73,15 @@ pub proof fn same_path<K: Exact + Ordered>(a: [K], b: [K]) {
   if has_same(a, b) { same_members_sorted(a, b, (x, y) => x < y) }
 }
 
+// A part of a path is all of it, or is shorter.
+pub proof fn part_is_shorter<K: Exact + Ordered>(part: [K], whole: [K]) {
+  require is_path(part), is_path(whole), has_all(whole, part)
+  claim part == whole or part.size < whole.size
+
+  pigeonhole(part, key => key, whole)
+  same_path(part, whole)
+}
+
 pub spec fn replaced<K: Exact + Equal>(keys: [K], gone: K, new: K) -> List<K> {
   opaque
 

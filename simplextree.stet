@@ -373,6 +373,7 @@ fn SimplexTree.place_values(
 pub fn SimplexTree.sets(self) -> List<Simplex<K>> {
   claim every set: Simplex<K> { times(result, set) == Int(@holds(set)) }
   claim result.size == @size
+  claim is_in_order(result) and has_subsets_first(result) by { subsets_come_first(self, result) }
 
   proof held_by_root(self)
   var found = List<Simplex<K>>()
@@ -387,6 +388,8 @@ pub fn SimplexTree.subsets(self, keys: [K]) -> List<Simplex<K>> {
     times(result, set) == Int(@holds(set) and has_all(keys, set.keys))
   }
 
+  claim is_in_order(result) and has_subsets_first(result) by { subsets_come_first(self, result) }
+
   proof held_by_root(self)
   var found = List<Simplex<K>>()
   @root.list_subsets(Set.of(keys), [], edit found)
@@ -398,6 +401,8 @@ pub fn SimplexTree.supersets(self, keys: [K]) -> List<Simplex<K>> {
   claim every set: Simplex<K> {
     times(result, set) == Int(@holds(set) and has_all(set.keys, keys))
   }
+
+  claim is_in_order(result) and has_subsets_first(result) by { subsets_come_first(self, result) }
 
   proof held_by_root(self)
   var found = List<Simplex<K>>()
@@ -446,6 +451,7 @@ fn renamed<K: Key + Ordered + Copy + Owned>(keys: [K], key: K, into: K) -> List<
 fn in_order<K: Key + Ordered + Copy + Owned>(take sets: List<Simplex<K>>) -> List<Simplex<K>> {
   claim every set: Simplex<K> { times(result, set) == times(old sets, set) }
   claim result.size == (old sets).size
+  claim if every set in old sets { not set.level.is_nan() } { is_in_order(result) }
 
   sets.sort_with((a, b) => {
     if a.level != b.level { return a.level < b.level }
@@ -467,6 +473,24 @@ pub spec fn SimplexTree.stored(self, keys: [K]) -> Slot<V>? {
 // Whether a listed set has its keys in ascending order, and is stored at the level that it gives.
 pub spec fn SimplexTree.holds(self, set: Simplex<K>) -> Bool {
   is_path(set.keys) and @stored(set.keys) is some(slot) and identical(F64(slot.level), set.level)
+}
+
+// Whether a list is in order of level, then of size, and then of keys.
+pub spec fn is_in_order<K: Key + Ordered + Copy + Owned>(sets: [Simplex<K>]) -> Bool {
+  every j in 0..sets.size {
+    every i in 0..j { not comes_before(sets[j], sets[i]) }
+  }
+}
+
+pub spec fn comes_before<K: Key + Ordered + Copy + Owned>(a: Simplex<K>, b: Simplex<K>) -> Bool {
+  (a.level, a.keys.size, a.keys) < (b.level, b.keys.size, b.keys)
+}
+
+// Whether no set in a list is followed by one of its subsets.
+pub spec fn has_subsets_first<K: Key + Ordered + Copy + Owned>(sets: [Simplex<K>]) -> Bool {
+  every j in 0..sets.size {
+    every i in 0..j { not has_all(sets[i].keys, sets[j].keys) }
+  }
 }
 
 pub spec fn SimplexTree.is_insert_of(

@@ -23,6 +23,42 @@ proof fn held_by_root<K: Key + Ordered + Copy + Owned, V: Owned>(tree: SimplexTr
   }
 }
 
+proof fn subset_comes_before<K: Key + Ordered + Copy + Owned, V: Owned>(
+  tree: SimplexTree<K, V>,
+  set: Simplex<K>,
+  subset: Simplex<K>,
+) {
+  require tree.holds(set), tree.holds(subset), has_all(set.keys, subset.keys)
+  claim identical(subset, set) or comes_before(subset, set)
+
+  subsets_are_stored(tree, set.keys, subset.keys)
+  paths.part_is_shorter(subset.keys, set.keys)
+}
+
+proof fn listed_twice<K: Key + Ordered + Copy + Owned>(sets: [Simplex<K>], i: Int, j: Int) {
+  require 0 <= i < j < sets.size
+  claim times(sets, sets[i]) > Int(identical(sets[i], sets[j])) and times(sets, sets[j]) > 0
+
+  prove times(sets[..j], sets[i]) > 0
+  prove times(sets[j..], sets[j]) > 0
+  prove times(sets, sets[i]) == times(sets[..j], sets[i]) + times(sets[j..], sets[i])
+}
+
+proof fn subsets_come_first<K: Key + Ordered + Copy + Owned, V: Owned>(
+  tree: SimplexTree<K, V>,
+  sets: [Simplex<K>],
+) {
+  require is_in_order(sets), every set: Simplex<K> { times(sets, set) <= Int(tree.holds(set)) }
+  claim has_subsets_first(sets)
+
+  prove every j in 0..sets.size {
+    every i in 0..j { not has_all(sets[i].keys, sets[j].keys) }
+  } by {
+    listed_twice(sets, i, j)
+    subset_comes_before(tree, sets[i], sets[j])
+  }
+}
+
 spec fn SimplexTree.has_levels_of(self, before: SimplexTree<K, V>) -> Bool {
   every set: Keys<K> {
     every level: F64 {
