@@ -17,6 +17,16 @@ pub proof fn subsets_are_stored<K: Key + Ordered + Copy + Owned, V: Owned>(
   trie.closed_at(tree.root, path_of(set), path_of(subset))
 }
 
+// No budget has room for the subsets of a larger set, so the trie is shallow.
+pub proof fn sets_are_small<K: Key + Ordered + Copy + Owned, V: Owned>(
+  tree: SimplexTree<K, V>,
+  set: [K],
+) {
+  claim if tree.stored(set) is not none { path_of(set).size <= 56 }
+
+  trie.paths_are_short(tree.root, path_of(set))
+}
+
 proof fn held_by_root<K: Key + Ordered + Copy + Owned, V: Owned>(tree: SimplexTree<K, V>) {
   claim every set: Simplex<K> { tree.root.holds([], set) == tree.holds(set) } by {
     if is_path(set.keys) { paths.same_path(set.keys, path_of(set.keys)) }

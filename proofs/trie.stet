@@ -421,3 +421,48 @@ proof fn superset_held_by_child<K: Key + Ordered + Copy + Owned, V: Owned>(
     }
   }
 }
+
+// How many nodes are in the branches that start with one of `keys`.
+spec fn Node.size_among(self, keys: [K]) -> Int {
+  @children.entry_list().sum(entry => if keys.has(entry.key) { 1 + entry.value.size } else { 0 })
+}
+
+proof fn size_among_step<K: Key + Ordered + Copy + Owned, V: Owned>(node: Node<K, V>, keys: [K]) {
+  require keys.size > 0, is_path(keys), node.children.has(keys[0])
+  claim node.size_among(keys) == node.size_among(keys[1..]) + 1 + node.children[keys[0]].size
+
+  entries = node.children.entry_list()
+  if entries.find_where(entry => entry.key == keys[0]) is some(at) {
+    sum_differs_at(
+      entries,
+      at,
+      entry => if keys.has(entry.key) { 1 + entry.value.size } else { 0 },
+      entry => if keys[1..].has(entry.key) { 1 + entry.value.size } else { 0 },
+    )
+  }
+}
+
+proof fn subsets_take_room<K: Key + Ordered + Copy + Owned, V: Owned>(node: Node<K, V>, path: [K]) {
+  require node.is_closed(), node.at(path) is not none
+  decreases path.size
+  claim (1 << path.size) - 1 <= node.size_among(path) <= node.size
+
+  if path.size > 0 {
+    closed_at(node, path, path[1..])
+    subsets_take_room(node, path[1..])
+    children_are_closed(node, path[0], node.children[path[0]])
+    subsets_take_room(node.children[path[0]], path[1..])
+    size_among_step(node, path)
+  }
+}
+
+pub proof fn paths_are_short<K: Key + Ordered + Copy + Owned, V: Owned>(
+  node: Node<K, V>,
+  path: [K],
+) {
+  require node.is_closed()
+  claim if node.at(path) is not none { is_path(path) and path.size <= 56 }
+
+  closed_at(node, path, path)
+  if node.at(path) is not none { subsets_take_room(node, path) }
+}
