@@ -430,13 +430,29 @@ pub fn SimplexTree.maximal(self) -> List<Simplex<K>> {
 
 // Lists the stored sets that have the most keys.
 pub fn SimplexTree.largest(self) -> List<Simplex<K>> {
+  claim every set: Simplex<K> {
+    times(result, set) == Int(@holds(set) and @is_largest(set.keys))
+  }
+
+  claim is_in_order(result)
+
   var leaves = @leaves()
-  most_keys = leaves.map(leaf => leaf.keys.size).max() else return []
+  most_keys = leaves.map(leaf => leaf.keys.size).max() else 0
+  spec all = leaves
+  proof largest_are_leaves(self, leaves, most_keys)
   leaves.retain(leaf => leaf.keys.size == most_keys)
+  prove every set: Simplex<K> {
+    times(leaves, set) == if set.keys.size == most_keys { times(all, set) } else { 0 }
+  }
+
   in_order(leaves)
 }
 
 fn SimplexTree.leaves(self) -> List<Simplex<K>> {
+  claim @lists_leaves(result)
+  claim every leaf in result { leaf.keys.size > 0 and not leaf.level.is_nan() }
+
+  proof held_by_root(self)
   var found = List<Simplex<K>>()
   @root.list_leaves([], edit found)
   found
@@ -473,6 +489,13 @@ pub spec fn SimplexTree.stored(self, keys: [K]) -> Slot<V>? {
 // Whether a listed set has its keys in ascending order, and is stored at the level that it gives.
 pub spec fn SimplexTree.holds(self, set: Simplex<K>) -> Bool {
   is_path(set.keys) and @stored(set.keys) is some(slot) and identical(F64(slot.level), set.level)
+}
+
+// Whether no stored set has more keys than this one.
+pub spec fn SimplexTree.is_largest(self, keys: [K]) -> Bool {
+  every other: Keys<K> {
+    @stored(other.list) is none or path_of(other.list).size <= keys.size
+  }
 }
 
 // Whether a list is in order of level, then of size, and then of keys.

@@ -259,7 +259,24 @@ pub fn Node.list_all(self, path: [K], edit out: List<Simplex<K>>) {
 
 // Lists the nodes that have no children.
 pub fn Node.list_leaves(self, path: [K], edit out: List<Simplex<K>>) {
-  for key, child in @children { child.list_leaves(path + [key], edit out) }
+  claim every set: Simplex<K> {
+    times(out, set) == times(old out, set) + Int(@holds_leaf(path, set))
+  }
+
+  for key, child in @children {
+    invariant every set: Simplex<K> {
+      times(out, set)
+        == times(old out, set) + Int(
+          @holds_leaf(path, set)
+            and set.keys.size > path.size
+            and not _rest.has(set.keys[path.size])
+        )
+    }
+
+    proof held_by_child(self, path, key)
+    child.list_leaves(path + [key], edit out)
+  }
+
   if @children.is_empty() { @list_self(path, edit out) }
 }
 
@@ -524,6 +541,16 @@ pub spec fn Node.holds_subset(self, path: [K], set: Simplex<K>, keys: Set<K>) ->
 
 pub spec fn Node.holds_superset(self, path: [K], set: Simplex<K>, keys: [K]) -> Bool {
   @holds(path, set) and has_all(set.keys[path.size..], keys)
+}
+
+pub spec fn Node.holds_leaf(self, path: [K], set: Simplex<K>) -> Bool {
+  @holds(path, set) and @key_after(set.keys[path.size..]) is none
+}
+
+// A key that leads on from `path`, if there is one.
+pub spec fn Node.key_after(self, path: [K]) -> K? {
+  if path.size == 0 { return (try @children.entry_list().first()).key }
+  (try @children.get(path[0])).key_after(path[1..])
 }
 
 // Whether the set's next key after `path` is one of `branches`.

@@ -69,6 +69,95 @@ proof fn subsets_come_first<K: Key + Ordered + Copy + Owned, V: Owned>(
   }
 }
 
+spec fn SimplexTree.is_leaf(self, path: [K]) -> Bool {
+  path.size > 0 and @root.at(path) is not none and @root.key_after(path) is none
+}
+
+spec fn SimplexTree.lists_leaves(self, sets: [Simplex<K>]) -> Bool {
+  every set: Simplex<K> { times(sets, set) == Int(@holds(set) and @is_leaf(set.keys)) }
+}
+
+// The trie's paths are the stored sets.
+proof fn path_is_stored<K: Key + Ordered + Copy + Owned, V: Owned>(
+  tree: SimplexTree<K, V>,
+  path: [K],
+) {
+  claim if path.size > 0 and (is_path(path) or tree.root.at(path) is not none) {
+    path_of(path) == path and identical(tree.stored(path), tree.root.at(path))
+  }
+
+  trie.paths_are_short(tree.root, path)
+  if is_path(path) { paths.same_path(path, path_of(path)) }
+}
+
+proof fn leaf_is_listed<K: Key + Ordered + Copy + Owned, V: Owned>(
+  tree: SimplexTree<K, V>,
+  leaves: [Simplex<K>],
+  path: [K],
+) {
+  require tree.lists_leaves(leaves)
+  claim tree.is_leaf(path) == any leaf in leaves { leaf.keys == path }
+
+  path_is_stored(tree, path)
+  sets_are_small(tree, path)
+  prove every leaf in leaves { times(leaves, leaf) > 0 and tree.is_leaf(leaf.keys) }
+  if tree.is_leaf(path) and tree.root.at(path) is some(slot) {
+    prove times(leaves, Simplex<K> { keys: path, level: slot.level }) == 1
+  }
+}
+
+// Every path leads on to a leaf.
+proof fn no_longer_than_leaves<K: Key + Ordered + Copy + Owned, V: Owned>(
+  tree: SimplexTree<K, V>,
+  leaves: [Simplex<K>],
+  most_keys: Int,
+  path: [K],
+) {
+  require tree.lists_leaves(leaves), every leaf in leaves { leaf.keys.size <= most_keys }
+  require 0 < path.size <= 56, tree.root.at(path) is not none
+  decreases 56 - path.size
+  claim path.size < most_keys or (path.size == most_keys and tree.is_leaf(path))
+
+  leaf_is_listed(tree, leaves, path)
+  if tree.root.key_after(path) is some(key) {
+    trie.key_after_leads_on(tree.root, path)
+    trie.paths_are_short(tree.root, path + [key])
+    no_longer_than_leaves(tree, leaves, most_keys, path + [key])
+  }
+}
+
+proof fn largest_are_leaves<K: Key + Ordered + Copy + Owned, V: Owned>(
+  tree: SimplexTree<K, V>,
+  leaves: [Simplex<K>],
+  most_keys: Int,
+) {
+  require tree.lists_leaves(leaves), every leaf in leaves { leaf.keys.size <= most_keys }
+  require most_keys == 0 or any leaf in leaves { leaf.keys.size == most_keys }
+  claim every set: Simplex<K> {
+    if tree.holds(set) {
+      tree.is_largest(set.keys) == (tree.is_leaf(set.keys) and set.keys.size == most_keys)
+    }
+  } by {
+    path_is_stored(tree, set.keys)
+    sets_are_small(tree, set.keys)
+    no_longer_than_leaves(tree, leaves, most_keys, set.keys)
+  }
+
+  prove every other: Keys<K> {
+    if tree.stored(other.list) is not none { path_of(other.list).size <= most_keys }
+  } by {
+    sets_are_small(tree, other.list)
+    no_longer_than_leaves(tree, leaves, most_keys, path_of(other.list))
+  }
+
+  if leaves.first_where(leaf => leaf.keys.size == most_keys) is some(leaf) {
+    leaf_is_listed(tree, leaves, leaf.keys)
+    path_is_stored(tree, leaf.keys)
+    longest = Keys<K> { list: leaf.keys }
+    prove tree.stored(longest.list) is not none and path_of(longest.list).size == most_keys
+  }
+}
+
 spec fn SimplexTree.has_levels_of(self, before: SimplexTree<K, V>) -> Bool {
   every set: Keys<K> {
     every level: F64 {

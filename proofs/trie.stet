@@ -466,3 +466,24 @@ pub proof fn paths_are_short<K: Key + Ordered + Copy + Owned, V: Owned>(
   closed_at(node, path, path)
   if node.at(path) is not none { subsets_take_room(node, path) }
 }
+
+// The lemmas from here on are about leaves, where the maximal and largest sets are found.
+
+pub proof fn key_after_leads_on<K: Key + Ordered + Copy + Owned, V: Owned>(
+  node: Node<K, V>,
+  path: [K],
+) {
+  decreases path.size
+  claim if node.key_after(path) is some(key) {
+    node.at(path + [key]) is not none
+  } else {
+    every key: K { node.at(path + [key]) is none }
+  }
+
+  if path.size > 0 and node.children.get(path[0]) is some(child) {
+    key_after_leads_on(child, path[1..])
+    prove every key: K {
+      identical(node.at(path + [key]), child.at(path[1..] + [key]))
+    }
+  }
+}
