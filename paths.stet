@@ -82,6 +82,33 @@ pub proof fn part_is_shorter<K: Exact + Ordered>(part: [K], whole: [K]) {
   same_path(part, whole)
 }
 
+// Whether `part` is `whole` without one key, which isn't its last.
+pub spec fn is_one_short<K: Exact + Equal>(part: [K], whole: [K]) -> Bool {
+  any at in 0..whole.size - 1 { part == whole.without(at) }
+}
+
+// A new key goes at the end of a path, or somewhere before that.
+pub proof fn path_with_key<K: Exact + Ordered>(path: [K], key: K, longer: [K]) {
+  require is_path(path), not path.has(key), is_path(longer), has_same(longer, path + [key])
+  claim longer == path + [key] or is_one_short(path, longer)
+
+  prove longer.has(key)
+
+  if longer.find(key) is some(at) {
+    prove is_path(longer.without(at))
+    prove has_all(longer, path)
+    prove has_all(longer.without(at), path)
+    prove not longer.without(at).has(key)
+    prove has_all(path, longer.without(at))
+    same_path(path, longer.without(at))
+  }
+}
+
+pub proof fn one_short_is_smaller<K: Exact + Ordered>(part: [K], whole: [K]) {
+  require is_one_short(part, whole)
+  claim has_all(whole, part) and part.size < whole.size
+}
+
 pub spec fn replaced<K: Exact + Equal>(keys: [K], gone: K, new: K) -> List<K> {
   opaque
 

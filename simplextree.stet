@@ -11,7 +11,7 @@ pub module
 part proofs/simplextree
 
 import ./pairs { Pairs }
-import ./paths { Keys, ascending, has_all, has_same, is_path, path_of, replaced }
+import ./paths { Keys, ascending, has_all, has_same, is_one_short, is_path, path_of, replaced }
 import ./trie { Node, lowered, revalued, times }
 
 // A float that isn't NaN.
@@ -412,20 +412,59 @@ pub fn SimplexTree.supersets(self, keys: [K]) -> List<Simplex<K>> {
 
 // Lists the stored sets that are inside no other. Every stored set is a subset of one of them.
 pub fn SimplexTree.maximal(self) -> List<Simplex<K>> {
+  claim every set: Simplex<K> {
+    times(result, set) == Int(@holds(set) and @is_maximal(set.keys))
+  }
+
+  claim is_in_order(result)
+
   // No larger key can be added to a leaf's set. If a smaller one can, that makes another leaf, so
   // the leaves to drop are those that are one key short of another.
-  var leaves = @leaves(), covered = Set<List<K>>(), part = List<K>()
-  for leaf in leaves {
-    for at in 0..leaf.keys.size - 1 {
+  var leaves = @leaves()
+  covered = one_key_short(leaves)
+  spec all = leaves
+  leaves.retain(leaf => not covered.has(leaf.keys))
+  prove every set: Simplex<K> {
+    times(leaves, set) == if covered.has(set.keys) { 0 } else { times(all, set) }
+  }
+
+  prove every set: Simplex<K> {
+    times(leaves, set) == Int(@holds(set) and @is_maximal(set.keys))
+  } by {
+    path_is_stored(self, set.keys)
+    if @holds(set) { maximal_are_leaves(self, all, set.keys) }
+  }
+
+  in_order(leaves)
+}
+
+// Returns the sets that are one of these without one key, which isn't its last.
+fn one_key_short<K: Key + Ordered + Copy + Owned>(sets: [Simplex<K>]) -> Set<List<K>> {
+  claim every keys: List<K> {
+    result.has(keys) == any set in sets { is_one_short(keys, set.keys) }
+  }
+
+  var parts = Set<List<K>>(), part = List<K>()
+  for done, set in sets {
+    invariant every keys: List<K> {
+      parts.has(keys) == any each in sets[..done] { is_one_short(keys, each.keys) }
+    }
+
+    spec earlier = parts
+    for at in 0..set.keys.size - 1 {
+      invariant every keys: List<K> {
+        parts.has(keys) == (earlier.has(keys) or any i in 0..at { keys == set.keys.without(i) })
+      }
+
       part.clear()
-      part.extend(leaf.keys[..at])
-      part.extend(leaf.keys[at + 1..])
-      covered.add(part)
+      part.extend(set.keys[..at])
+      part.extend(set.keys[at + 1..])
+      prove part == set.keys.without(at)
+      parts.add(part)
     }
   }
 
-  leaves.retain(leaf => not covered.has(leaf.keys))
-  in_order(leaves)
+  parts
 }
 
 // Lists the stored sets that have the most keys.
@@ -489,6 +528,13 @@ pub spec fn SimplexTree.stored(self, keys: [K]) -> Slot<V>? {
 // Whether a listed set has its keys in ascending order, and is stored at the level that it gives.
 pub spec fn SimplexTree.holds(self, set: Simplex<K>) -> Bool {
   is_path(set.keys) and @stored(set.keys) is some(slot) and identical(F64(slot.level), set.level)
+}
+
+// Whether no stored set has all of these keys and another.
+pub spec fn SimplexTree.is_maximal(self, keys: [K]) -> Bool {
+  every other: Keys<K> {
+    if @stored(other.list) is not none and has_all(other.list, keys) { has_all(keys, other.list) }
+  }
 }
 
 // Whether no stored set has more keys than this one.

@@ -158,6 +158,74 @@ proof fn largest_are_leaves<K: Key + Ordered + Copy + Owned, V: Owned>(
   }
 }
 
+// If a key can be added to a leaf's set, that makes another leaf.
+proof fn covered_by_leaf<K: Key + Ordered + Copy + Owned, V: Owned>(
+  tree: SimplexTree<K, V>,
+  leaves: [Simplex<K>],
+  path: [K],
+  key: K,
+  whole: [K],
+) {
+  require tree.lists_leaves(leaves), tree.is_leaf(path), is_path(path), not path.has(key)
+  require tree.stored(whole) is not none, has_all(whole, path), whole.has(key)
+  claim any leaf in leaves { is_one_short(path, leaf.keys) }
+
+  longer = path_of(path + [key])
+  prove has_all(whole, path + [key])
+  subsets_are_stored(tree, whole, path + [key])
+  prove has_all(longer, path)
+  trie.superset_is_leaf(tree.root, path, longer)
+  prove tree.is_leaf(longer)
+  trie.leaf_is_an_end(tree.root, path, key)
+  paths.path_with_key(path, key, longer)
+  prove is_one_short(path, longer)
+  leaf_is_listed(tree, leaves, longer)
+}
+
+proof fn not_maximal<K: Key + Ordered + Copy + Owned, V: Owned>(
+  tree: SimplexTree<K, V>,
+  path: [K],
+  whole: [K],
+) {
+  require tree.root.at(whole) is not none, has_all(whole, path), whole.size > path.size
+  claim not tree.is_maximal(path)
+
+  path_is_stored(tree, whole)
+  if has_all(path, whole) { pigeonhole(whole, key => key, path) }
+}
+
+proof fn maximal_are_leaves<K: Key + Ordered + Copy + Owned, V: Owned>(
+  tree: SimplexTree<K, V>,
+  leaves: [Simplex<K>],
+  path: [K],
+) {
+  require tree.lists_leaves(leaves), path.size > 0, is_path(path), tree.root.at(path) is not none
+
+  spec is_covered = any leaf in leaves { is_one_short(path, leaf.keys) }
+  claim tree.is_maximal(path) == (tree.is_leaf(path) and not is_covered)
+
+  if tree.root.key_after(path) is some(key) {
+    trie.key_after_leads_on(tree.root, path)
+    not_maximal(tree, path, path + [key])
+  } else if leaves.first_where(leaf => is_one_short(path, leaf.keys)) is some(leaf) {
+    leaf_is_listed(tree, leaves, leaf.keys)
+    paths.one_short_is_smaller(path, leaf.keys)
+    not_maximal(tree, path, leaf.keys)
+  } else {
+    prove every other: Keys<K> {
+      if tree.stored(other.list) is not none and has_all(other.list, path) {
+        has_all(path, other.list)
+      }
+    } by {
+      if tree.stored(other.list) is not none
+          and has_all(other.list, path)
+          and other.list.first_where(key => not path.has(key)) is some(key) {
+        covered_by_leaf(tree, leaves, path, key, other.list)
+      }
+    }
+  }
+}
+
 spec fn SimplexTree.has_levels_of(self, before: SimplexTree<K, V>) -> Bool {
   every set: Keys<K> {
     every level: F64 {
