@@ -129,3 +129,28 @@ pub proof fn replaced_members<K: Exact + Equal>(keys: [K], gone: K, new: K) {
     replaced(keys, gone, new).has(if key == gone { new } else { key })
   }
 }
+
+// Two sets with `key` can become `set` when it's replaced: one without `into`, and one with both.
+pub proof fn sources_of_merge<K: Exact + Equal>(source: [K], key: K, into: K, set: [K]) {
+  spec only_key = replaced(set, into, key)
+  spec both = set + [key]
+
+  require key != into, source.has(key)
+
+  claim has_all(both, only_key)
+  claim if set.has(into) { not (has_same(only_key, source) and has_same(both, source)) }
+  claim if has_same(replaced(source, key, into), set) {
+    set.has(into)
+      and not set.has(key)
+      and if source.has(into) { has_same(both, source) } else { has_same(only_key, source) }
+  }
+
+  claim if set.has(into)
+      and not set.has(key)
+      and (has_same(only_key, source) or has_same(both, source)) {
+    has_same(replaced(source, key, into), set)
+  }
+
+  replaced_members(source, key, into)
+  replaced_members(set, into, key)
+}

@@ -8,7 +8,7 @@
 
 pub module
 
-part proofs/simplextree
+part proofs/simplextree, proofs/merge_values
 
 import ./pairs { Pairs }
 import ./paths { Keys, ascending, has_all, has_same, is_one_short, is_path, path_of, replaced }
@@ -276,22 +276,48 @@ pub fn SimplexTree.cut_above(edit self, level: F64) -> ignorable Size fails Refu
 // The other values are returned. A merge never makes the tree larger, so it can't be refused.
 pub fn SimplexTree.merge(edit self, key: K, into: K) -> List<Displaced<K, V>> {
   claim if key == into {
-    identical(self, old self)
+    identical(self, old self) and result.size == 0
   } else {
     every set: List<K> {
       every level: F64 { @is_merge_of(old self, key, into, set, level) }
     }
   }
 
+  claim if key != into {
+    every set: Keys<K> {
+      @keeps_first(set.list, (old self).merged_values(key, into, set.list), result)
+    }
+  }
+
+  claim @has_sets_of(result)
+
   if key == into { return [] }
 
   // A set is listed before its supersets, which gives the values their order.
   moving = @supersets([key])
   values = @take_values(moving, key, into)
+  spec bare = self
+  spec taken = values
 
   // The old sets go first, so that the new ones have room.
   _ = @remove_supersets([key])
+  spec pruned = self
   @insert_renamed(moving, key, into)
+  prove every set: Keys<K> {
+    identical(
+      @values_on(set.list) + values_for(taken, set.list),
+      (old self).merged_values(key, into, set.list),
+    )
+  } by {
+    prove pruned.is_removal_of(bare, [key], set.list)
+    prove identical(
+      @values_on(set.list),
+      if set.list.has(key) { [] } else { bare.values_on(set.list) },
+    )
+    listed_if_stored(old self, moving, key, set.list)
+    all_values_taken(old self, moving, key, into, set.list)
+  }
+
   left_over = @place_values(values)
 
   prove every set: List<K> {
@@ -311,15 +337,30 @@ fn SimplexTree.take_values(
   key: K,
   into: K,
 ) -> List<Displaced<K, V>> {
+  proved require key != into, @lists_sets_with(key, sets), has_subsets_first(sets)
   claim @has_levels_of(old self)
+  claim @has_lost_values_of(old self, sets)
+  claim (old self).sends_values(sets, key, into, result)
+  claim are_brought(sets, key, into, result)
 
   var values = List<Displaced<K, V>>()
-  for set in sets {
+  for at, set in sets {
     invariant @has_levels_of(old self) and @budget == old @budget
+    invariant @has_lost_values_of(old self, sets[..at])
+    invariant (old self).sends_values(sets[..at], key, into, values)
+    invariant are_brought(sets, key, into, values)
 
+    spec earlier = values
+    spec before = self
+    proof value_is_still_there(old self, self, sets, at)
     if @take_value(set.keys) is some(value) {
       values.push(Displaced { keys: ascending(renamed(set.keys, key, into)), value })
+      proof value_is_sent(old self, sets, at, key, into, earlier, values[earlier.size])
+    } else {
+      proof nothing_is_sent(old self, sets, at, key, into, values)
     }
+
+    proof value_is_lost(old self, before, self, sets, at)
   }
 
   values
@@ -333,7 +374,10 @@ fn SimplexTree.insert_renamed(edit self, sets: [Simplex<K>], key: K, into: K) {
     }
   }
 
+  claim @has_values_of(old self)
+
   for at, set in sets {
+    invariant @has_values_of(old self)
     invariant every each: Keys<K> {
       every level: F64 {
         @is_formed(each.list, level)
@@ -353,16 +397,49 @@ fn SimplexTree.place_values(
   edit self,
   take values: List<Displaced<K, V>>,
 ) -> List<Displaced<K, V>> {
+  proved require @has_sets_of(values)
   claim @has_levels_of(old self)
+  claim every set: Keys<K> {
+    @keeps_first(
+      set.list,
+      (old self).values_on(set.list) + values_for(old values, set.list),
+      result,
+    )
+  }
+
+  claim @has_sets_of(result)
 
   var left_over = List<Displaced<K, V>>()
-  for each in take values {
+  for at, each in take values {
     invariant @has_levels_of(old self) and @budget == old @budget
+    invariant @has_sets_of(old values) and @has_sets_of(left_over)
+    invariant every set: Keys<K> {
+      @keeps_first(
+        set.list,
+        (old self).values_on(set.list) + values_for((old values)[..at], set.list),
+        left_over,
+      )
+    }
 
+    spec before = self
+    spec earlier = left_over
+    spec next = each
     if @value(each.keys) is none {
       _ = @replace_value(each.keys, take each.value)
     } else {
       left_over.push(each)
+    }
+
+    prove every set: Keys<K> {
+      @keeps_first(
+        set.list,
+        (old self).values_on(set.list) + values_for((old values)[..at + 1], set.list),
+        left_over,
+      )
+    } by {
+      same_set(before, set.list, next.keys)
+      one_more_value((old values)[..at], next, set.list)
+      one_more_value(earlier, next, set.list)
     }
   }
 
@@ -615,4 +692,41 @@ pub spec fn SimplexTree.is_merge_of(
 ) -> Bool {
   was_formed = before.is_formed(set, level) or before.is_formed(replaced(set, into, key), level)
   @is_formed(set, level) == (was_formed and not set.has(key))
+}
+
+// A set's value, as a list of one or none.
+pub spec fn SimplexTree.values_on(self, keys: [K]) -> List<V> {
+  if @stored(keys) is some(slot) and slot.value is some(value) { [value] } else { [] }
+}
+
+// The values of the sets that a merge turns into `set`, with the one that stays first.
+pub spec fn SimplexTree.merged_values(self, key: K, into: K, set: [K]) -> List<V> {
+  if set.has(key) { return [] }
+  if not set.has(into) { return @values_on(set) }
+  @values_on(set) + @values_on(replaced(set, into, key)) + @values_on(set + [key])
+}
+
+// Whether the first of `values` is on the set, and the rest are all that's displaced from it.
+pub spec fn SimplexTree.keeps_first(
+  self,
+  set: [K],
+  values: [V],
+  displaced: [Displaced<K, V>],
+) -> Bool {
+  identical(@values_on(set) + values_for(displaced, set), values)
+    and @values_on(set).size == min(1, values.size)
+}
+
+// Whether each value names a stored set, by its keys in ascending order.
+pub spec fn SimplexTree.has_sets_of(self, displaced: [Displaced<K, V>]) -> Bool {
+  every each in displaced { is_path(each.keys) and @is_formed(each.keys, F64.infinity()) }
+}
+
+pub spec fn values_for<K: Key + Ordered + Copy + Owned, V: Owned>(
+  displaced: [Displaced<K, V>],
+  set: [K],
+) -> List<V> {
+  last = displaced.last() else return []
+  values_for(displaced[..displaced.size - 1], set)
+    + if has_same(last.keys, set) { [last.value] } else { [] }
 }
