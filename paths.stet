@@ -82,6 +82,12 @@ pub proof fn part_is_shorter<K: Exact + Ordered>(part: [K], whole: [K]) {
   same_path(part, whole)
 }
 
+pub proof fn path_without<K: Exact + Ordered>(path: [K], at: Int) {
+  require is_path(path), 0 <= at < path.size
+  claim is_path(path.without(at)) and has_all(path, path.without(at))
+  claim not path.without(at).has(path[at])
+}
+
 // Whether `part` is `whole` without one key, which isn't its last.
 pub spec fn is_one_short<K: Exact + Equal>(part: [K], whole: [K]) -> Bool {
   any at in 0..whole.size - 1 { part == whole.without(at) }

@@ -8,7 +8,7 @@
 
 pub module
 
-part proofs/simplextree, proofs/merge_values
+part proofs/simplextree, proofs/merge_values, proofs/merge_budget
 
 import ./pairs { Pairs }
 import ./paths { Keys, ascending, has_all, has_same, is_one_short, is_path, path_of, replaced }
@@ -114,20 +114,31 @@ pub fn SimplexTree.insert(edit self, keys: [K], level: F64) -> ignorable Size fa
   path = ascending(keys)
   added = @root.count_missing(path, @budget - @size) else fail :over_budget(@budget)
 
-  @root.add_subsets(path, checked_level)
-  @pairs.add_all(path)
-  @size += added
-  proof {
-    trie.insert_keeps_closed(old @root, @root, path, checked_level)
-    trie.pairs_after_insert(old @root, @root, path, checked_level)
-  }
-
+  @add_subsets(path, checked_level)
   prove every set: Keys<K> { @is_insert_of(old self, keys, level, set.list) } by {
-    trie.inserted_at(old @root, @root, path, checked_level, path_of(set.list))
-    prove has_all(keys, set.list) == has_all(path, path_of(set.list))
+    prove has_all(keys, set.list) == has_all(path, set.list)
   }
 
   added
+}
+
+fn SimplexTree.add_subsets(edit self, path: [K], level: Level) {
+  proved require is_path(path), @size + @root.missing(path) <= @budget
+  claim @size == old @size + (old @root).missing(path) and @budget == old @budget
+  claim every set: Keys<K> { @is_insert_of(old self, path, level, set.list) }
+
+  @root.add_subsets(path, level)
+  @pairs.add_all(path)
+  @size = @root.size
+  proof {
+    trie.insert_keeps_closed(old @root, @root, path, level)
+    trie.pairs_after_insert(old @root, @root, path, level)
+  }
+
+  prove every set: Keys<K> { @is_insert_of(old self, path, level, set.list) } by {
+    trie.inserted_at(old @root, @root, path, level, path_of(set.list))
+    prove has_all(path, set.list) == has_all(path, path_of(set.list))
+  }
 }
 
 // Returns a set's value, or none if it has no value or isn't stored.
@@ -164,6 +175,8 @@ pub fn SimplexTree.take_value(edit self, keys: [K]) -> V? {
   } else {
     result is none and identical(self, old self)
   }
+
+  claim @size == old @size
 
   if not @has(keys) { return none }
   @replace_value(keys, none)
@@ -215,6 +228,7 @@ fn SimplexTree.remove_supersets(edit self, keys: [K]) -> Size {
   require not keys.is_empty()
 
   claim result == old @size - @size and @budget == old @budget
+  claim trie.is_pruned(old @root, @root, path_of(keys))
   claim every set: Keys<K> { @is_removal_of(old self, keys, set.list) }
 
   path = ascending(keys)
@@ -290,6 +304,7 @@ pub fn SimplexTree.merge(edit self, key: K, into: K) -> List<Displaced<K, V>> {
   }
 
   claim @has_sets_of(result)
+  claim @size <= old @size
 
   if key == into { return [] }
 
@@ -302,6 +317,11 @@ pub fn SimplexTree.merge(edit self, key: K, into: K) -> List<Displaced<K, V>> {
   // The old sets go first, so that the new ones have room.
   _ = @remove_supersets([key])
   spec pruned = self
+  proof {
+    removal_makes_room(old self, bare, self, moving, key)
+    subsets_are_ready(old self, bare, self, moving, key, into)
+  }
+
   @insert_renamed(moving, key, into)
   prove every set: Keys<K> {
     identical(
@@ -338,14 +358,14 @@ fn SimplexTree.take_values(
   into: K,
 ) -> List<Displaced<K, V>> {
   proved require key != into, @lists_sets_with(key, sets), has_subsets_first(sets)
-  claim @has_levels_of(old self)
+  claim @has_levels_of(old self) and @size == old @size
   claim @has_lost_values_of(old self, sets)
   claim (old self).sends_values(sets, key, into, result)
   claim are_brought(sets, key, into, result)
 
   var values = List<Displaced<K, V>>()
   for at, set in sets {
-    invariant @has_levels_of(old self) and @budget == old @budget
+    invariant @has_levels_of(old self) and @size == old @size and @budget == old @budget
     invariant @has_lost_values_of(old self, sets[..at])
     invariant (old self).sends_values(sets[..at], key, into, values)
     invariant are_brought(sets, key, into, values)
@@ -367,27 +387,24 @@ fn SimplexTree.take_values(
 }
 
 fn SimplexTree.insert_renamed(edit self, sets: [Simplex<K>], key: K, into: K) {
-  claim every each: Keys<K> {
-    every level: F64 {
-      @is_formed(each.list, level)
-        == ((old self).is_formed(each.list, level) or is_brought(sets, key, into, each.list, level))
-    }
-  }
-
+  proved require @size + sets.size <= @budget, @is_ready_for(sets, key, into)
+  proved require every set in sets { not set.level.is_nan() }
+  claim @has_gained(old self, sets, key, into)
   claim @has_values_of(old self)
+  claim @size <= old @size + sets.size
 
   for at, set in sets {
     invariant @has_values_of(old self)
-    invariant every each: Keys<K> {
-      every level: F64 {
-        @is_formed(each.list, level)
-          == ((old self).is_formed(each.list, level)
-            or is_brought(sets[..at], key, into, each.list, level))
-      }
-    }
+    invariant @has_gained(old self, sets[..at], key, into)
+    invariant @size <= old @size + at and @budget == old @budget
 
-    @insert(renamed(set.keys, key, into), set.level) catch _ {
-      panic("a merge adds no more sets than it removes")
+    proof adds_one_set(old self, self, sets, at, key, into)
+    keys = renamed(set.keys, key, into)
+    path = ascending(keys)
+    spec before = self
+    @add_subsets(path, set.level)
+    prove every each: Keys<K> { @is_insert_of(before, keys, set.level, each.list) } by {
+      prove has_all(keys, each.list) == has_all(path, each.list)
     }
   }
 }
@@ -398,7 +415,7 @@ fn SimplexTree.place_values(
   take values: List<Displaced<K, V>>,
 ) -> List<Displaced<K, V>> {
   proved require @has_sets_of(values)
-  claim @has_levels_of(old self)
+  claim @has_levels_of(old self) and @size == old @size
   claim every set: Keys<K> {
     @keeps_first(
       set.list,
@@ -411,7 +428,7 @@ fn SimplexTree.place_values(
 
   var left_over = List<Displaced<K, V>>()
   for at, each in take values {
-    invariant @has_levels_of(old self) and @budget == old @budget
+    invariant @has_levels_of(old self) and @size == old @size and @budget == old @budget
     invariant @has_sets_of(old values) and @has_sets_of(left_over)
     invariant every set: Keys<K> {
       @keeps_first(

@@ -7,7 +7,7 @@
 // Many claims here begin with a condition, such as that the trie is closed. As a `proved require`,
 // it would have to be proved again by each importer's release, for their own type of key.
 
-part proofs/trie
+part proofs/trie, proofs/counting
 
 import ./pairs { Pairs }
 import ./paths { Keys, has_all, is_part, is_path }

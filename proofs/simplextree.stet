@@ -247,6 +247,22 @@ spec fn is_brought<K: Key + Ordered + Copy + Owned>(
   }
 }
 
+// Whether this is `before`, with `sets` renamed and inserted.
+spec fn SimplexTree.has_gained(
+  self,
+  before: SimplexTree<K, V>,
+  sets: [Simplex<K>],
+  key: K,
+  into: K,
+) -> Bool {
+  every each: Keys<K> {
+    every level: F64 {
+      @is_formed(each.list, level)
+        == (before.is_formed(each.list, level) or is_brought(sets, key, into, each.list, level))
+    }
+  }
+}
+
 spec fn SimplexTree.lists_sets_with(self, key: K, sets: [Simplex<K>]) -> Bool {
   every set: Simplex<K> {
     times(sets, set) == Int(@holds(set) and has_all(set.keys, [key]))
