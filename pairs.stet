@@ -34,12 +34,11 @@ pub fn Pairs.add(edit self, low: K, high: K) {
 }
 
 // Adds every pair of these keys, which are in ascending order.
-pub fn Pairs.add_all(edit self, keys: [K]) {
+internal fn Pairs.add_all(edit self, keys: [K]) {
+  proved require is_path(keys)
   claim every a: K {
     every b: K {
-      if (old self).has(a, b) or (is_path(keys) and a < b and keys.has(a) and keys.has(b)) {
-        @has(a, b)
-      }
+      if (old self).has(a, b) or (a < b and keys.has(a) and keys.has(b)) { @has(a, b) }
     }
   }
 

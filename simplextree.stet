@@ -59,6 +59,7 @@ Refusal is Shown {
 
 // Makes an empty tree that will hold at most `budget` sets. A set of n keys takes up to 2^n - 1.
 pub fn SimplexTree.new(budget: Size) -> SimplexTree<K, V> {
+  claim never panics
   claim result.budget == budget and result.size == 0
   claim every set: Keys<K> { result.stored(set.list) is none }
 
@@ -68,6 +69,8 @@ pub fn SimplexTree.new(budget: Size) -> SimplexTree<K, V> {
 
 // Returns a set's level, or none if it isn't stored.
 pub fn SimplexTree.level(self, keys: [K]) -> F64? {
+  claim never panics except ["deep recursion"]
+  claim terminates
   claim if @stored(keys) is some(slot) {
     result is some(level) and identical(level, slot.level)
   } else {
@@ -79,6 +82,8 @@ pub fn SimplexTree.level(self, keys: [K]) -> F64? {
 }
 
 pub fn SimplexTree.has(self, keys: [K]) -> Bool {
+  claim never panics except ["deep recursion"]
+  claim terminates
   claim result == (@stored(keys) is not none)
 
   @level(keys) is not none
@@ -89,6 +94,8 @@ pub fn SimplexTree.has(self, keys: [K]) -> Bool {
 pub fn SimplexTree.insert(edit self, keys: [K], level: F64) -> ignorable Size fails Refusal {
   spec needed = (old @root).missing(path_of(keys))
 
+  claim never panics except ["deep recursion"]
+  claim terminates
   claim if keys.size == 0 {
     fails :empty_set
   } else if level.is_nan() {
@@ -145,6 +152,8 @@ fn SimplexTree.add_subsets(edit self, path: [K], level: Level) {
 pub fn SimplexTree.value(self, keys: [K]) -> read V? {
   from self
 
+  claim never panics except ["deep recursion"]
+  claim terminates
   claim if @stored(keys) is some(slot) { identical(result, slot.value) } else { result is none }
 
   if keys.is_empty() { return none }
@@ -153,6 +162,8 @@ pub fn SimplexTree.value(self, keys: [K]) -> read V? {
 
 // Puts a value on a stored set, and returns the one that it had. Its subsets don't get the value.
 pub fn SimplexTree.set_value(edit self, keys: [K], take value: V) -> ignorable V? fails Refusal {
+  claim never panics except ["deep recursion"]
+  claim terminates
   claim if (old self).stored(keys) is some(slot) {
     succeeds and identical(result, slot.value)
   } else {
@@ -169,6 +180,8 @@ pub fn SimplexTree.set_value(edit self, keys: [K], take value: V) -> ignorable V
 
 // Takes a set's value off it, if it has one. The set stays.
 pub fn SimplexTree.take_value(edit self, keys: [K]) -> V? {
+  claim never panics except ["deep recursion"]
+  claim terminates
   claim if (old self).stored(keys) is some(slot) {
     identical(result, slot.value)
       and every set: Keys<K> { @is_new_value_of(old self, keys, none, set.list) }
@@ -183,6 +196,7 @@ pub fn SimplexTree.take_value(edit self, keys: [K]) -> V? {
 }
 
 fn SimplexTree.replace_value(edit self, keys: [K], take value: V?) -> V? {
+  proved require @stored(keys) is not none
   claim if (old self).stored(keys) is some(slot) { identical(result, slot.value) }
   claim every set: Keys<K> { @is_new_value_of(old self, keys, old value, set.list) }
   claim @size == old @size and @budget == old @budget
@@ -210,6 +224,8 @@ fn SimplexTree.replace_value(edit self, keys: [K], take value: V?) -> V? {
 // Removes a set and its supersets, and returns how many sets that was. The empty set is refused,
 // since every set is a superset of it, and a list that's empty by mistake would clear the tree.
 pub fn SimplexTree.remove(edit self, keys: [K]) -> ignorable Size fails Refusal {
+  claim never panics except ["deep recursion"]
+  claim terminates
   claim if keys.size == 0 {
     fails :empty_set and identical(self, old self)
   } else {
@@ -261,6 +277,8 @@ fn SimplexTree.remove_supersets(edit self, keys: [K]) -> Size {
 
 // Removes every set whose level is above `level`, and returns how many that was.
 pub fn SimplexTree.cut_above(edit self, level: F64) -> ignorable Size fails Refusal {
+  claim never panics except ["deep recursion"]
+  claim terminates
   claim if level.is_nan() {
     fails :nan_level and identical(self, old self)
   } else {
@@ -289,6 +307,8 @@ pub fn SimplexTree.cut_above(edit self, level: F64) -> ignorable Size fails Refu
 // them has, in this order: the set with only `into`, the set with only `key`, the set with both.
 // The other values are returned. A merge never makes the tree larger, so it can't be refused.
 pub fn SimplexTree.merge(edit self, key: K, into: K) -> List<Displaced<K, V>> {
+  claim never panics except ["deep recursion"]
+  claim terminates
   claim if key == into {
     identical(self, old self) and result.size == 0
   } else {
@@ -465,6 +485,8 @@ fn SimplexTree.place_values(
 
 // Lists every stored set.
 pub fn SimplexTree.sets(self) -> List<Simplex<K>> {
+  claim never panics except ["deep recursion"]
+  claim terminates
   claim every set: Simplex<K> { times(result, set) == Int(@holds(set)) }
   claim result.size == @size
   claim is_in_order(result) and has_subsets_first(result) by { subsets_come_first(self, result) }
@@ -478,6 +500,8 @@ pub fn SimplexTree.sets(self) -> List<Simplex<K>> {
 // Lists the stored sets that have no keys but these. That includes the set itself if it's stored,
 // but it doesn't have to be.
 pub fn SimplexTree.subsets(self, keys: [K]) -> List<Simplex<K>> {
+  claim never panics except ["deep recursion"]
+  claim terminates
   claim every set: Simplex<K> {
     times(result, set) == Int(@holds(set) and has_all(keys, set.keys))
   }
@@ -492,6 +516,8 @@ pub fn SimplexTree.subsets(self, keys: [K]) -> List<Simplex<K>> {
 
 // Lists the stored sets that have all of these keys, which includes the set itself.
 pub fn SimplexTree.supersets(self, keys: [K]) -> List<Simplex<K>> {
+  claim never panics except ["deep recursion"]
+  claim terminates
   claim every set: Simplex<K> {
     times(result, set) == Int(@holds(set) and has_all(set.keys, keys))
   }
@@ -506,6 +532,8 @@ pub fn SimplexTree.supersets(self, keys: [K]) -> List<Simplex<K>> {
 
 // Lists the stored sets that are inside no other. Every stored set is a subset of one of them.
 pub fn SimplexTree.maximal(self) -> List<Simplex<K>> {
+  claim never panics except ["deep recursion"]
+  claim terminates
   claim every set: Simplex<K> {
     times(result, set) == Int(@holds(set) and @is_maximal(set.keys))
   }
@@ -563,6 +591,8 @@ fn one_key_short<K: Key + Ordered + Copy + Owned>(sets: [Simplex<K>]) -> Set<Lis
 
 // Lists the stored sets that have the most keys.
 pub fn SimplexTree.largest(self) -> List<Simplex<K>> {
+  claim never panics except ["deep recursion"]
+  claim terminates
   claim every set: Simplex<K> {
     times(result, set) == Int(@holds(set) and @is_largest(set.keys))
   }

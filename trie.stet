@@ -79,20 +79,19 @@ pub fn Node.count_missing(self, keys: [K], limit: Size) -> Size? {
 
 // Stores each nonempty subset of `keys` at `level`, unless it's already stored that low.
 // allow(deep-input): it goes no deeper than the trie, or than a set that fits a budget.
-pub fn Node.add_subsets(edit self, keys: [K], level: Level) {
-  spec is_sound = (old self).is_closed() and is_path(keys)
-
+internal fn Node.add_subsets(edit self, keys: [K], level: Level) {
+  proved require @is_closed(), is_path(keys), @size + @missing(keys) <= 1 << 56
   decreases keys.size
   claim terminates
-  claim if is_sound { is_inserted(old self, self, keys, level) }
-  claim if is_sound { @size == old @size + (old self).missing(keys) }
+  claim is_inserted(old self, self, keys, level)
+  claim @size == old @size + (old self).missing(keys)
   claim every key: K {
     keys.has(key) or identical(@children.get(key), (old @children).get(key))
   }
 
   // A set that's low enough already has subsets that are too.
   if keys.is_empty() or (@find(keys) is some(node) and node.level <= level) {
-    proof if is_sound { none_missing(self, keys) }
+    proof none_missing(self, keys)
     return
   }
 
@@ -108,17 +107,16 @@ pub fn Node.add_subsets(edit self, keys: [K], level: Level) {
   size_before = child.size
   if level < child.level { child.level = level }
   spec lowered_child = child
-  proof if is_sound { children_are_closed(old self, keys[0], child) }
-  proof if is_sound { missing_under_child(old self, keys[0], child, rest) }
+  proof children_are_closed(old self, keys[0], child)
+  proof missing_under_child(old self, keys[0], child, rest)
   child.add_subsets(rest, level)
   @size += child.size - size_before
-  proof if is_sound {
-    insert_step(old self, middle, lowered_child, self, keys, level)
-  }
+  proof insert_step(old self, middle, lowered_child, self, keys, level)
 }
 
 // Swaps the value at `path`, which has to be stored, for another.
-pub fn Node.replace_value(edit self, path: [K], take value: V?) -> V? {
+internal fn Node.replace_value(edit self, path: [K], take value: V?) -> V? {
+  proved require @at(path) is not none
   claim (old self).at(path) is some(slot) and identical(result, slot.value)
   claim is_revalued(old self, self, path, old value)
   claim @size == old @size
@@ -207,7 +205,8 @@ pub fn Node.cut_above(edit self, level: Level) {
 }
 
 // Makes an index of the pairs under this node.
-pub fn Node.pairs(self) -> Pairs<K> {
+internal fn Node.pairs(self) -> Pairs<K> {
+  proved require @is_closed()
   claim @is_indexed(result)
 
   var pairs = Pairs<K>.new()
@@ -221,6 +220,11 @@ pub fn Node.pairs(self) -> Pairs<K> {
     for high, _ in child.children {
       invariant every b: K {
         if child.children.has(b) and not _rest.has(b) { pairs.has(low, b) }
+      }
+
+      proof {
+        pair_at(self, low, high)
+        paths_are_short(self, [low, high])
       }
 
       pairs.add(low, high)
