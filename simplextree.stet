@@ -632,6 +632,8 @@ fn in_order<K: Key + Ordered + Copy + Owned>(take sets: List<Simplex<K>>) -> Lis
   claim result.size == (old sets).size
   claim if every set in old sets { not set.level.is_nan() } { is_in_order(result) }
 
+  // The prover only needs this for keys such as lists of lists.
+  proof if every set in sets { not set.level.is_nan() } { order_is_valid(sets) }
   sets.sort_with((a, b) => {
     if a.level != b.level { return a.level < b.level }
     if a.keys.size != b.keys.size { return a.keys.size < b.keys.size }

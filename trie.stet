@@ -4,8 +4,9 @@
 // A set of n keys brings 2^n - 1 sets with it, so no path is longer than 56 keys, and recursion is
 // always shallow.
 //
-// Many claims here begin with a condition, such as that the trie is closed. As a `proved require`,
-// it would have to be proved again by each importer's release, for their own type of key.
+// Many claims here begin with a condition, such as that the trie is closed. A function that could
+// panic without it has a `proved require`, and has to be `internal`. On a `pub` function, that
+// would be proved again by each importer's release, for their own type of key.
 
 part proofs/trie, proofs/counting
 
@@ -83,6 +84,7 @@ internal fn Node.add_subsets(edit self, keys: [K], level: Level) {
   proved require @is_closed(), is_path(keys), @size + @missing(keys) <= 1 << 56
   decreases keys.size
   claim terminates
+  claim never panics except ["deep recursion"]
   claim is_inserted(old self, self, keys, level)
   claim @size == old @size + (old self).missing(keys)
   claim every key: K {
@@ -110,6 +112,9 @@ internal fn Node.add_subsets(edit self, keys: [K], level: Level) {
   proof children_are_closed(old self, keys[0], child)
   proof missing_under_child(old self, keys[0], child, rest)
   child.add_subsets(rest, level)
+
+  // For some types of key, the prover needs this to see that the new size fits.
+  prove @size + child.size - size_before == old @size + (old self).missing(keys) <= 1 << 56
   @size += child.size - size_before
   proof insert_step(old self, middle, lowered_child, self, keys, level)
 }
@@ -133,6 +138,7 @@ pub fn Node.remove_supersets(edit self, keys: [K], pairs: Pairs<K>) -> Size {
   require not keys.is_empty()
   decreases (keys.size, @size)
   claim terminates
+  claim never panics except ["deep recursion"]
   claim result == old @size - @size
   claim if is_sound { is_pruned(old self, self, keys) }
 
@@ -146,7 +152,7 @@ pub fn Node.remove_supersets(edit self, keys: [K], pairs: Pairs<K>) -> Size {
   branches = @children_before(first, pairs)
   var removed = 0
   for at, key in branches {
-    invariant total_size(@children) == @size - removed
+    invariant total_size(@children) == @size - removed and 0 <= removed <= @size
     invariant every each: K {
       if branches[..at].has(each) {
         @children.get(each) is some(child)
@@ -181,6 +187,7 @@ pub fn Node.remove_supersets(edit self, keys: [K], pairs: Pairs<K>) -> Size {
 pub fn Node.cut_above(edit self, level: Level) {
   decreases @size
   claim terminates
+  claim never panics except ["deep recursion"]
   claim is_cut(old self, self, level)
   claim @size <= old @size
 
@@ -199,7 +206,13 @@ pub fn Node.cut_above(edit self, level: Level) {
   }
 
   var kept = 0
-  for _, child in @children { kept += 1 + child.size }
+  for _, child in @children {
+    // The prover finds this one by itself too, but not for every type of key.
+    invariant kept + _rest.entry_list().sum(entry => 1 + entry.value.size) == total_size(@children)
+
+    kept += 1 + child.size
+  }
+
   @size = kept
   proof cut_step(old self, self, level)
 }

@@ -52,6 +52,34 @@ spec fn SimplexTree.is_ready_at(
   @is_formed(part, F64.infinity()) or is_brought(earlier, key, into, part, F64.infinity())
 }
 
+proof fn moving_set_is_stored<K: Key + Ordered + Copy + Owned, V: Owned>(
+  tree: SimplexTree<K, V>,
+  moving: [Simplex<K>],
+  key: K,
+  at: Int,
+) {
+  require tree.lists_sets_with(key, moving), 0 <= at < moving.size
+  claim tree.stored(moving[at].keys) is not none
+  claim moving[at].keys.has(key) and not moving[at].level.is_nan()
+
+  prove times(moving, moving[at]) > 0
+}
+
+proof fn earlier_set_brings<K: Key + Ordered + Copy + Owned>(
+  sets: [Simplex<K>],
+  earlier: Int,
+  at: Int,
+  key: K,
+  into: K,
+  part: [K],
+) {
+  require 0 <= earlier < at < sets.size, not sets[earlier].level.is_nan()
+  require part.size > 0, has_all(replaced(sets[earlier].keys, key, into), part)
+  claim is_brought(sets[..at], key, into, part, F64.infinity())
+
+  prove identical(sets[..at][earlier], sets[earlier])
+}
+
 proof fn subset_is_ready<K: Key + Ordered + Copy + Owned, V: Owned>(
   start: SimplexTree<K, V>,
   bare: SimplexTree<K, V>,
@@ -68,8 +96,7 @@ proof fn subset_is_ready<K: Key + Ordered + Copy + Owned, V: Owned>(
 
   source = moving[at].keys
   whole = replaced(source, key, into)
-  prove times(moving, moving[at]) > 0
-  prove source.has(key)
+  moving_set_is_stored(start, moving, key, at)
   paths.replaced_members(source, key, into)
   if part.size > 0 and has_all(whole, part) and not has_all(part, whole) {
     prove not part.has(key)
@@ -80,12 +107,11 @@ proof fn subset_is_ready<K: Key + Ordered + Copy + Owned, V: Owned>(
       subsets_are_stored(start, source, origin)
       listed_if_stored(start, moving, key, origin)
       if moving.find_where(set => has_same(origin, set.keys)) is some(found) {
-        prove times(moving, moving[found]) > 0
+        moving_set_is_stored(start, moving, key, found)
         paths.sources_of_merge(moving[found].keys, key, into, part)
         prove has_all(source, moving[found].keys)
         prove found < at
-        prove moving[..at][found].level <= F64.infinity()
-        prove is_brought(moving[..at], key, into, part, F64.infinity())
+        earlier_set_brings(moving, found, at, key, into, part)
       }
     } else {
       prove has_all(source, part)

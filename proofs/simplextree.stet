@@ -33,6 +33,32 @@ proof fn held_by_root<K: Key + Ordered + Copy + Owned, V: Owned>(tree: SimplexTr
   }
 }
 
+proof fn keys_are_ordered<K: Exact + Ordered>(a: [K], b: [K], c: [K]) {
+  claim not (a < b and b < a)
+  claim if a < c { a < b or b < c }
+}
+
+proof fn order_is_valid<K: Key + Ordered + Copy + Owned>(sets: [Simplex<K>]) {
+  require every set in sets { not set.level.is_nan() }
+  claim is_strict_weak_order(sets, (a, b) => comes_before(a, b))
+
+  prove every a in sets {
+    every b in sets { not (comes_before(a, b) and comes_before(b, a)) }
+  } by {
+    keys_are_ordered(a.keys, b.keys, a.keys)
+  }
+
+  prove every a in sets {
+    every b in sets {
+      every c in sets {
+        not comes_before(a, c) or comes_before(a, b) or comes_before(b, c)
+      }
+    }
+  } by {
+    keys_are_ordered(a.keys, b.keys, c.keys)
+  }
+}
+
 proof fn subset_comes_before<K: Key + Ordered + Copy + Owned, V: Owned>(
   tree: SimplexTree<K, V>,
   set: Simplex<K>,
