@@ -129,6 +129,20 @@ test "the index of pairs forgets what's removed" {
   expect_no_stale_pairs(tree)
 }
 
+type SmallKey = Int where 0 <= it < 5
+
+test "the index of pairs follows merges" (
+  sets: List<[SmallKey; 3]>,
+  merges: List<(SmallKey, SmallKey)>,
+) {
+  var tree = new_tree()
+  for set in sets { tree.insert([set[0], set[1], set[2]], 0.0) }
+  for (key, into) in merges {
+    _ = tree.merge(key, into)
+    expect_no_stale_pairs(tree)
+  }
+}
+
 test "a cut keeps the sets that are exactly at its level" {
   var tree = new_tree()
   tree.insert([1, 2], 1.0)
@@ -214,6 +228,16 @@ test "a merge hands back the values that it has no place for" {
   expect tree.merge(2, into: 1)
     == [Displaced { keys: [1], value: "two" }, Displaced { keys: [1, 3], value: "face" }]
   expect tree.value([1]) == "one" and tree.value([1, 3]) == "edge"
+}
+
+test "the merged key's value comes before the pair's, even at the same level" {
+  var tree = new_tree()
+  tree.insert([1], 0.0)
+  tree.insert([1, 2], each(-0.0, 0.0, F64.infinity()))
+  tree.set_value([1, 2], "pair")
+  tree.set_value([1], "one")
+  expect tree.merge(1, into: 2) == [Displaced { keys: [2], value: "pair" }]
+  expect tree.value([2]) == "one"
 }
 
 test "a full tree can have a key renamed" {
