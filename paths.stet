@@ -54,10 +54,6 @@ proof fn joined_is_path<K: Exact + Ordered>(lows: [K], middle: K, highs: [K]) {
   require is_path(lows), every low in lows { low < middle }
   require is_path(highs), every high in highs { middle < high }
   claim is_path(lows + [middle] + highs)
-
-  prove every low in lows {
-    every high in highs { low < high }
-  }
 }
 
 proof fn deduped_is_path<K: Exact + Ordered>(keys: [K]) {
@@ -98,21 +94,7 @@ pub proof fn path_with_key<K: Exact + Ordered>(path: [K], key: K, longer: [K]) {
   require is_path(path), not path.has(key), is_path(longer), has_same(longer, path + [key])
   claim longer == path + [key] or is_one_short(path, longer)
 
-  prove longer.has(key)
-
-  if longer.find(key) is some(at) {
-    prove is_path(longer.without(at))
-    prove has_all(longer, path)
-    prove has_all(longer.without(at), path)
-    prove not longer.without(at).has(key)
-    prove has_all(path, longer.without(at))
-    same_path(path, longer.without(at))
-  }
-}
-
-pub proof fn one_short_is_smaller<K: Exact + Ordered>(part: [K], whole: [K]) {
-  require is_one_short(part, whole)
-  claim has_all(whole, part) and part.size < whole.size
+  if longer.find(key) is some(at) { same_path(path, longer.without(at)) }
 }
 
 pub spec fn replaced<K: Exact + Equal>(keys: [K], gone: K, new: K) -> List<K> {
@@ -156,7 +138,4 @@ pub proof fn sources_of_merge<K: Exact + Equal>(source: [K], key: K, into: K, se
       and (has_same(only_key, source) or has_same(both, source)) {
     has_same(replaced(source, key, into), set)
   }
-
-  replaced_members(source, key, into)
-  replaced_members(set, into, key)
 }

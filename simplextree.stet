@@ -120,12 +120,7 @@ pub fn SimplexTree.insert(edit self, keys: [K], level: F64) -> ignorable Size fa
   checked_level = Level.of(level) else fail :nan_level
   path = ascending(keys)
   added = @root.count_missing(path, @budget - @size) else fail :over_budget(@budget)
-
   @add_subsets(path, checked_level)
-  prove every set: Keys<K> { @is_insert_of(old self, keys, level, set.list) } by {
-    prove has_all(keys, set.list) == has_all(path, set.list)
-  }
-
   added
 }
 
@@ -144,7 +139,6 @@ fn SimplexTree.add_subsets(edit self, path: [K], level: Level) {
 
   prove every set: Keys<K> { @is_insert_of(old self, path, level, set.list) } by {
     trie.inserted_at(old @root, @root, path, level, path_of(set.list))
-    prove has_all(path, set.list) == has_all(path, path_of(set.list))
   }
 }
 
@@ -212,10 +206,6 @@ fn SimplexTree.replace_value(edit self, keys: [K], take value: V?) -> V? {
     own = Keys<K> { list: path_of(set.list) }
     paths.same_path(own.list, path)
     prove (own.list == path) == has_same(set.list, keys)
-    prove identical(
-      @root.at(own.list),
-      revalued((old @root).at(own.list), own.list == path, old value),
-    )
   }
 
   replaced
@@ -336,7 +326,6 @@ pub fn SimplexTree.merge(edit self, key: K, into: K) -> List<Displaced<K, V>> {
 
   // The old sets go first, so that the new ones have room.
   _ = @remove_supersets([key])
-  spec pruned = self
   proof {
     removal_makes_room(old self, bare, self, moving, key)
     subsets_are_ready(old self, bare, self, moving, key, into)
@@ -349,11 +338,6 @@ pub fn SimplexTree.merge(edit self, key: K, into: K) -> List<Displaced<K, V>> {
       (old self).merged_values(key, into, set.list),
     )
   } by {
-    prove pruned.is_removal_of(bare, [key], set.list)
-    prove identical(
-      @values_on(set.list),
-      if set.list.has(key) { [] } else { bare.values_on(set.list) },
-    )
     listed_if_stored(old self, moving, key, set.list)
     all_values_taken(old self, moving, key, into, set.list)
   }
@@ -387,12 +371,13 @@ fn SimplexTree.take_values(
   for at, set in sets {
     invariant @has_levels_of(old self) and @size == old @size and @budget == old @budget
     invariant @has_lost_values_of(old self, sets[..at])
+
+    // Each value that's been taken is in the list, with the keys of a set that the merge will make.
     invariant (old self).sends_values(sets[..at], key, into, values)
-    invariant are_brought(sets, key, into, values)
+      and are_brought(sets, key, into, values)
 
     spec earlier = values
     spec before = self
-    proof value_is_still_there(old self, self, sets, at)
     if @take_value(set.keys) is some(value) {
       values.push(Displaced { keys: ascending(renamed(set.keys, key, into)), value })
       proof value_is_sent(old self, sets, at, key, into, earlier, values[earlier.size])
@@ -546,14 +531,10 @@ pub fn SimplexTree.maximal(self) -> List<Simplex<K>> {
   covered = one_key_short(leaves)
   spec all = leaves
   leaves.retain(leaf => not covered.has(leaf.keys))
-  prove every set: Simplex<K> {
-    times(leaves, set) == if covered.has(set.keys) { 0 } else { times(all, set) }
-  }
 
   prove every set: Simplex<K> {
     times(leaves, set) == Int(@holds(set) and @is_maximal(set.keys))
   } by {
-    path_is_stored(self, set.keys)
     if @holds(set) { maximal_are_leaves(self, all, set.keys) }
   }
 
@@ -567,11 +548,7 @@ fn one_key_short<K: Key + Ordered + Copy + Owned>(sets: [Simplex<K>]) -> Set<Lis
   }
 
   var parts = Set<List<K>>(), part = List<K>()
-  for done, set in sets {
-    invariant every keys: List<K> {
-      parts.has(keys) == any each in sets[..done] { is_one_short(keys, each.keys) }
-    }
-
+  for set in sets {
     spec earlier = parts
     for at in 0..set.keys.size - 1 {
       invariant every keys: List<K> {
@@ -581,7 +558,6 @@ fn one_key_short<K: Key + Ordered + Copy + Owned>(sets: [Simplex<K>]) -> Set<Lis
       part.clear()
       part.extend(set.keys[..at])
       part.extend(set.keys[at + 1..])
-      prove part == set.keys.without(at)
       parts.add(part)
     }
   }
@@ -601,13 +577,9 @@ pub fn SimplexTree.largest(self) -> List<Simplex<K>> {
 
   var leaves = @leaves()
   most_keys = leaves.map(leaf => leaf.keys.size).max() else 0
-  spec all = leaves
   proof largest_are_leaves(self, leaves, most_keys)
+  proof filtered_by_size(leaves, most_keys)
   leaves.retain(leaf => leaf.keys.size == most_keys)
-  prove every set: Simplex<K> {
-    times(leaves, set) == if set.keys.size == most_keys { times(all, set) } else { 0 }
-  }
-
   in_order(leaves)
 }
 

@@ -235,11 +235,7 @@ internal fn Node.pairs(self) -> Pairs<K> {
         if child.children.has(b) and not _rest.has(b) { pairs.has(low, b) }
       }
 
-      proof {
-        pair_at(self, low, high)
-        paths_are_short(self, [low, high])
-      }
-
+      proof paths_are_short(self, [low, high])
       pairs.add(low, high)
     }
   }
@@ -290,7 +286,6 @@ pub fn Node.list_leaves(self, path: [K], edit out: List<Simplex<K>>) {
         )
     }
 
-    proof held_by_child(self, path, key)
     child.list_leaves(path + [key], edit out)
   }
 

@@ -69,14 +69,7 @@ pub proof fn lost_paths_make_room<K: Key + Ordered + Copy + Owned, V: Owned>(
 
   all = before.all_paths([])
   kept = after.all_paths([])
-  prove every path in kept { after.at(path.list) is not none }
-  prove every path in kept {
-    before.at(path.list) is not none and not has_all(path.list, keys)
-  }
 
-  prove every path in kept { all.has(path) }
-  prove every path in lost { all.has(path) }
-  joined_are_distinct(kept, lost)
   pigeonhole(kept + lost, each => each, all)
 }
 
@@ -88,18 +81,14 @@ pub proof fn one_missing<K: Key + Ordered + Copy + Owned, V: Owned>(node: Node<K
 
   if keys.size > 0 {
     rest = keys[1..]
-    prove keys.without(0) == rest
     none_missing(node, rest)
     if node.children.get(keys[0]) is some(child) {
       children_are_closed(node, keys[0], child)
       prove every at in 0..rest.size { child.at(rest.without(at)) is not none } by {
         prove node.at(keys.without(at + 1)) is not none
-        prove keys.without(at + 1)[1..] == rest.without(at)
       }
 
       one_missing(child, rest)
-    } else if rest.size > 0 {
-      prove node.at(keys.without(1)) is none
-    }
+    } else if rest.size > 0 {}
   }
 }

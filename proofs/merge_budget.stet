@@ -61,8 +61,6 @@ proof fn moving_set_is_stored<K: Key + Ordered + Copy + Owned, V: Owned>(
   require tree.lists_sets_with(key, moving), 0 <= at < moving.size
   claim tree.stored(moving[at].keys) is not none
   claim moving[at].keys.has(key) and not moving[at].level.is_nan()
-
-  prove times(moving, moving[at]) > 0
 }
 
 proof fn earlier_set_brings<K: Key + Ordered + Copy + Owned>(
@@ -97,24 +95,22 @@ proof fn subset_is_ready<K: Key + Ordered + Copy + Owned, V: Owned>(
   source = moving[at].keys
   whole = replaced(source, key, into)
   moving_set_is_stored(start, moving, key, at)
-  paths.replaced_members(source, key, into)
   if part.size > 0 and has_all(whole, part) and not has_all(part, whole) {
     prove not part.has(key)
     if part.has(into) {
       origin = replaced(part, into, key)
-      paths.replaced_members(part, into, key)
       prove has_all(source, origin) and origin.has(key)
-      subsets_are_stored(start, source, origin)
       listed_if_stored(start, moving, key, origin)
       if moving.find_where(set => has_same(origin, set.keys)) is some(found) {
         moving_set_is_stored(start, moving, key, found)
         paths.sources_of_merge(moving[found].keys, key, into, part)
         prove has_all(source, moving[found].keys)
         prove found < at
+
+        // The part came from a smaller set, which has had its turn.
         earlier_set_brings(moving, found, at, key, into, part)
       }
     } else {
-      prove has_all(source, part)
       subsets_are_stored(start, source, part)
       prove bare.is_formed(part, F64.infinity())
     }
@@ -173,7 +169,6 @@ proof fn adds_one_set<K: Key + Ordered + Copy + Owned, V: Owned>(
     paths.path_without(path, gap)
     prove has_all(whole, part) and not has_all(part, whole)
     ready_at(start, sets, at, key, into, part)
-    prove part.size == 0 or tree.is_formed(part, F64.infinity())
     path_is_stored(tree, part)
   }
 

@@ -114,18 +114,6 @@ proof fn one_more_moved<K: Key + Ordered + Copy + Owned, V: Owned>(
   same_set(tree, set + [key], source)
 }
 
-proof fn value_is_still_there<K: Key + Ordered + Copy + Owned, V: Owned>(
-  start: SimplexTree<K, V>,
-  tree: SimplexTree<K, V>,
-  sets: [Simplex<K>],
-  at: Int,
-) {
-  require 0 <= at < sets.size, has_subsets_first(sets), tree.has_lost_values_of(start, sets[..at])
-  claim identical(tree.values_on(sets[at].keys), start.values_on(sets[at].keys))
-
-  one_more_listed(sets, at, sets[at].keys)
-}
-
 proof fn value_is_lost<K: Key + Ordered + Copy + Owned, V: Owned>(
   start: SimplexTree<K, V>,
   before: SimplexTree<K, V>,
@@ -149,7 +137,6 @@ proof fn value_is_lost<K: Key + Ordered + Copy + Owned, V: Owned>(
     )
   } by {
     same_set(before, set.list, sets[at].keys)
-    one_more_listed(sets, at, set.list)
   }
 }
 
@@ -217,8 +204,6 @@ proof fn listed_if_stored<K: Key + Ordered + Copy + Owned, V: Owned>(
     not set.has(key) or tree.stored(set) is none
   }
 
-  prove every source in moving { times(moving, source) > 0 and source.keys.has(key) }
-
   if set.has(key) and tree.stored(set) is some(slot) {
     sets_are_small(tree, set)
     source = Simplex<K> { keys: path_of(set), level: slot.level }
@@ -245,6 +230,5 @@ proof fn all_values_taken<K: Key + Ordered + Copy + Owned, V: Owned>(
   )
 
   paths.replaced_members(set, into, key)
-  listed_if_stored(tree, moving, key, replaced(set, into, key))
   listed_if_stored(tree, moving, key, set + [key])
 }

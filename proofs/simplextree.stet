@@ -42,12 +42,14 @@ proof fn order_is_valid<K: Key + Ordered + Copy + Owned>(sets: [Simplex<K>]) {
   require every set in sets { not set.level.is_nan() }
   claim is_strict_weak_order(sets, (a, b) => comes_before(a, b))
 
+  // No two sets each come before the other.
   prove every a in sets {
     every b in sets { not (comes_before(a, b) and comes_before(b, a)) }
   } by {
     keys_are_ordered(a.keys, b.keys, a.keys)
   }
 
+  // Any third set comes after the first of two, or before the second.
   prove every a in sets {
     every b in sets {
       every c in sets {
@@ -71,15 +73,6 @@ proof fn subset_comes_before<K: Key + Ordered + Copy + Owned, V: Owned>(
   paths.part_is_shorter(subset.keys, set.keys)
 }
 
-proof fn listed_twice<K: Key + Ordered + Copy + Owned>(sets: [Simplex<K>], i: Int, j: Int) {
-  require 0 <= i < j < sets.size
-  claim times(sets, sets[i]) > Int(identical(sets[i], sets[j])) and times(sets, sets[j]) > 0
-
-  prove times(sets[..j], sets[i]) > 0
-  prove times(sets[j..], sets[j]) > 0
-  prove times(sets, sets[i]) == times(sets[..j], sets[i]) + times(sets[j..], sets[i])
-}
-
 proof fn subsets_come_first<K: Key + Ordered + Copy + Owned, V: Owned>(
   tree: SimplexTree<K, V>,
   sets: [Simplex<K>],
@@ -90,7 +83,6 @@ proof fn subsets_come_first<K: Key + Ordered + Copy + Owned, V: Owned>(
   prove every j in 0..sets.size {
     every i in 0..j { not has_all(sets[i].keys, sets[j].keys) }
   } by {
-    listed_twice(sets, i, j)
     subset_comes_before(tree, sets[i], sets[j])
   }
 }
@@ -112,7 +104,6 @@ proof fn path_is_stored<K: Key + Ordered + Copy + Owned, V: Owned>(
     path_of(path) == path and identical(tree.stored(path), tree.root.at(path))
   }
 
-  trie.paths_are_short(tree.root, path)
   if is_path(path) { paths.same_path(path, path_of(path)) }
 }
 
@@ -126,7 +117,6 @@ proof fn leaf_is_listed<K: Key + Ordered + Copy + Owned, V: Owned>(
 
   path_is_stored(tree, path)
   sets_are_small(tree, path)
-  prove every leaf in leaves { times(leaves, leaf) > 0 and tree.is_leaf(leaf.keys) }
   if tree.is_leaf(path) and tree.root.at(path) is some(slot) {
     prove times(leaves, Simplex<K> { keys: path, level: slot.level }) == 1
   }
@@ -149,6 +139,13 @@ proof fn no_longer_than_leaves<K: Key + Ordered + Copy + Owned, V: Owned>(
     trie.key_after_leads_on(tree.root, path)
     trie.paths_are_short(tree.root, path + [key])
     no_longer_than_leaves(tree, leaves, most_keys, path + [key])
+  }
+}
+
+proof fn filtered_by_size<K: Key + Ordered + Copy + Owned>(sets: [Simplex<K>], size: Int) {
+  claim every set: Simplex<K> {
+    times(sets.filter(each => each.keys.size == size), set)
+      == if set.keys.size == size { times(sets, set) } else { 0 }
   }
 }
 
@@ -178,9 +175,6 @@ proof fn largest_are_leaves<K: Key + Ordered + Copy + Owned, V: Owned>(
 
   if leaves.first_where(leaf => leaf.keys.size == most_keys) is some(leaf) {
     leaf_is_listed(tree, leaves, leaf.keys)
-    path_is_stored(tree, leaf.keys)
-    longest = Keys<K> { list: leaf.keys }
-    prove tree.stored(longest.list) is not none and path_of(longest.list).size == most_keys
   }
 }
 
@@ -197,14 +191,10 @@ proof fn covered_by_leaf<K: Key + Ordered + Copy + Owned, V: Owned>(
   claim any leaf in leaves { is_one_short(path, leaf.keys) }
 
   longer = path_of(path + [key])
-  prove has_all(whole, path + [key])
   subsets_are_stored(tree, whole, path + [key])
-  prove has_all(longer, path)
   trie.superset_is_leaf(tree.root, path, longer)
-  prove tree.is_leaf(longer)
   trie.leaf_is_an_end(tree.root, path, key)
   paths.path_with_key(path, key, longer)
-  prove is_one_short(path, longer)
   leaf_is_listed(tree, leaves, longer)
 }
 
@@ -216,7 +206,6 @@ proof fn not_maximal<K: Key + Ordered + Copy + Owned, V: Owned>(
   require tree.root.at(whole) is not none, has_all(whole, path), whole.size > path.size
   claim not tree.is_maximal(path)
 
-  path_is_stored(tree, whole)
   if has_all(path, whole) { pigeonhole(whole, key => key, path) }
 }
 
@@ -234,8 +223,6 @@ proof fn maximal_are_leaves<K: Key + Ordered + Copy + Owned, V: Owned>(
     trie.key_after_leads_on(tree.root, path)
     not_maximal(tree, path, path + [key])
   } else if leaves.first_where(leaf => is_one_short(path, leaf.keys)) is some(leaf) {
-    leaf_is_listed(tree, leaves, leaf.keys)
-    paths.one_short_is_smaller(path, leaf.keys)
     not_maximal(tree, path, leaf.keys)
   } else {
     prove every other: Keys<K> {

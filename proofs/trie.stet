@@ -463,7 +463,6 @@ pub proof fn paths_are_short<K: Key + Ordered + Copy + Owned, V: Owned>(
   require node.is_closed()
   claim if node.at(path) is not none { is_path(path) and path.size <= 56 }
 
-  closed_at(node, path, path)
   if node.at(path) is not none { subsets_take_room(node, path) }
 }
 
@@ -508,7 +507,5 @@ pub proof fn superset_is_leaf<K: Key + Ordered + Copy + Owned, V: Owned>(
   if node.key_after(whole) is some(key) {
     leaf_is_an_end(node, leaf, key)
     closed_at(node, whole + [key], leaf + [key])
-    prove every each in whole { each < key }
-    prove is_part(leaf + [key], whole + [key])
   }
 }
