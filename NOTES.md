@@ -12,7 +12,9 @@
 4. The tree never holds more sets than its budget. An insertion is refused only if it wouldn't fit, and a refusal changes nothing.
 5. Cutting at a level removes exactly the sets above it.
 6. Merging two keys loses no group and invents none: each set lives on under the kept key, at the lowest level of the sets that became it.
-7. A listing has every set that was asked for, once, and no other.
+7. A listing has every set that was asked for, once, and no other. Each set comes after its subsets.
+8. A merge loses no value and repeats none: each is on its renamed set afterward, or is returned. It never makes the tree larger.
+9. No input makes a call panic or run forever.
 
 ## Other rules
 - The empty set is never stored. Inserting or removing it is refused, and its supersets are all the sets.

@@ -49,18 +49,29 @@ A list is in order of level, then size, then keys, so each set comes after its s
 A call that's refused fails with a `Refusal`, and changes nothing. `insert` can fail with `:over_budget`, `insert` and `remove` with `:empty_set`, `insert` and `cut_above` with `:nan_level`, and `set_value` with `:not_stored`.
 
 ## Costs
-A set of n keys has 2^n - 1 nonempty subsets, and each counts toward the budget, so choose one that your memory can hold. Ten million sets of up to four Int keys took 3 seconds to insert, and 1.3 GB. `sets`, `maximal`, `largest` and `cut_above` visit the whole tree. The other calls only visit the sets around their keys.
+A set of n keys has 2^n - 1 nonempty subsets, and each counts toward the budget, so choose one that your memory can hold. Ten million sets of up to four Int keys took 3 seconds to insert, and 1.3 GB. `sets`, `maximal`, `largest` and `cut_above` visit the whole tree. The other calls only visit the sets around their keys. An insertion is refused as soon as the missing subsets that it has counted won't fit. That takes microseconds in a full tree, and took 0.05 seconds for a set that just missed fitting in room for a million.
 
 ## What's proved
-These hold for every call that returns. The proofs are checked with Int keys, and most of them with text, tuples, lists and records too (proved.stet).
 - Every nonempty subset of a stored set is stored, at a level no higher.
 - An insertion adds or lowers the set and its subsets, and changes no other level and no value.
 - A removal takes exactly the set and its supersets, and a cut takes exactly the sets above its level. The other sets keep their levels and values.
-- `size` is the number of stored sets, and never exceeds the budget. An insertion is refused exactly when it wouldn't fit, has no keys or has a NaN level. A refused call changes nothing.
-- A merge leaves exactly the renamed sets, each at the lowest level of those that became it.
-- `sets`, `subsets` and `supersets` list each set that was asked for once, at its level, and no other.
+- `size` is the number of stored sets, and never exceeds the budget. An insertion is refused exactly when it wouldn't fit, has no keys or has a NaN level.
+- A refused call changes nothing, and gives the `Refusal` that names its reason.
+- A merge leaves exactly the renamed sets, each at the lowest level of those that became it. It never makes the tree larger, and stays within the budget as it works.
+- A merge loses no value and repeats none. Each set keeps the first value that comes to it, in the order that NOTES.md gives, and the others are returned with its keys. A set with neither key keeps its value.
+- `sets`, `subsets`, `supersets`, `maximal` and `largest` list each set that was asked for once, at its level, and no other. Each list is in order of level, size and keys, and no set comes before one of its subsets.
 - `has`, `level` and `value` report what's stored. Setting or taking a value changes only that value.
+- Every call ends, and none panics, unless it runs out of memory or stack.
 
-That a merge fits the budget is checked on every call, which would panic if it didn't.
+### Where the proofs stop
+- **Types.** A proof is about particular types. All of the above is proved with Text values and keys of `u32`, `Text`, `(Int, Int)`, `List<u8>`, `List<Text>` and a record (proved.stet), and with Int keys and values. If a claim of yours relies on one of these, your release proves it again for your own types, which takes time and may not succeed. Otherwise it has nothing to prove.
+- **Memory.** The budget counts sets, and not bytes.
+- **Stack.** The trie is recursive, and the prover can't rule out that any recursion runs out of stack. It does prove that no stored set has more than 56 keys, so the trie is at most that deep.
+- **Guards.** `stet add` reports about 30 unproved guards, since it doesn't run these proofs. Ten are the checks on the stack. The others stay in the built code, but are proved never to fail for the types above.
 
-These are only tested, against a plain model of every set of six keys: `maximal`, `largest`, the order of lists, and where values go in a merge. Which `Refusal` is given, and that calls don't panic, are only tested too. test/large.stet runs trees of up to 320,000 sets.
+### What's only tested
+- Speed. test/large.stet runs trees of up to 320,000 sets, and fails if a job is slow.
+- That the tree's index of pairs forgets those that are removed. A stale one would waste memory, but change no answer.
+- That a program can import the package without proving it again (test/importer.sh).
+
+Beside the proofs, tests/model.tests compares random calls with a plain model of every set of six keys. Its keys are small Ints, extreme Ints, texts and lists of text.
