@@ -60,6 +60,18 @@ fn star(spokes: Int, hub: Int) {
   timed("star, remove", 2 * spokes, () => total(spokes, key => tree.remove([key])))
 }
 
+// A hub's key is in the middle of its spokes' keys.
+fn middle_star(spokes: Int) {
+  hub = spokes | 1
+  var tree = Tree.new(2 * spokes + 1)
+  for at in 0..spokes { tree.insert([2 * at, hub], 1.0) }
+  timed(
+    "middle star, supersets",
+    spokes,
+    () => total(spokes, at => tree.supersets([2 * at, hub]).size),
+  )
+}
+
 // One set, with all of its subsets.
 fn solid(key_count: Int) {
   keys = List.filled_by(key_count, key => key)
@@ -103,5 +115,6 @@ fn main() {
   scale = 1 << doublings
   strip(40_000 * scale)
   for hub in [-1, Int.max_value()] { star(100_000 * scale, hub) }
+  middle_star(100_000 * scale)
   solid(17 + doublings)
 }
