@@ -72,6 +72,42 @@ fn middle_star(spokes: Int) {
   )
 }
 
+// Two hubs make a triple with every page. A call about a page should only cost what that page's few
+// sets do, whichever hubs it names, and wherever their keys fall among the pages' keys.
+fn book(pages: Int, hubs: [Int; 2]) {
+  var tree = Tree.new(4 * pages + 3)
+  for at in 0..pages { tree.insert(page_with(at, hubs), 1.0) }
+
+  for named in [hubs[..0], hubs[..1], hubs[1..], hubs[..]] {
+    name = "book of {hubs}, each page with {named}"
+    above = pages * (4 >> named.size)
+    below = pages * ((2 << named.size) - 1)
+    timed(
+      "{name}, subsets",
+      below,
+      () => total(pages, at => tree.subsets(page_with(at, named)).size),
+    )
+    timed(
+      "{name}, supersets",
+      above,
+      () => total(pages, at => tree.supersets(page_with(at, named)).size),
+    )
+
+    var rest = copy tree
+    timed("{name}, remove", above, () => total(pages, at => rest.remove(page_with(at, named))))
+  }
+
+  timed("book of {hubs}, merge", 7, () => {
+    for at in 1..pages { _ = tree.merge(page(at), into: page(0)) }
+    tree.size
+  })
+}
+
+// This leaves room for two hubs between any two pages.
+fn page(at: Int) -> Int { 3 * at }
+
+fn page_with(at: Int, hubs: [Int]) -> List<Int> { [page(at)] + hubs }
+
 // One set, with all of its subsets.
 fn solid(key_count: Int) {
   keys = List.filled_by(key_count, key => key)
@@ -116,5 +152,12 @@ fn main() {
   strip(40_000 * scale)
   for hub in [-1, Int.max_value()] { star(100_000 * scale, hub) }
   middle_star(100_000 * scale)
+
+  pages = 100_000 * scale
+  places = [page(-1), page(pages / 2), page(pages)]
+  for at, low in places {
+    for high in places[at..] { book(pages, [low + 1, high + 2]) }
+  }
+
   solid(17 + doublings)
 }
