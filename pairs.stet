@@ -8,11 +8,20 @@ pub type Pairs<K: Key + Ordered + Copy + Owned> { smaller: Map<K, Set<K>> }
     every low in lows { low < high }
   }
 
-pub spec fn Pairs.has(self, low: K, high: K) -> Bool {
+pub fn Pairs.new() -> Pairs<K> { Pairs { smaller: Map() } }
+
+pub fn Pairs.has(self, low: K, high: K) -> Bool {
   @smaller.get(high) is some(lows) and lows.has(low)
 }
 
-pub fn Pairs.new() -> Pairs<K> { Pairs { smaller: Map() } }
+// Whether `low` is the smaller key of a pair with each of `keys`.
+pub spec fn Pairs.has_each(self, low: K, keys: [K]) -> Bool {
+  opaque
+
+  claim if result and keys.size > 0 { low < keys[0] }
+
+  every high in keys { @has(low, high) }
+}
 
 // Returns the smaller keys that `key` is paired with, or none if there are none.
 pub fn Pairs.below(self, key: K) -> read Set<K>? {

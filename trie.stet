@@ -149,7 +149,7 @@ pub fn Node.remove_supersets(edit self, keys: [K], pairs: Pairs<K>) -> Size {
   }
 
   first = keys[0]
-  branches = @children_before(first, pairs)
+  branches = @children_before(keys, pairs)
   var removed = 0
   for at, key in branches {
     invariant total_size(@children) == @size - removed and 0 <= removed <= @size
@@ -344,7 +344,7 @@ pub fn Node.list_supersets(
   }
 
   first = keys[0]
-  branches = @children_before(first, pairs)
+  branches = @children_before(keys, pairs)
   for at, key in branches {
     invariant if is_sound {
       every set: Simplex<K> {
@@ -382,15 +382,21 @@ fn Node.list_self(self, path: [K], edit out: List<Simplex<K>>) {
   if not path.is_empty() { out.push(Simplex { keys: path, level: @level }) }
 }
 
-// Returns the keys of the children that may have `key` somewhere under them.
-fn Node.children_before(self, key: K, pairs: Pairs<K>) -> List<K> {
+// Returns the keys of the children that may have all of `keys` somewhere under them.
+fn Node.children_before(self, keys: [K], pairs: Pairs<K>) -> List<K> {
+  require not keys.is_empty()
+
   claim every each: K {
-    result.has(each) == (@children.has(each) and pairs.has(each, key))
+    result.has(each) == (@children.has(each) and pairs.has_each(each, keys))
   }
 
   claim result.all_distinct(each => each)
 
-  @children_among(pairs.below(key) else return [])
+  // Any of the keys may be a hub, so this starts from the one that has the fewest pairs.
+  rarest = keys.min_by(key => pairs.below(key)?.size else 0) else panic("there's a key")
+  var found = @children_among(pairs.below(rarest) else return [])
+  if keys.size > 1 { found.retain(each => keys.all(key => pairs.has(each, key))) }
+  found
 }
 
 // Either side may be huge, so this goes through the smaller one.

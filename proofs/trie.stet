@@ -173,7 +173,7 @@ proof fn already_pruned<K: Key + Ordered + Copy + Owned, V: Owned>(node: Node<K,
   claim is_pruned(node, node, keys)
 }
 
-// A stored superset of `keys` starts with their first key, or with one that's paired below it.
+// A stored superset of `keys` starts with their first key, or with one that's paired below each.
 proof fn split_superset<K: Key + Ordered + Copy + Owned, V: Owned>(
   node: Node<K, V>,
   pairs: Pairs<K>,
@@ -182,15 +182,18 @@ proof fn split_superset<K: Key + Ordered + Copy + Owned, V: Owned>(
 ) {
   require node.is_closed(), node.is_indexed(pairs), is_path(keys), keys.size > 0, path.size > 0
   claim if path[0] == keys[0] { has_all(path, keys) == has_all(path[1..], keys[1..]) }
-  claim if pairs.has(path[0], keys[0]) {
+  claim if pairs.has_each(path[0], keys) {
     path[0] != keys[0] and has_all(path, keys) == has_all(path[1..], keys)
   }
 
   claim if node.at(path) is not none and has_all(path, keys) {
-    path[0] == keys[0] or pairs.has(path[0], keys[0])
+    path[0] == keys[0] or pairs.has_each(path[0], keys)
   }
 
-  closed_at(node, path, [path[0], keys[0]])
+  if node.at(path) is not none and has_all(path, keys) and path[0] != keys[0] {
+    closed_at(node, path, [path[0], keys[0]])
+    prove every key in keys { pairs.has(path[0], key) } by { closed_at(node, path, [path[0], key]) }
+  }
 }
 
 proof fn prune_step<K: Key + Ordered + Copy + Owned, V: Owned>(
@@ -209,7 +212,7 @@ proof fn prune_step<K: Key + Ordered + Copy + Owned, V: Owned>(
   }
 
   require every key: K {
-    if before.children.has(key) and pairs.has(key, keys[0]) {
+    if before.children.has(key) and pairs.has_each(key, keys) {
       after.children.get(key) is some(child) and is_pruned(before.children[key], child, keys)
     } else {
       key == keys[0] or identical(after.children.get(key), before.children.get(key))
@@ -399,7 +402,7 @@ proof fn superset_held_by_child<K: Key + Ordered + Copy + Owned, V: Owned>(
     is_path(keys),
     keys.size > 0,
     node.children.has(key)
-  require key == keys[0] or pairs.has(key, keys[0])
+  require key == keys[0] or pairs.has_each(key, keys)
   claim every set: Simplex<K> {
     node.children[key].holds_superset(
       path + [key],
@@ -417,7 +420,7 @@ proof fn superset_held_by_child<K: Key + Ordered + Copy + Owned, V: Owned>(
     if node.holds_superset(path, set, keys) {
       set.keys.size > path.size
         and node.children.has(set.keys[path.size])
-        and (set.keys[path.size] == keys[0] or pairs.has(set.keys[path.size], keys[0]))
+        and (set.keys[path.size] == keys[0] or pairs.has_each(set.keys[path.size], keys))
     }
   }
 }
