@@ -4,8 +4,8 @@ import tasks
 
 type Tree = SimplexTree<Int, Int>
 
-const budget = 8000
-const hubs = 1000
+const budget = 6000
+const hubs = 400
 const spokes = 1000
 
 // This is about four times what README.md gives. It counts the heap, and not address space.
@@ -33,4 +33,37 @@ fn cut_stars() -> Int {
   tree.size
 }
 
-fn main() { within_budget("cut stars", 2 * hubs + 1, cut_stars) }
+// The ways that a set can leave a tree.
+type Loss = cut | remove_set | remove_key | merge
+
+// Each hub, with the keys in `shared`, gains every spoke and then loses all but the first.
+fn churn(loss: Loss, first_hub: Int, shared: [Int]) -> Int {
+  var tree = Tree.new(budget)
+  for hub in first_hub..first_hub + hubs {
+    tree.insert([hub, 0] + shared, 0.0)
+    for spoke in 1..spokes { tree.insert([hub, spoke] + shared, 1.0) }
+    match loss {
+      :cut => tree.cut_above(0.0)
+      :remove_set => for spoke in 1..spokes { tree.remove([hub, spoke]) }
+      :remove_key => for spoke in 1..spokes { tree.remove([spoke]) }
+      :merge => for spoke in 1..spokes { _ = tree.merge(spoke, into: 0) }
+    }
+  }
+
+  tree.supersets([0]).size
+}
+
+fn main() {
+  within_budget("cut stars", 2 * hubs + 1, cut_stars)
+
+  // The trie holds a hub's larger keys, and the index of pairs holds its smaller ones.
+  others = [-hubs - 1]
+  for loss in Loss.all {
+    for first_hub in [-hubs, spokes] {
+      for shared in [others[..0], others[..]] {
+        name = "{loss}, hubs from {first_hub}, sharing {shared}"
+        within_budget(name, (hubs + 1) << shared.size, () => churn(loss, first_hub, shared))
+      }
+    }
+  }
+}
