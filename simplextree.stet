@@ -31,6 +31,8 @@ pub type SimplexTree<K: Key + Ordered + Copy + Owned, V: Owned> {
   pub readonly size: Size,
   root: Node<K, V>,
   pairs: Pairs<K>,
+  // How many sets have been removed since their memory was last freed.
+  unfreed: Size,
 }
   // Every nonempty subset of a stored set is stored, at a level no higher.
   claim @root.is_closed()
@@ -64,7 +66,7 @@ pub fn SimplexTree.new(budget: Size) -> SimplexTree<K, V> {
   claim every set: Keys<K> { result.stored(set.list) is none }
 
   root = Node<K, V>.new(-F64.infinity())
-  SimplexTree { budget, size: 0, root, pairs: Pairs.new() }
+  SimplexTree { budget, size: 0, root, pairs: Pairs.new(), unfreed: 0 }
 }
 
 // Returns a set's level, or none if it isn't stored.
@@ -258,6 +260,7 @@ fn SimplexTree.remove_supersets(edit self, keys: [K]) -> Size {
     @pairs.remove(path[0], path[1])
   }
 
+  @free_memory(removed)
   prove every set: Keys<K> { @is_removal_of(old self, keys, set.list) } by {
     prove has_all(set.list, keys) == has_all(path_of(set.list), path)
   }
@@ -284,11 +287,28 @@ pub fn SimplexTree.cut_above(edit self, level: F64) -> ignorable Size fails Refu
   @root.cut_above(checked_level)
   @size = @root.size
   @pairs = @root.pairs()
+  @free_memory(size_before - @size)
   prove every set: Keys<K> { @is_cut_of(old self, level, set.list) } by {
     trie.cut_at(old @root, @root, checked_level, path_of(set.list))
   }
 
   size_before - @size
+}
+
+// A Map keeps the room of the entries that it loses, so every removal has to be counted here. Once
+// the removed sets outnumber the stored ones, they've paid for a pass over the tree to free it.
+fn SimplexTree.free_memory(edit self, removed: Size) {
+  claim trie.has_same_sets(old @root, @root) and @size == old @size
+
+  if removed <= @size - @unfreed {
+    @unfreed += removed
+    return
+  }
+
+  @root.shrink_to_fit()
+  proof trie.shrink_keeps_closed(old @root, @root)
+  @pairs = @root.pairs()
+  @unfreed = 0
 }
 
 // Replaces `key` with `into` in every set. If `into` isn't in the tree, that's just a renaming.

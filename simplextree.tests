@@ -129,6 +129,15 @@ test "the index of pairs forgets what's removed" {
   expect_no_stale_pairs(tree)
 }
 
+// A large cut also frees memory, which would hide a stale pair.
+test "the index of pairs forgets what a small cut removes" {
+  var tree = new_tree()
+  tree.insert([0, 1, 2, 3], 0.0)
+  tree.insert([1, 4], 1.0)
+  expect tree.cut_above(0.0) == 2
+  expect_no_stale_pairs(tree)
+}
+
 type SmallKey = Int where 0 <= it < 5
 
 test "the index of pairs follows merges" (

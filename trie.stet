@@ -217,6 +217,26 @@ pub fn Node.cut_above(edit self, level: Level) {
   proof cut_step(old self, self, level)
 }
 
+// Frees the spare room in this node and those under it.
+// allow(deep-input): it goes no deeper than the trie, or than a set that fits a budget.
+pub fn Node.shrink_to_fit(edit self) {
+  decreases @size
+  claim terminates
+  claim never panics except ["deep recursion"]
+  claim has_same_sets(old self, self) and @size == old @size
+
+  @children.shrink_to_fit()
+  for _, edit child in @children {
+    invariant total_size(@children) == @size
+
+    child.shrink_to_fit()
+  }
+
+  prove every key: K { is_child_kept((old @children).get(key), @children.get(key)) }
+
+  proof shrink_step(old self, self)
+}
+
 // Makes an index of the pairs under this node.
 internal fn Node.pairs(self) -> Pairs<K> {
   proved require @is_closed()
@@ -538,6 +558,14 @@ pub spec fn is_cut<K: Key + Ordered + Copy + Owned, V: Owned>(
       if before.is_low(path.list, level) { before.at(path.list) } else { none },
     )
   }
+}
+
+// Whether two tries hold the same sets, with the same levels and values.
+pub spec fn has_same_sets<K: Key + Ordered + Copy + Owned, V: Owned>(
+  before: Node<K, V>,
+  after: Node<K, V>,
+) -> Bool {
+  every path: Keys<K> { identical(after.at(path.list), before.at(path.list)) }
 }
 
 // How many times a list has a set, at its level.
