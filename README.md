@@ -64,7 +64,7 @@ A set of n keys has 2^n - 1 nonempty subsets, and each counts toward the budget,
 - Every call ends, and none panics, unless it runs out of memory or stack.
 
 ### Where the proofs stop
-- **Types.** A proof is about particular types. All of the above is proved with Text values and keys of `u32`, `Text`, `(Int, Int)`, `List<u8>`, `List<Text>` and a record (proved.stet), and with Int keys and values. If a claim of yours relies on one of these, your release proves it again for your own types, which takes time and may not succeed. Otherwise it has nothing to prove.
+- **Types.** A proof is about particular types. All of the above is proved with Text values and keys of `Int`, `u32`, `Text`, `(Int, Int)`, `List<u8>`, `List<Text>` and a record, and with Int keys and no values (proved.stet). If a claim of yours relies on one of these, your release proves it again for your own types, which takes time and may not succeed. Otherwise it has nothing to prove.
 - **Memory.** The budget counts sets, and not bytes.
 - **Stack.** The trie is recursive, and the prover can't rule out that any recursion runs out of stack. It does prove that no stored set has more than 56 keys, so the trie is at most that deep.
 - **Guards.** `stet add` reports about 30 unproved guards, since it doesn't run these proofs. Ten are the checks on the stack. The others stay in the built code, but are proved never to fail for the types above.

@@ -5,18 +5,26 @@ import ./simplextree { SimplexTree }
 pub data Member { team: Text, number: u16 }
 Member is Ordered
 
-pub fn with_small_numbers(a: u32, b: u32) -> Int { use_each_call(a, b) }
-pub fn with_text(a: Text, b: Text) -> Int { use_each_call<Text>(a, b) }
-pub fn with_tuples(a: (Int, Int), b: (Int, Int)) -> Int { use_each_call(a, b) }
-pub fn with_lists(a: List<u8>, b: List<u8>) -> Int { use_each_call<List<u8>>(a, b) }
-pub fn with_text_lists(a: List<Text>, b: List<Text>) -> Int { use_each_call<List<Text>>(a, b) }
-pub fn with_records(a: Member, b: Member) -> Int { use_each_call(a, b) }
+const text: Text = "value"
 
-// A call that's left out here is only proved for Int keys.
-fn use_each_call<K: Key + Ordered + Copy + Owned>(a: K, b: K) -> Int {
-  var tree = SimplexTree<K, Text>.new(3)
+pub fn with_ints(a: Int, b: Int) -> Int { use_each_call(a, b, text) }
+pub fn with_small_numbers(a: u32, b: u32) -> Int { use_each_call(a, b, text) }
+pub fn with_text(a: Text, b: Text) -> Int { use_each_call<Text, Text>(a, b, text) }
+pub fn with_tuples(a: (Int, Int), b: (Int, Int)) -> Int { use_each_call(a, b, text) }
+pub fn with_lists(a: List<u8>, b: List<u8>) -> Int { use_each_call<List<u8>, Text>(a, b, text) }
+
+pub fn with_text_lists(a: List<Text>, b: List<Text>) -> Int {
+  use_each_call<List<Text>, Text>(a, b, text)
+}
+
+pub fn with_records(a: Member, b: Member) -> Int { use_each_call(a, b, text) }
+pub fn without_values(a: Int, b: Int) -> Int { use_each_call(a, b, ()) }
+
+// A call that's left out here isn't proved for these types.
+fn use_each_call<K: Key + Ordered + Copy + Owned, V: Owned>(a: K, b: K, take value: V) -> Int {
+  var tree = SimplexTree<K, V>.new(3)
   tree.insert([a, b], 1.0)
-  tree.set_value([a], "value")
+  _ = tree.set_value([a], value)
   tree.cut_above(tree.level([a]) else 2.0)
   _ = tree.merge(a, into: b)
   if tree.value([b]) is not none { _ = tree.take_value([b]) }
