@@ -8,9 +8,7 @@ pub type Pairs<K: Key + Ordered + Copy + Owned> { smaller: Map<K, Set<K>> }
     every low in lows { low < high }
   }
 
-pub fn Pairs.new() -> Pairs<K> { Pairs { smaller: Map() } }
-
-pub fn Pairs.has(self, low: K, high: K) -> Bool {
+pub spec fn Pairs.has(self, low: K, high: K) -> Bool {
   @smaller.get(high) is some(lows) and lows.has(low)
 }
 
@@ -22,6 +20,8 @@ pub spec fn Pairs.has_each(self, low: K, keys: [K]) -> Bool {
 
   every high in keys { @has(low, high) }
 }
+
+pub fn Pairs.new() -> Pairs<K> { Pairs { smaller: Map() } }
 
 // Returns the smaller keys that `key` is paired with, or none if there are none.
 pub fn Pairs.below(self, key: K) -> read Set<K>? {

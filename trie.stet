@@ -415,7 +415,18 @@ fn Node.children_before(self, keys: [K], pairs: Pairs<K>) -> List<K> {
   // Any of the keys may be a hub, so this starts from the one that has the fewest pairs.
   rarest = keys.min_by(key => pairs.below(key)?.size else 0) else panic("there's a key")
   var found = @children_among(pairs.below(rarest) else return [])
-  if keys.size > 1 { found.retain(each => keys.all(key => pairs.has(each, key))) }
+  for at, key in keys {
+    invariant found.all_distinct(each => each)
+    invariant every each: K {
+      found.has(each)
+        == (@children.has(each) and pairs.has(each, rarest) and pairs.has_each(each, keys[..at]))
+    }
+
+    if key == rarest { continue }
+    lows = pairs.below(key) else return []
+    found.retain(each => lows.has(each))
+  }
+
   found
 }
 
