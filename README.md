@@ -49,7 +49,13 @@ A list is in order of level, then size, then keys, so each set comes after its s
 A call that's refused fails with a `Refusal`, and changes nothing. `insert` can fail with `:over_budget`, `insert` and `remove` with `:empty_set`, `insert` and `cut_above` with `:nan_level`, and `set_value` with `:not_stored`.
 
 ## Costs
-A set of n keys has 2^n - 1 nonempty subsets, and each counts toward the budget, so choose one that your memory can hold. Ten million sets of up to four Int keys took 3 seconds to insert, and 1.3 GB. `sets`, `maximal`, `largest` and `cut_above` visit the whole tree. The other calls only visit the sets around their keys. An insertion is refused as soon as the missing subsets that it has counted won't fit. That takes microseconds in a full tree, and took 0.05 seconds for a set that just missed fitting in room for a million.
+A set of n keys has 2^n - 1 nonempty subsets, and each counts toward the budget, so choose one that your memory can hold. Ten million sets of up to four Int keys took 3 seconds to insert, and 1.3 GB. Each set holds its own copy of one key, so long keys cost more: with texts of 1,000 bytes, a set took 1.1 KB.
+
+- `sets`, `maximal`, `largest` and `cut_above` visit the whole tree.
+- `supersets`, `remove` and `merge` visit the sets that they find. For each, they may also try every neighbor of the given key that has the fewest. That's slow where keys have many neighbors that aren't paired with each other. With 1,000 people each paired with 1,000 events, listing every event's supersets took 6 to 8 seconds, and every person's 0.03, when the people's keys sorted first.
+- The memory of removed sets is freed once they outnumber the stored ones. The call that frees it visits the whole tree.
+- The other calls only visit the sets around their keys.
+- An insertion is refused as soon as the missing subsets that it has counted won't fit. That takes microseconds in a full tree, and took 0.05 seconds for a set that just missed fitting in room for a million.
 
 ## What's proved
 - Every nonempty subset of a stored set is stored, at a level no higher.
@@ -64,14 +70,15 @@ A set of n keys has 2^n - 1 nonempty subsets, and each counts toward the budget,
 - Every call ends, and none panics, unless it runs out of memory or stack.
 
 ### Where the proofs stop
-- **Types.** A proof is about particular types. All of the above is proved with Text values and keys of `Int`, `u32`, `Text`, `(Int, Int)`, `List<u8>`, `List<Text>` and a record, and with Int keys and no values (proved.stet). If a claim of yours relies on one of these, your release proves it again for your own types, which takes time and may not succeed. Otherwise it has nothing to prove.
+- **Types.** A proof is about particular types. All of the above is proved with Text values and keys of `Int`, `u32`, `Text`, `(Int, Int)`, `List<u8>`, `List<Text>` and a record, and with Int keys and no values (proved.stet). If a claim of yours relies on one of these, your release proves it again for your own types, which takes time and may not succeed. Otherwise it has none of these to prove.
 - **Memory.** The budget counts sets, and not bytes.
-- **Stack.** The trie is recursive, and the prover can't rule out that any recursion runs out of stack. It does prove that no stored set has more than 56 keys, so the trie is at most that deep.
-- **Guards.** `stet add` reports about 30 unproved guards, since it doesn't run these proofs. Ten are the checks on the stack. The others stay in the built code, but are proved never to fail for the types above.
+- **Stack.** The trie is recursive, and the prover can't rule out that any recursion runs out of stack. It does prove that no stored set has more than 56 keys, so the trie is at most that deep. Even so, a program that says `must not panic` is refused if it calls `insert`. One that says `must only panic explicitly` is fine.
+- **Guards.** `stet add` reports about 30 unproved guards, since it doesn't run these proofs. Eleven are the checks on the stack. The others stay in the built code, but are proved never to fail for the types above.
 
 ### What's only tested
-- Speed. test/large.stet runs trees of up to 320,000 sets, and fails if a job is slow.
-- That the tree's index of pairs forgets those that are removed. A stale one would waste memory, but change no answer.
+- Speed. test/large.stet runs trees of up to 400,000 sets, and fails if a job is slow.
+- That removed sets give their memory back (test/memory.stet).
+- That the tree's index of pairs forgets those that are removed. A stale one would waste time and memory, but change no answer.
 - That a program can import the package without proving it again (test/importer.sh).
 
 Beside the proofs, tests/model.tests compares random calls with a plain model of every set of six keys. Its keys are small Ints, extreme Ints, texts and lists of text.

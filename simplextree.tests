@@ -114,7 +114,7 @@ test "removed sets give their room back" {
   expect tree.insert([1, 3], 0.0) == 2
 }
 
-// A stale pair would change no answer, but the index could then outgrow the budget.
+// A stale pair would change no answer, but would waste time and memory.
 fn expect_no_stale_pairs(tree: Tree) {
   var fresh = Pairs<Int>.new()
   for set in tree.sets() { fresh.add_all(set.keys) }
