@@ -306,7 +306,6 @@ fn SimplexTree.free_memory(edit self, removed: Size) {
   }
 
   @root.shrink_to_fit()
-  proof trie.shrink_keeps_closed(old @root, @root)
   @pairs = @root.pairs()
   @unfreed = 0
 }

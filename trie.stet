@@ -226,15 +226,7 @@ pub fn Node.shrink_to_fit(edit self) {
   claim has_same_sets(old self, self) and @size == old @size
 
   @children.shrink_to_fit()
-  for _, edit child in @children {
-    invariant total_size(@children) == @size
-
-    child.shrink_to_fit()
-  }
-
-  prove every key: K { is_child_kept((old @children).get(key), @children.get(key)) }
-
-  proof shrink_step(old self, self)
+  for _, edit child in @children { child.shrink_to_fit() }
 }
 
 // Makes an index of the pairs under this node.

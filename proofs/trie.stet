@@ -191,7 +191,6 @@ proof fn split_superset<K: Key + Ordered + Copy + Owned, V: Owned>(
   }
 
   if node.at(path) is not none and has_all(path, keys) and path[0] != keys[0] {
-    closed_at(node, path, [path[0], keys[0]])
     prove every key in keys { pairs.has(path[0], key) } by { closed_at(node, path, [path[0], key]) }
   }
 }
@@ -262,14 +261,6 @@ pub proof fn new_value_keeps_closed<K: Key + Ordered + Copy + Owned, V: Owned>(
   claim after.is_closed()
 }
 
-pub proof fn shrink_keeps_closed<K: Key + Ordered + Copy + Owned, V: Owned>(
-  before: Node<K, V>,
-  after: Node<K, V>,
-) {
-  require before.is_closed(), has_same_sets(before, after)
-  claim after.is_closed()
-}
-
 spec fn is_child_cut<K: Key + Ordered + Copy + Owned, V: Owned>(
   before: Node<K, V>?,
   after: Node<K, V>?,
@@ -330,29 +321,6 @@ proof fn low_path<K: Key + Ordered + Copy + Owned, V: Owned>(
     low_path(child, level, path[1..])
     closed_at(node, path, [path[0]])
   }
-}
-
-spec fn is_child_kept<K: Key + Ordered + Copy + Owned, V: Owned>(
-  before: Node<K, V>?,
-  after: Node<K, V>?,
-) -> Bool {
-  if before is some(child) {
-    after is some(kept) and has_same_sets(child, kept)
-  } else {
-    after is none
-  }
-}
-
-proof fn shrink_step<K: Key + Ordered + Copy + Owned, V: Owned>(
-  before: Node<K, V>,
-  after: Node<K, V>,
-) {
-  require identical(after.slot(), before.slot())
-  require every key: K {
-    is_child_kept(before.children.get(key), after.children.get(key))
-  }
-
-  claim has_same_sets(before, after)
 }
 
 // What each change does to the pairs, which the index has to follow.
