@@ -1,12 +1,7 @@
 # Notes
 
 ## Open questions
-- **Is a set's "value" its level, or something more?** Both readings are served. Every set has a level, and may also carry one value of the caller's type.
-- **Are "the largest sets" those inside no other, or those with the most keys?** Both are offered, as `maximal` and `largest`.
-- **What should inserting a stored set at a higher level do?** It keeps the lower level, since a group that has formed stays formed. To raise a level, remove the set and insert it again.
-- **Are searches fast enough where two large groups of keys are all paired across?** README.md's Costs gives a case that takes 6 to 8 seconds from one side, and 0.03 from the other. An index from each key to all of its sets would even that out, but would take more memory for every set, so there's none.
-- **Should the budget count bytes?** It counts sets, so long keys or large values can fill memory within it.
-- **Does a program that says `must not panic` need to use the tree?** It can't today, since the trie is recursive. Allowing it means proving a limit on that depth in a form that importers can use.
+None.
 
 ## Rules that must always hold
 1. If a set is stored, so is every nonempty subset of it, at a level no higher.
@@ -19,6 +14,9 @@
 8. A merge loses no value and repeats none: each is on its renamed set afterward, or is returned. It never makes the tree larger.
 9. No input makes a call panic or run forever.
 10. The tree's memory stays in proportion to the sets that it holds, however many have been removed.
+11. Asking about the shape changes nothing in the tree.
+12. The counts at a level match the features listed with threshold 0 that are open there, and also those that never close once the tree is cut at that level.
+13. No set opens or closes more than one feature, and a listed feature's closing set has one more key and a higher level than its opening set.
 
 ## Other rules
 - The empty set is never stored. Inserting or removing it is refused, and its supersets are all the sets.
@@ -29,3 +27,6 @@
 - Merging into a key that isn't stored renames the first key.
 - Of the sets that a merge makes the same, the value that stays is the first of these: the one on the set with only the kept key, with only the merged key, or with both.
 - A value belongs to one set. Subsets that an insertion adds have none, and a removal or a cut drops the values of the sets that it takes.
+- A feature's length is a float subtraction, so it's rounded, and one that's too large for a float is infinite. Infinite lengths tie with each other, and aren't above a threshold of infinity.
+- A feature that never closes is open at a level of infinity.
+- A negative dimension is ruled out by its type, as a negative budget is, and has no `Refusal`.
