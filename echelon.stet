@@ -1,0 +1,42 @@
+// Gaussian elimination modulo 2, on a sparse matrix that arrives a column at a time.
+//
+// A column is a list of the rows where it has a 1, in ascending order. Its pivot is the last.
+
+pub type Echelon {
+  // For each row that's the pivot of a kept column, the rest of that column.
+  tails: List<List<Size>?>,
+}
+
+pub fn Echelon.new(row_count: Size) -> Echelon { Echelon { tails: List.filled(row_count, none) } }
+
+// Adds earlier columns to this one until its pivot is a new one, and returns that pivot. Returns
+// none if the column is a sum of earlier ones.
+pub fn Echelon.add(edit self, take column: List<Size>) -> Size? {
+  while column.pop() is some(pivot) {
+    edit tail = @tails[pivot] else {
+      @tails[pivot] = column
+      return pivot
+    }
+
+    toggle_all(edit column, tail)
+  }
+
+  none
+}
+
+// Adds `rows` to a column, modulo 2.
+fn toggle_all(edit column: List<Size>, rows: [Size]) {
+  lowest = rows.first() else return
+  rest = column.split_off(column.partition_point(row => row < lowest))
+  var at = 0
+  for row in rows {
+    while at < rest.size and rest[at] < row {
+      column.push(rest[at])
+      at += 1
+    }
+
+    if at < rest.size and rest[at] == row { at += 1 } else { column.push(row) }
+  }
+
+  column.extend(rest[at..])
+}

@@ -1,0 +1,34 @@
+const row_count = 8
+
+fn rows_of(bits: u8) -> List<Size> {
+  List.filled_by(row_count, row => Size(row)).filter(row => (bits >> row) & 1 == 1)
+}
+
+test "a column gets a new pivot, unless it's a sum of earlier ones" {
+  var echelon = Echelon.new(4)
+  expect echelon.add([0, 3]) == 3
+  expect echelon.add([1, 3]) == 1
+  expect echelon.add([0, 1]) is none
+  expect echelon.add([]) is none
+  expect echelon.add([3]) == 0
+}
+
+test "toggling rows is an exclusive or" (a: u8, b: u8) {
+  var column = rows_of(a)
+  toggle_all(edit column, rows_of(b))
+  expect column == rows_of(a ^ b)
+}
+
+fn expect_lowest_pivots(columns: [u8]) {
+  var echelon = Echelon.new(row_count), sums = Set<u8>.of([0])
+  for column in columns {
+    reachable = sums.map(sum => sum ^ column)
+    lowest = reachable.min() else panic("there's the empty sum")
+    expect echelon.add(rows_of(column)) == rows_of(lowest).last()
+    sums.extend(reachable)
+  }
+}
+
+test "a pivot is the lowest that any sum with earlier columns has" (columns: List<u8>) {
+  expect_lowest_pivots(columns)
+}
