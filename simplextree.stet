@@ -12,6 +12,7 @@ part proofs/simplextree, proofs/merge_values, proofs/merge_budget
 
 import ./pairs { Pairs }
 import ./paths { Keys, ascending, has_all, has_same, is_one_short, is_path, path_of, replaced }
+import ./shape
 import ./trie { Node, lowered, revalued, times }
 
 // A float that isn't NaN.
@@ -22,6 +23,14 @@ pub type Slot<V> = trie.Slot<V>
 
 // A stored set. It has `keys`, in ascending order, and a `level`.
 pub type Simplex<K: Key + Ordered + Copy + Owned> = trie.Simplex<K>
+
+// A feature of dimension 0 is a connected piece, 1 a ring, 2 a void, and so on. This is any Int
+// from 0 up.
+pub type Dimension = shape.Dimension
+
+// A feature of the sets' shape. It has a `dimension`, an `opening` set, and a `closing` set, which
+// is none if it never closes.
+pub type Feature<K: Key + Ordered + Copy + Owned> = shape.Feature<K>
 
 // K is the type of the keys. A set may also carry a value of type V, which is `()` if none will.
 pub type SimplexTree<K: Key + Ordered + Copy + Owned, V: Owned> {
@@ -610,6 +619,19 @@ fn SimplexTree.leaves(self) -> List<Simplex<K>> {
   var found = List<Simplex<K>>()
   @root.list_leaves([], edit found)
   found
+}
+
+// Lists the features up to `max_dimension`, which are the sets' persistent homology modulo 2. One
+// that closes is only listed if its closing level minus its opening level is above both `threshold`
+// and 0. The order is by dimension, then those that never close, then the longest first, and then
+// that of the opening sets.
+//
+// Careful: only stored sets close features. A tree with no triples closes no rings, one with no
+// quadruples closes no voids, and so on.
+pub fn SimplexTree.features(self, max_dimension: Dimension, threshold: F64) -> List<Feature<K>>
+    fails Refusal {
+  if threshold.is_nan() { fail :nan_level }
+  shape.features(@sets(), max_dimension, threshold)
 }
 
 fn renamed<K: Key + Ordered + Copy + Owned>(keys: [K], key: K, into: K) -> List<K> {

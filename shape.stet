@@ -1,0 +1,85 @@
+// Reads the features of a shape from its sets, as the tree lists them.
+
+import ./pairing
+import ./trie { Simplex }
+
+pub type Dimension = Int where it >= 0
+
+pub data Feature<K: Key + Ordered + Copy + Owned> {
+  dimension: Dimension,
+  opening: Simplex<K>,
+  closing: Simplex<K>?,
+}
+
+// Lists the features that never close or are longer than `threshold`, most lasting first.
+pub fn features<K: Key + Ordered + Copy + Owned>(
+  take sets: List<Simplex<K>>,
+  max_dimension: Dimension,
+  threshold: F64,
+) -> List<Feature<K>> {
+  var found = all_features(sets, max_dimension)
+  found.retain(feature => feature.outlasts(threshold))
+
+  // The sort is stable, so ties stay in the order of their opening sets.
+  found.sort_with((a, b) => {
+    if a.dimension != b.dimension { return a.dimension < b.dimension }
+    other = b.length() else return false
+    length = a.length() else return true
+    length > other
+  })
+
+  found
+}
+
+fn Feature.length(self) -> F64? { (try @closing).level - @opening.level }
+
+fn Feature.outlasts(self, threshold: F64) -> Bool {
+  length = @length() else return true
+
+  // One that opens and closes at the same infinity has a NaN length, which is above nothing.
+  length > 0.0 and length > threshold
+}
+
+// Lists the features in the order that they open, including those that close at the same level.
+fn all_features<K: Key + Ordered + Copy + Owned>(
+  take sets: List<Simplex<K>>,
+  max_dimension: Dimension,
+) -> List<Feature<K>> {
+  sets.retain(set => set.keys.size - 2 <= max_dimension)
+  roles = pairing.roles_of(faces_of(sets))
+  var found = List<Feature<K>>()
+  for at, opening in sets {
+    dimension = opening.keys.size - 1
+    if dimension > max_dimension { continue }
+    match roles[at] {
+      :never_closed => found.push(Feature { dimension, opening, closing: none })
+      :closed_by(other) => found.push(Feature { dimension, opening, closing: sets[other] })
+      :closes(_) => {}
+    }
+  }
+
+  found
+}
+
+// For each set, finds the positions of its subsets with one key fewer, in ascending order.
+fn faces_of<K: Key + Ordered + Copy + Owned>(sets: [Simplex<K>]) -> List<List<Size>> {
+  most_keys = sets.map(set => set.keys.size).max() else 0
+  var positions = Map<List<K>, Size>(), faces = List<List<Size>>(), face = List<K>()
+  for at, set in sets {
+    var own = List<Size>()
+    if set.keys.size > 1 {
+      for gap in 0..set.keys.size {
+        face.clear()
+        face.extend(set.keys[..gap])
+        face.extend(set.keys[gap + 1..])
+        own.push(positions.get(face) else panic("a set is listed after its subsets"))
+      }
+    }
+
+    own.sort()
+    faces.push(own)
+    if set.keys.size < most_keys { positions[set.keys] = at }
+  }
+
+  faces
+}
