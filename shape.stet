@@ -40,6 +40,28 @@ fn Feature.outlasts(self, threshold: F64) -> Bool {
   length > 0.0 and length > threshold
 }
 
+// Counts the features of each dimension that are open at `level`.
+pub fn counts<K: Key + Ordered + Copy + Owned>(
+  take sets: List<Simplex<K>>,
+  max_dimension: Dimension,
+  level: F64,
+) -> List<Size> {
+  var highest = -1
+  for set in sets {
+    if set.level <= level { highest = max(highest, set.keys.size - 1) }
+  }
+
+  found = all_features(sets, max_dimension)
+  List.filled_by(min(highest, max_dimension) + 1, dimension => {
+    found.count(feature => feature.dimension == dimension and feature.is_open_at(level))
+  })
+}
+
+fn Feature.is_open_at(self, level: F64) -> Bool {
+  if @closing is some(closing) and closing.level <= level { return false }
+  @opening.level <= level
+}
+
 // Lists the features in the order that they open, including those that close at the same level.
 fn all_features<K: Key + Ordered + Copy + Owned>(
   take sets: List<Simplex<K>>,

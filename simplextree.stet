@@ -634,6 +634,15 @@ pub fn SimplexTree.features(self, max_dimension: Dimension, threshold: F64) -> L
   shape.features(@sets(), max_dimension, threshold)
 }
 
+// Counts the features of each dimension that have opened at or below `level`, and haven't closed by
+// then. The counts run from dimension 0 to `max_dimension`, but there are no more of them than the
+// most keys of any set at or below the level.
+pub fn SimplexTree.count_features(self, max_dimension: Dimension, level: F64) -> List<Size>
+    fails Refusal {
+  if level.is_nan() { fail :nan_level }
+  shape.counts(@sets(), max_dimension, level)
+}
+
 fn renamed<K: Key + Ordered + Copy + Owned>(keys: [K], key: K, into: K) -> List<K> {
   claim result == replaced(keys, key, into)
 

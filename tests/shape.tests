@@ -39,6 +39,15 @@ test "a square in a full tree has four pieces and a ring" {
   expect tree.sets() == square().sets()
 }
 
+test "a feature is open at its opening level, and not at its closing level" {
+  tree = square()
+  expect tree.count_features(2, -1.0).is_empty()
+  expect tree.count_features(2, 0.0) == [4]
+  expect tree.count_features(2, 1.0) == [2, 0]
+  expect tree.count_features(2, 2.0) == [1, 1]
+  expect tree.count_features(2, 5.0) == [1, 0, 0]
+}
+
 test "a feature that closes has to be strictly longer than the threshold" {
   tree = square()
   expect tree.features(2, each(-1.0, -infinity)) == square_features
@@ -84,6 +93,9 @@ test "four triples enclose a void" {
   tree.insert([1, 2, 3, 4], 4.0)
   expect tree.features(each(2, Int.max_value()), 0.0)
     == [lasting(0, [1], 1.0), closed(2, [2, 3, 4], 1.0, [1, 2, 3, 4], 4.0)]
+  expect tree.count_features(Int.max_value(), 1.0) == [1, 0, 1]
+  expect tree.count_features(Int.max_value(), 4.0) == [1, 0, 0, 0]
+  expect tree.count_features(1, 4.0) == [1, 0]
 }
 
 test "a projective plane has a ring and a void, modulo 2" {
@@ -92,6 +104,7 @@ test "a projective plane has a ring and a void, modulo 2" {
   for triple in [[2, 3, 5], [3, 4, 6], [2, 4, 5], [3, 5, 6], [2, 4, 6]] { tree.insert(triple, 0.0) }
   expect tree.features(2, 0.0)
     == [lasting(0, [1], 0.0), lasting(1, [2, 4], 0.0), lasting(2, [3, 5, 6], 0.0)]
+  expect tree.count_features(2, 0.0) == [1, 1, 1]
 }
 
 test "closing at infinity differs from never closing" {
@@ -101,6 +114,7 @@ test "closing at infinity differs from never closing" {
   piece = lasting(0, [1], -infinity)
   expect tree.features(2, 0.0) == [piece, closed(1, [2, 3], -infinity, [1, 2, 3], infinity)]
   expect tree.features(2, infinity) == [piece]
+  expect tree.count_features(2, infinity) == [1, 0, 0]
 
   tree.remove([1, 2, 3])
   expect tree.features(2, infinity) == [piece, lasting(1, [2, 3], -infinity)]
@@ -127,9 +141,13 @@ test "infinite lengths tie, behind the features that never close" {
   expect tree.features(2, infinity) == never_closed
 }
 
-test "an empty tree has no shape" { expect Tree.new(0).features(2, 0.0).is_empty() }
+test "an empty tree has no shape" {
+  expect Tree.new(0).features(2, 0.0).is_empty()
+  expect Tree.new(0).count_features(2, 0.0).is_empty()
+}
 
 test "a NaN is refused" {
   tree = each(Tree.new(0), square())
   expect tree.features(2, nan) fails Refusal.nan_level
+  expect tree.count_features(2, nan) fails Refusal.nan_level
 }
