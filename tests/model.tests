@@ -1,6 +1,7 @@
 // Compares the tree with a model that has a slot for every set of six keys. The model numbers a set
 // by its bits, and does everything by looking at all 63.
 import simplextree { Refusal, Simplex, SimplexTree }
+import ./shape_model { expect_same_shape }
 
 const key_count = 6
 const set_count = 1 << key_count
@@ -254,4 +255,25 @@ test "a merge fits in a full tree" (sets: List<(Bits, Height)>, key: SmallKey, i
   take_step(edit tree, edit model, :merge(key, into))
   expect_same_sets(tree, model)
   expect_same_listings(tree, model, set_count - 1)
+}
+
+fn expect_shape_to_follow<K: Key + Ordered + Copy + Owned>(
+  keys: [K],
+  steps: [Step],
+  max_dimension: SmallKey,
+) {
+  var tree = Tree<K>.new(set_count), model = Model<K> { keys, budget: set_count }
+  for step in steps {
+    take_step(edit tree, edit model, step)
+    expect_same_shape(tree, max_dimension, Height.all.map(height => height.level))
+    expect_same_sets(tree, model)
+  }
+}
+
+test "the shape follows every step" (steps: List<Step>, max_dimension: SmallKey) {
+  expect_shape_to_follow<Int>([0, 1, 2, 3, 4, 5], steps, max_dimension)
+}
+
+test "the shape of text keys follows every step" (steps: List<Step>, max_dimension: SmallKey) {
+  expect_shape_to_follow<Text>(["ab", "", "é", "a", "A", "a "], steps, max_dimension)
 }
