@@ -13,15 +13,28 @@ pub fn Echelon.new(row_count: Size) -> Echelon { Echelon { tails: List.filled(ro
 // none if the column is a sum of earlier ones.
 pub fn Echelon.add(edit self, take column: List<Size>) -> Size? {
   while column.pop() is some(pivot) {
+    @shorten_chain(pivot)
     edit tail = @tails[pivot] else {
       @tails[pivot] = column
       return pivot
     }
 
+    // Either column can be the one that's kept. A long one would be added again and again.
+    if column.size < tail.size { swap(edit column, edit tail) }
     toggle_all(edit column, tail)
   }
 
   none
+}
+
+// A kept column of two rows just leads from one to the other. This points each such column on the
+// way from `start` straight at the end of their chain, as union-find does.
+fn Echelon.shorten_chain(edit self, start: Size) {
+  var end = start
+  while @tails[end] is some([next]) { end = next }
+
+  var row = start
+  while edit @tails[row] is some(tail) and tail.size == 1 { row = replace(edit tail[0], end) }
 }
 
 // Adds `rows` to a column, modulo 2.

@@ -32,3 +32,9 @@ fn expect_lowest_pivots(columns: [u8]) {
 test "a pivot is the lowest that any sum with earlier columns has" (columns: List<u8>) {
   expect_lowest_pivots(columns)
 }
+
+type Row = Int where 0 <= it < row_count
+
+test "shortening chains changes no pivot" (links: List<(Row, Row)>, columns: List<u8>) {
+  expect_lowest_pivots(links.map(((a, b)) => u8((1 << a) | (1 << b))) + columns)
+}

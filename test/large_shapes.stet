@@ -1,0 +1,164 @@
+// Reads large shapes whose features are known, and prints how long it took. A reading that slips
+// into quadratic time fails here.
+import math { tau }
+import random
+import simplextree { Refusal, SimplexTree }
+
+type Tree = SimplexTree<Int, ()>
+
+const budget = 2_000_000
+const side = 448
+const key_count = side * side
+
+// The slowest reading takes about 2 seconds, so this leaves room for a slow machine.
+const time_limit = 30s
+
+fn time_of(work: fn() fails Refusal) -> Duration {
+  start = Clock.monotonic()
+  work()
+  Clock.monotonic() - start
+}
+
+// `expected` is how many features of each dimension never close.
+fn check_listing(name: Str, tree: Tree, expected: [Size]) {
+  elapsed = time_of(() => {
+    lasting = tree.features(2, 0.0).filter(feature => feature.closing is none)
+    found = List.filled_by(3, dimension => lasting.count(each => each.dimension == dimension))
+    if found != expected {
+      panic("{name} should have left {expected} open, and not {found}")
+    }
+  })
+
+  Console.print("{name}: {tree.size} sets in {elapsed}")
+  if elapsed > time_limit { panic("{name} took over {time_limit}") }
+}
+
+type Point = [F64; 3]
+
+const reach = 0.525
+
+fn distance(a: Point, b: Point) -> F64 { (a[0] - b[0]).hypot(a[1] - b[1]).hypot(a[2] - b[2]) }
+
+// Each point is somewhere in its own patch, so that they leave no gaps.
+fn torus_points() -> List<Point> {
+  var rng = random.new(1)
+  List.filled_by(2000, at => {
+    around = tau * (F64(at / 25) + 0.8 * rng.float()) / 80.0
+    across = tau * (F64(at % 25) + 0.8 * rng.float()) / 25.0
+    radius = 2.0 + across.cos()
+    [radius * around.cos(), radius * around.sin(), across.sin()]
+  })
+}
+
+// Inserts each set of up to four close points that adds some of `near` to `group`.
+// allow(deep-input): it stops at four points.
+fn insert_groups(edit tree: Tree, points: [Point], group: [Int], near: [Int]) {
+  decreases near.size
+
+  for at, key in near {
+    var level = tree.level(group) else 0.0
+    for other in group { level = max(level, distance(points[key], points[other])) }
+    tree.insert(group + [key], level)
+    if group.size == 3 { continue }
+    nearer = near[at + 1..].filter(other => distance(points[key], points[other]) <= reach)
+    insert_groups(edit tree, points, group + [key], nearer)
+  }
+}
+
+fn check_torus() {
+  points = torus_points()
+  var tree = Tree.new(budget)
+  insert_groups(edit tree, points, [], List.filled_by(points.size, key => key))
+  check_listing("torus of {tree.sets().count(set => set.keys.size == 2)} pairs", tree, [1, 2, 1])
+
+  counting = time_of(() => {
+    if tree.count_features(2, reach) != [1, 2, 1] { panic("the torus has the wrong counts") }
+  })
+
+  // The best of a few tries isn't thrown off by a busy machine.
+  var listing = time_limit, pieces = time_limit
+  for _ in 0..5 {
+    listing = min(listing, time_of(() => { _ = tree.sets() }))
+    pieces = min(pieces, time_of(() => { _ = tree.features(0, 0.0) }))
+  }
+
+  Console.print("torus: counts in {counting}, sets in {listing}, pieces in {pieces}")
+  if counting > time_limit { panic("counting took over {time_limit}") }
+  if pieces > listing * 2 { panic("the pieces took over twice as long as the sets") }
+}
+
+// A wheel is a star of triples around a key, and a book is one around a pair. A band is a ring of
+// triples. A sieve is a grid that lacks every other triple.
+table Shape | rings: Size {
+  ring      | 1
+  star      | 0
+  band      | 1
+  wheel     | 0
+  book      | 0
+  grid      | 0
+  sieve     | (side - 2) * (side - 2)
+}
+
+fn Shape.sets(self) -> List<List<Int>> {
+  hub = key_count - 1
+  var sets = List<List<Int>>()
+  for at in 0..key_count {
+    is_corner = at % side < side - 1 and at / side < side - 1
+    match self {
+      :ring => sets.push([at, (at + 1) % key_count])
+      :star => if at < hub { sets.push([at, hub]) }
+      :band => sets.push([at, (at + 1) % key_count, (at + 2) % key_count])
+      :wheel => if at < hub { sets.push([at, (at + 1) % hub, hub]) }
+      :book => if at < hub - 1 { sets.push([at, hub - 1, hub]) }
+      :grid | :sieve => if is_corner {
+        sets.push([at, at + 1, at + side])
+        if self == :grid { sets.push([at + 1, at + side, at + side + 1]) }
+      }
+    }
+  }
+
+  sets
+}
+
+// In the last two, smaller sets come first. `opposed` has the pairs fall as the other sets rise.
+type Order = tied | rising | falling | opposed | shuffled
+
+fn Order.level(self, keys: [Int], edit rng: random.Rng) -> F64 {
+  sum = F64(keys.sum())
+  middle = sum / F64(keys.size)
+  match self {
+    :tied => 0.0
+    :rising => middle
+    :falling => -middle
+    :opposed => 1e9 * F64(keys.size) + if keys.size == 2 { -sum } else { sum }
+    :shuffled => F64(keys.size) + rng.float()
+  }
+}
+
+fn build(shape: Shape, order: Order) -> Tree {
+  var rng = random.new(2), names = List.filled_by(key_count, key => Int(key))
+  if order == :shuffled { rng.shuffle(edit names) }
+
+  var tree = Tree.new(budget), part = List<Int>()
+  for set in shape.sets() {
+    for bits in 1..1 << set.size {
+      part.clear()
+      for bit, key in set {
+        if (bits >> bit) & 1 == 1 { part.push(names[key]) }
+      }
+
+      tree.insert(part, order.level(part, edit rng))
+    }
+  }
+
+  tree
+}
+
+fn main() {
+  check_torus()
+  for shape in Shape.all {
+    for order in Order.all {
+      check_listing("{shape}, {order}", build(shape, order), [1, shape.rings, 0])
+    }
+  }
+}
