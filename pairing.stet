@@ -7,7 +7,7 @@ import ./echelon { Echelon }
 
 pub type Role = never_closed | closed_by(Size) | closes(Size)
 
-// Returns each set's role, given each set's faces in ascending order.
+// Returns each set's role, given each set's faces.
 pub fn roles_of(faces: [List<Size>]) -> List<Role> {
   var roles = List.filled(faces.size, Role.never_closed)
   close_pieces(faces, edit roles)
@@ -16,12 +16,29 @@ pub fn roles_of(faces: [List<Size>]) -> List<Role> {
   roles
 }
 
-// A pair's column has its two keys, so its pivot opened the later of the pieces that it joins.
+// This is union-find. Each key leads to an earlier one in its piece, and at last to the one that
+// opened it.
 fn close_pieces(faces: [List<Size>], edit roles: List<Role>) {
-  var echelon = Echelon.new(faces.size)
+  var earlier = List<Size>.filled_by(faces.size, at => at)
   for closing, ends in faces {
-    if ends.size == 2 and echelon.add(ends) is some(opening) { pair(edit roles, opening, closing) }
+    [one, other] = ends else continue
+    a = first_in_piece(edit earlier, one)
+    b = first_in_piece(edit earlier, other)
+    if a != b {
+      earlier[max(a, b)] = min(a, b)
+      pair(edit roles, max(a, b), closing)
+    }
   }
+}
+
+fn first_in_piece(edit earlier: List<Size>, start: Size) -> Size {
+  var at = start
+  while earlier[at] != at {
+    earlier[at] = earlier[earlier[at]]
+    at = earlier[at]
+  }
+
+  at
 }
 
 // Closes the features whose opening sets have `key_count` keys. Those with fewer have to be done.

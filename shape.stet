@@ -83,25 +83,41 @@ fn all_features<K: Key + Ordered + Copy + Owned>(
   found
 }
 
-// For each set, finds the positions of its subsets with one key fewer, in ascending order.
+// For each set, finds the positions of its subsets with one key fewer.
 fn faces_of<K: Key + Ordered + Copy + Owned>(sets: [Simplex<K>]) -> List<List<Size>> {
   most_keys = sets.map(set => set.keys.size).max() else 0
-  var positions = Map<List<K>, Size>(), faces = List<List<Size>>(), face = List<K>()
+  var positions = Positions<K> {}, faces = List<List<Size>>()
   for at, set in sets {
-    var own = List<Size>()
-    if set.keys.size > 1 {
-      for gap in 0..set.keys.size {
-        face.clear()
-        face.extend(set.keys[..gap])
-        face.extend(set.keys[gap + 1..])
-        own.push(positions.get(face) else panic("a set is listed after its subsets"))
-      }
-    }
-
-    own.sort()
-    faces.push(own)
-    if set.keys.size < most_keys { positions[set.keys] = at }
+    faces.push(positions.of_faces(set.keys))
+    if set.keys.size < most_keys { positions.add(set.keys, at) }
   }
 
   faces
+}
+
+// Where sets are in a listing. Pieces only need the single keys, which are faster to find apart.
+type Positions<K: Key + Ordered + Copy + Owned> {
+  singles: Map<K, Size> = Map(),
+  larger: Map<List<K>, Size> = Map(),
+}
+
+fn Positions.add(edit self, keys: [K], at: Size) {
+  if keys is [key] { @singles[key] = at } else { @larger[keys] = at }
+}
+
+fn Positions.get(self, keys: [K]) -> Size? {
+  if keys is [key] { @singles.get(key) } else { @larger.get(keys) }
+}
+
+fn Positions.of_faces(self, keys: [K]) -> List<Size> {
+  if keys.size == 1 { return [] }
+  var found = List<Size>(), face = List<K>()
+  for gap in 0..keys.size {
+    face.clear()
+    face.extend(keys[..gap])
+    face.extend(keys[gap + 1..])
+    found.push(@get(face) else panic("a set is listed after its subsets"))
+  }
+
+  found
 }
