@@ -28,6 +28,8 @@ fn show(title: Str, sets: [Simplex<Text>]) {
   }
 }
 
+fn describe(set: Simplex<Text>) -> Text { "{set.level.to_fixed(1)} km, with {set.keys.join(", ")}" }
+
 fn main() {
   var tree = SimplexTree<Text, Text>.new(100)
 
@@ -36,6 +38,12 @@ fn main() {
     for b in villages {
       for c in villages { tree.insert([a.name, b.name, c.name], widest_gap([a, b, c])) }
     }
+  }
+
+  for feature in tree.features(max_dimension: 1, threshold: 0.0) {
+    if feature.dimension != 1 { continue }
+    Console.print("A ring opens at {describe(feature.opening)}")
+    if feature.closing is some(closing) { Console.print("It closes at {describe(closing)}") }
   }
 
   tree.set_value(["Birch", "Cedar"], "ferry")

@@ -5,6 +5,8 @@ test "the demo finds the ring, and shrinks it by a merge" {
   code = with Console = edit stdout { main() }
   expect code == 0
   expect stdout.out.utf8_lossy() == """
+    A ring opens at 4.0 km, with Cedar, Dale
+    It closes at 5.0 km, with Ash, Cedar, Dale
     Within 4 km, the villages ring the lake:
       3.0 km  Birch, Cedar
       3.0 km  Ash, Dale, Elm
