@@ -47,18 +47,19 @@ fn first_in_piece(edit earlier: List<Size>, start: Size) -> Size {
 // same pairs (persistent cohomology). That way the larger sets, which are often many more, need no
 // columns, and nor do those that are already known to close something.
 fn close_holes(faces: [List<Size>], key_count: Size, edit roles: List<Role>) {
-  last = faces.size - 1
-  var columns = List.filled(faces.size, List<Size>())
+  // The rows are the sets with one more key, from the last to the first.
+  var rows = List<Size>(), columns = List.filled(faces.size, List<Size>())
   for set, own in reverse faces {
     if own.size != key_count + 1 { continue }
-    for face in own { columns[face].push(last - set) }
+    for face in own { columns[face].push(rows.size) }
+    rows.push(set)
   }
 
-  var echelon = Echelon.new(faces.size)
+  var echelon = Echelon.new(rows.size)
   for opening in reverse 0..faces.size {
     if roles[opening] is :never_closed
         and echelon.add(replace(edit columns[opening], [])) is some(row) {
-      pair(edit roles, opening, last - row)
+      pair(edit roles, opening, rows[row])
     }
   }
 }
