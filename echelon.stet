@@ -6,13 +6,46 @@ pub type Echelon {
   // For each row that's the pivot of a kept column, the rest of that column.
   tails: List<List<Size>?>,
 }
+  claim every pivot, kept in @tails {
+    if kept is some(tail) { is_column(tail, pivot) }
+  }
+
+pub spec fn Echelon.row_count(self) -> Int { @tails.size }
+
+pub spec fn Echelon.has_pivot(self, row: Int) -> Bool {
+  0 <= row < @tails.size and @tails[row] is not none
+}
+
+// Whether these rows are in ascending order, and below `limit`.
+pub spec fn is_column(rows: [Size], limit: Int) -> Bool {
+  every j in 0..rows.size {
+    rows[j] < limit and every i in 0..j { rows[i] < rows[j] }
+  }
+}
 
 pub fn Echelon.new(row_count: Size) -> Echelon { Echelon { tails: List.filled(row_count, none) } }
 
 // Adds earlier columns to this one until its pivot is a new one, and returns that pivot. Returns
 // none if the column is a sum of earlier ones.
-pub fn Echelon.add(edit self, take column: List<Size>) -> Size? {
+internal fn Echelon.add(edit self, take column: List<Size>) -> Size? {
+  proved require is_column(column, @row_count())
+  claim never panics
+  claim terminates
+  claim @row_count() == (old self).row_count()
+  claim every row in 0..@row_count() {
+    if (old self).has_pivot(row) { @has_pivot(row) }
+  }
+
+  claim if result is some(pivot) {
+    pivot < height(old column) and @has_pivot(pivot) and not (old self).has_pivot(pivot)
+  }
+
   while column.pop() is some(pivot) {
+    invariant is_column(column, height(old column))
+    invariant @row_count() == (old self).row_count()
+    invariant every row in 0..@row_count() { @has_pivot(row) == (old self).has_pivot(row) }
+    decreases height(column)
+
     @shorten_chain(pivot)
     edit tail = @tails[pivot] else {
       @tails[pivot] = column
@@ -27,23 +60,50 @@ pub fn Echelon.add(edit self, take column: List<Size>) -> Size? {
   none
 }
 
+// One more than a column's pivot.
+pub spec fn height(column: [Size]) -> Int {
+  if column.last() is some(pivot) { pivot + 1 } else { 0 }
+}
+
 // A kept column of two rows just leads from one to the other. This points each such column on the
 // way from `start` straight at the end of their chain, as union-find does.
 fn Echelon.shorten_chain(edit self, start: Size) {
+  proved require start < @row_count()
+  claim never panics
+  claim terminates
+  claim @row_count() == (old self).row_count()
+  claim every row in 0..@row_count() { @has_pivot(row) == (old self).has_pivot(row) }
+
   var end = start
   while @tails[end] is some([next]) { end = next }
 
   var row = start
-  while edit @tails[row] is some(tail) and tail.size == 1 { row = replace(edit tail[0], end) }
+  while row > end and edit @tails[row] is some(tail) and tail.size == 1 {
+    decreases row
+
+    row = replace(edit tail[0], end)
+  }
 }
 
 // Adds `rows` to a column, modulo 2.
 fn toggle_all(edit column: List<Size>, rows: [Size]) {
+  spec limit = max(height(old column), height(rows))
+
+  proved require is_column(column, height(column)), is_column(rows, height(rows))
+  claim is_column(column, limit)
+
   lowest = rows.first() else return
   rest = column.split_off(column.partition_point(row => row < lowest))
   var at = 0
-  for row in rows {
+  for done, row in rows {
+    invariant 0 <= at <= rest.size and is_column(column, limit)
+    invariant if at < rest.size { height(column) <= rest[at] }
+    invariant if done < rows.size { height(column) <= rows[done] }
+
     while at < rest.size and rest[at] < row {
+      invariant 0 <= at <= rest.size and is_column(column, row)
+      invariant if at < rest.size { height(column) <= rest[at] }
+
       column.push(rest[at])
       at += 1
     }

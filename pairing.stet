@@ -3,24 +3,48 @@
 // Here a set is just its position in the tree's listing. Its faces are its subsets with one key
 // fewer, so a single key has none, and any other set has one for each key.
 
-import ./echelon { Echelon }
+import ./echelon { Echelon, is_column }
 
 pub type Role = never_closed | closed_by(Size) | closes(Size)
 
 // Returns each set's role, given each set's faces.
-pub fn roles_of(faces: [List<Size>]) -> List<Role> {
+internal fn roles_of(faces: [List<Size>]) -> List<Role> {
+  proved require are_faces(faces)
+  claim never panics
+  claim terminates
+  claim are_paired(result, faces)
+
   var roles = List.filled(faces.size, Role.never_closed)
   close_pieces(faces, edit roles)
   most_keys = faces.map(own => own.size).max() else 0
-  for key_count in 2..most_keys { close_holes(faces, key_count, edit roles) }
+  for key_count in 2..most_keys {
+    invariant are_paired(roles, faces) and only_closes_up_to(roles, faces, key_count)
+
+    close_holes(faces, key_count, edit roles)
+  }
+
   roles
 }
 
 // This is union-find. Each key leads to an earlier one in its piece, and at last to the one that
 // opened it.
 fn close_pieces(faces: [List<Size>], edit roles: List<Role>) {
+  proved require are_faces(faces), roles.size == faces.size
+  proved require every role in roles { role is :never_closed }
+  claim never panics
+  claim terminates
+  claim are_paired(roles, faces) and only_closes_up_to(roles, faces, 2)
+
   var earlier = List<Size>.filled_by(faces.size, at => at)
   for closing, ends in faces {
+    invariant are_paired(roles, faces) and only_closes_up_to(roles, faces, 2)
+    invariant every at in 0..roles.size {
+      if roles[at] is :closes(_) { at < closing and faces[at].size == 2 }
+    }
+
+    invariant leads_back(earlier) and earlier.size == faces.size
+    invariant every at, next in earlier { next == at or faces[next].size == 0 }
+
     [one, other] = ends else continue
     a = first_in_piece(edit earlier, one)
     b = first_in_piece(edit earlier, other)
@@ -32,8 +56,18 @@ fn close_pieces(faces: [List<Size>], edit roles: List<Role>) {
 }
 
 fn first_in_piece(edit earlier: List<Size>, start: Size) -> Size {
+  proved require leads_back(earlier), start < earlier.size
+  claim never panics
+  claim terminates
+  claim leads_back(earlier) and is_shortened(old earlier, earlier)
+  claim result <= start and (result == start or is_led_to(old earlier, result))
+
   var at = start
   while earlier[at] != at {
+    invariant leads_back(earlier) and is_shortened(old earlier, earlier)
+    invariant at <= start and (at == start or is_led_to(old earlier, at))
+    decreases at
+
     earlier[at] = earlier[earlier[at]]
     at = earlier[at]
   }
@@ -47,24 +81,125 @@ fn first_in_piece(edit earlier: List<Size>, start: Size) -> Size {
 // same pairs (persistent cohomology). That way the larger sets, which are often many more, need no
 // columns, and nor do those that are already known to close something.
 fn close_holes(faces: [List<Size>], key_count: Size, edit roles: List<Role>) {
-  // The rows are the sets with one more key, from the last to the first.
+  proved require are_faces(faces), key_count >= 2
+  proved require are_paired(roles, faces), only_closes_up_to(roles, faces, key_count)
+  claim never panics
+  claim terminates
+  claim are_paired(roles, faces) and only_closes_up_to(roles, faces, key_count + 1)
+
+  matrix = sideways(faces, key_count + 1)
+  var echelon = Echelon.new(matrix.rows.size)
+  for opening in reverse 0..faces.size {
+    invariant are_paired(roles, faces) and only_closes_up_to(roles, faces, key_count + 1)
+    invariant echelon.row_count() == matrix.rows.size
+    invariant every row, set in matrix.rows {
+      if roles[set] is :closes(_) { echelon.has_pivot(row) }
+    }
+
+    if roles[opening] is :never_closed and echelon.add(matrix.columns[opening]) is some(row) {
+      pair(edit roles, opening, matrix.rows[row])
+    }
+  }
+}
+
+// `rows` is some sets, from the last to the first. Each set has a column, of the rows that it's a
+// face of.
+data Matrix { rows: List<Size>, columns: List<List<Size>> }
+
+// Makes the matrix whose rows are the sets with `key_count` keys.
+fn sideways(faces: [List<Size>], key_count: Int) -> Matrix {
+  proved require are_faces(faces)
+  claim never panics
+  claim is_sideways(result.rows, result.columns, faces, key_count)
+
   var rows = List<Size>(), columns = List.filled(faces.size, List<Size>())
   for set, own in reverse faces {
-    if own.size != key_count + 1 { continue }
-    for face in own { columns[face].push(rows.size) }
+    invariant is_sideways(rows, columns, faces, key_count)
+    invariant every later in rows { later >= set }
+
+    if own.size != key_count { continue }
+    spec before = columns
+    for done, face in own {
+      invariant columns.size == faces.size
+      invariant every at in 0..faces.size {
+        columns[at] == if own[..done].has(at) { before[at] + [rows.size] } else { before[at] }
+      }
+
+      columns[face].push(rows.size)
+    }
+
     rows.push(set)
   }
 
-  var echelon = Echelon.new(rows.size)
-  for opening in reverse 0..faces.size {
-    if roles[opening] is :never_closed
-        and echelon.add(replace(edit columns[opening], [])) is some(row) {
-      pair(edit roles, opening, rows[row])
-    }
-  }
+  Matrix { rows, columns }
 }
 
 fn pair(edit roles: List<Role>, opening: Size, closing: Size) {
   roles[opening] = :closed_by(closing)
   roles[closing] = :closes(opening)
+}
+
+// The claims above are written in terms of these definitions.
+
+pub spec fn key_count_of(faces: [List<Size>], set: Int) -> Int {
+  if faces.get(set) is some(own) { max(1, own.size) } else { 0 }
+}
+
+// Whether each set's faces are different sets that come before it, and have one key fewer.
+pub spec fn are_faces(faces: [List<Size>]) -> Bool {
+  every set, own in faces {
+    every j, face in own {
+      face < set
+        and key_count_of(faces, face) + 1 == own.size
+        and every i in 0..j { own[i] != face }
+    }
+  }
+}
+
+// Whether each closing set comes after its opening set, has one more key, and closes no other.
+pub spec fn are_paired(roles: [Role], faces: [List<Size>]) -> Bool {
+  roles.size == faces.size and every opening, role in roles {
+    if role is :closed_by(closing) {
+      opening < closing < roles.size
+        and key_count_of(faces, closing) == key_count_of(faces, opening) + 1
+        and roles[closing] is :closes(closed)
+        and closed == opening
+    }
+  }
+}
+
+spec fn only_closes_up_to(roles: [Role], faces: [List<Size>], key_count: Int) -> Bool {
+  every set, role in roles {
+    if role is :closes(_) { key_count_of(faces, set) <= key_count }
+  }
+}
+
+spec fn is_sideways(
+  rows: [Size],
+  columns: [List<Size>],
+  faces: [List<Size>],
+  key_count: Int,
+) -> Bool {
+  columns.size == faces.size
+    and every j, set in rows {
+      set < faces.size and faces[set].size == key_count and every i in 0..j { rows[i] > set }
+    }
+    and every face, column in columns {
+      is_column(column, rows.size)
+        and if column.last() is some(row) {
+          face < rows[row] and key_count_of(faces, face) + 1 == key_count
+        }
+    }
+}
+
+spec fn leads_back(earlier: [Size]) -> Bool {
+  every at, next in earlier { next <= at }
+}
+
+spec fn is_led_to(earlier: [Size], set: Int) -> Bool {
+  any at in 0..earlier.size { at != set and earlier[at] == set }
+}
+
+spec fn is_shortened(before: [Size], after: [Size]) -> Bool {
+  after.size == before.size and every at, next in after { next == at or is_led_to(before, next) }
 }

@@ -30,5 +30,6 @@ fn use_each_call<K: Key + Ordered + Copy + Owned, V: Owned>(a: K, b: K, take val
   if tree.value([b]) is not none { _ = tree.take_value([b]) }
   if tree.has([a]) { tree.remove([a]) }
   listings = [tree.sets(), tree.subsets([b]), tree.supersets([b]), tree.maximal(), tree.largest()]
-  listings.count(sets => sets.is_empty())
+  counts = tree.count_features(2, 1.0)
+  listings.count(sets => sets.is_empty()) + tree.features(2, 0.0).size + counts.size
 }

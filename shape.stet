@@ -1,6 +1,9 @@
 // Reads the features of a shape from its sets, as the tree lists them.
 
+part proofs/shape
+
 import ./pairing
+import ./paths { has_all, is_path }
 import ./trie { Simplex }
 
 pub type Dimension = Int where it >= 0
@@ -12,11 +15,15 @@ pub data Feature<K: Key + Ordered + Copy + Owned> {
 }
 
 // Lists the features that never close or are longer than `threshold`, most lasting first.
-pub fn features<K: Key + Ordered + Copy + Owned>(
+internal fn features<K: Key + Ordered + Copy + Owned>(
   take sets: List<Simplex<K>>,
   max_dimension: Dimension,
   threshold: F64,
 ) -> List<Feature<K>> {
+  proved require is_listing(sets)
+  claim never panics
+  claim terminates
+
   var found = all_features(sets, max_dimension)
   found.retain(feature => feature.outlasts(threshold))
 
@@ -41,11 +48,15 @@ fn Feature.outlasts(self, threshold: F64) -> Bool {
 }
 
 // Counts the features of each dimension that are open at `level`.
-pub fn counts<K: Key + Ordered + Copy + Owned>(
+internal fn counts<K: Key + Ordered + Copy + Owned>(
   take sets: List<Simplex<K>>,
   max_dimension: Dimension,
   level: F64,
 ) -> List<Size> {
+  proved require is_listing(sets)
+  claim never panics
+  claim terminates
+
   var highest = -1
   for set in sets {
     if set.level <= level { highest = max(highest, set.keys.size - 1) }
@@ -67,8 +78,15 @@ fn all_features<K: Key + Ordered + Copy + Owned>(
   take sets: List<Simplex<K>>,
   max_dimension: Dimension,
 ) -> List<Feature<K>> {
+  proved require is_listing(sets)
+  claim never panics
+  claim terminates
+
+  proof small_sets_are_listing(sets, max_dimension)
   sets.retain(set => set.keys.size - 2 <= max_dimension)
-  roles = pairing.roles_of(faces_of(sets))
+  faces = faces_of(sets)
+  proof faces_are_sound(faces, sets)
+  roles = pairing.roles_of(faces)
   var found = List<Feature<K>>()
   for at, opening in sets {
     dimension = opening.keys.size - 1
@@ -85,9 +103,25 @@ fn all_features<K: Key + Ordered + Copy + Owned>(
 
 // For each set, finds the positions of its subsets with one key fewer.
 fn faces_of<K: Key + Ordered + Copy + Owned>(sets: [Simplex<K>]) -> List<List<Size>> {
+  proved require is_listing(sets)
+  claim never panics
+  claim terminates
+  claim result.size == sets.size
+  claim every at, own in result { are_faces_of(own, sets[at].keys, sets[..at]) }
+
   most_keys = sets.map(set => set.keys.size).max() else 0
   var positions = Positions<K> {}, faces = List<List<Size>>()
   for at, set in sets {
+    invariant faces.size == at
+    invariant every i, own in faces { are_faces_of(own, sets[i].keys, sets[..i]) }
+    invariant every keys: List<K> {
+      if positions.get(keys) is some(i) { i < at and sets[i].keys == keys }
+    }
+
+    invariant every i in 0..at {
+      sets[i].keys.size >= most_keys or positions.get(sets[i].keys) is not none
+    }
+
     faces.push(positions.of_faces(set.keys))
     if set.keys.size < most_keys { positions.add(set.keys, at) }
   }
@@ -102,6 +136,10 @@ type Positions<K: Key + Ordered + Copy + Owned> {
 }
 
 fn Positions.add(edit self, keys: [K], at: Size) {
+  claim every other: List<K> {
+    @get(other) == if other == keys { some(at) } else { (old self).get(other) }
+  }
+
   if keys is [key] { @singles[key] = at } else { @larger[keys] = at }
 }
 
@@ -110,6 +148,11 @@ fn Positions.get(self, keys: [K]) -> Size? {
 }
 
 fn Positions.of_faces(self, keys: [K]) -> List<Size> {
+  proved require keys.size == 1 or every gap in 0..keys.size { @get(keys.without(gap)) is not none }
+  claim never panics
+  claim result.size == if keys.size == 1 { 0 } else { keys.size }
+  claim every gap, at in result { @get(keys.without(gap)) == at }
+
   if keys.size == 1 { return [] }
   var found = List<Size>(), face = List<K>()
   for gap in 0..keys.size {
@@ -120,4 +163,44 @@ fn Positions.of_faces(self, keys: [K]) -> List<Size> {
   }
 
   found
+}
+
+// The claims above are written in terms of these definitions.
+
+// Whether these sets are in order of level, and each comes after all of its subsets.
+pub spec fn is_listing<K: Key + Ordered + Copy + Owned>(sets: [Simplex<K>]) -> Bool {
+  every set in sets {
+    set.keys.size > 0 and is_path(set.keys) and not set.level.is_nan()
+  }
+    and is_ascending(sets)
+    and has_every_face(sets)
+}
+
+pub spec fn is_ascending<K: Key + Ordered + Copy + Owned>(sets: [Simplex<K>]) -> Bool {
+  every j in 0..sets.size {
+    every i in 0..j {
+      sets[i].level <= sets[j].level and not has_all(sets[i].keys, sets[j].keys)
+    }
+  }
+}
+
+pub spec fn has_every_face<K: Key + Ordered + Copy + Owned>(sets: [Simplex<K>]) -> Bool {
+  opaque
+  every set in sets {
+    every gap in 0..set.keys.size { set.keys.size == 1 or lists(sets, set.keys.without(gap)) }
+  }
+}
+
+pub spec fn lists<K: Key + Ordered + Copy + Owned>(sets: [Simplex<K>], keys: [K]) -> Bool {
+  any set in sets { set.keys == keys }
+}
+
+// Whether `own` gives the position in `sets` of each subset with one key fewer.
+spec fn are_faces_of<K: Key + Ordered + Copy + Owned>(
+  own: [Size],
+  keys: [K],
+  sets: [Simplex<K>],
+) -> Bool {
+  own.size == (if keys.size == 1 { 0 } else { keys.size })
+    and every gap, at in own { at < sets.size and sets[at].keys == keys.without(gap) }
 }

@@ -630,8 +630,14 @@ fn SimplexTree.leaves(self) -> List<Simplex<K>> {
 // quadruples closes no voids, and so on.
 pub fn SimplexTree.features(self, max_dimension: Dimension, threshold: F64) -> List<Feature<K>>
     fails Refusal {
+  claim never panics except ["deep recursion"]
+  claim terminates
+  claim if threshold.is_nan() { fails :nan_level } else { succeeds }
+
   if threshold.is_nan() { fail :nan_level }
-  shape.features(@sets(), max_dimension, threshold)
+  sets = @sets()
+  proof sets_are_listing(self, sets)
+  shape.features(sets, max_dimension, threshold)
 }
 
 // Counts the features of each dimension that have opened at or below `level`, and haven't closed by
@@ -639,8 +645,14 @@ pub fn SimplexTree.features(self, max_dimension: Dimension, threshold: F64) -> L
 // most keys of any set at or below the level.
 pub fn SimplexTree.count_features(self, max_dimension: Dimension, level: F64) -> List<Size>
     fails Refusal {
+  claim never panics except ["deep recursion"]
+  claim terminates
+  claim if level.is_nan() { fails :nan_level } else { succeeds }
+
   if level.is_nan() { fail :nan_level }
-  shape.counts(@sets(), max_dimension, level)
+  sets = @sets()
+  proof sets_are_listing(self, sets)
+  shape.counts(sets, max_dimension, level)
 }
 
 fn renamed<K: Key + Ordered + Copy + Owned>(keys: [K], key: K, into: K) -> List<K> {

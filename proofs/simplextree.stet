@@ -87,6 +87,41 @@ proof fn subsets_come_first<K: Key + Ordered + Copy + Owned, V: Owned>(
   }
 }
 
+proof fn sets_are_listing<K: Key + Ordered + Copy + Owned, V: Owned>(
+  tree: SimplexTree<K, V>,
+  sets: [Simplex<K>],
+) {
+  require every set: Simplex<K> { times(sets, set) == Int(tree.holds(set)) }
+  require is_in_order(sets), has_subsets_first(sets)
+  claim every set in sets { tree.holds(set) }
+  claim shape.is_listing(sets)
+
+  prove every set in sets { tree.holds(set) }
+  prove every set in sets {
+    every gap in 0..set.keys.size {
+      set.keys.size == 1 or shape.lists(sets, set.keys.without(gap))
+    }
+  } by {
+    if set.keys.size > 1 { face_is_listed(tree, sets, set, gap) }
+  }
+}
+
+proof fn face_is_listed<K: Key + Ordered + Copy + Owned, V: Owned>(
+  tree: SimplexTree<K, V>,
+  sets: [Simplex<K>],
+  whole: Simplex<K>,
+  gap: Int,
+) {
+  require every set: Simplex<K> { times(sets, set) == Int(tree.holds(set)) }
+  require tree.holds(whole), whole.keys.size > 1, 0 <= gap < whole.keys.size
+  claim shape.lists(sets, whole.keys.without(gap))
+
+  keys = whole.keys.without(gap)
+  paths.path_without(whole.keys, gap)
+  subsets_are_stored(tree, whole.keys, keys)
+  if tree.stored(keys) is some(slot) { prove times(sets, Simplex { keys, level: slot.level }) == 1 }
+}
+
 spec fn SimplexTree.is_leaf(self, path: [K]) -> Bool {
   path.size > 0 and @root.at(path) is not none and @root.key_after(path) is none
 }
