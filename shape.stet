@@ -23,6 +23,12 @@ internal fn features<K: Key + Ordered + Copy + Owned>(
   proved require is_listing(sets)
   claim never panics
   claim terminates
+  claim are_features_of(result, old sets, max_dimension)
+  claim is_permutation(
+    result,
+    all_features(old sets, max_dimension).filter(each => each.is_kept(threshold)),
+  )
+  claim is_ranked(result)
 
   var found = all_features(sets, max_dimension)
   found.retain(feature => feature.outlasts(threshold))
@@ -42,9 +48,7 @@ fn Feature.length(self) -> F64? { (try @closing).level - @opening.level }
 
 fn Feature.outlasts(self, threshold: F64) -> Bool {
   length = @length() else return true
-
-  // One that opens and closes at the same infinity has a NaN length, which is above nothing.
-  length > 0.0 and length > threshold
+  @closing?.level != @opening.level and length > threshold
 }
 
 // Counts the features of each dimension that are open at `level`.
@@ -53,12 +57,33 @@ internal fn counts<K: Key + Ordered + Copy + Owned>(
   max_dimension: Dimension,
   level: F64,
 ) -> List<Size> {
-  proved require is_listing(sets)
+  proved require is_listing(sets), not level.is_nan()
   claim never panics
   claim terminates
+  claim every dimension: Size {
+    (dimension < result.size)
+      == (dimension <= max_dimension and reaches(old sets, dimension, level))
+  }
+
+  claim every dimension, count in result {
+    count == open_count(features(old sets, max_dimension, 0.0), dimension, level)
+  } by {
+    open_ones_are_kept(
+      all_features(old sets, max_dimension),
+      features(old sets, max_dimension, 0.0),
+      dimension,
+      level,
+    )
+  }
 
   var highest = -1
-  for set in sets {
+  for at, set in sets {
+    invariant every seen in sets[..at] {
+      if seen.level <= level { seen.keys.size - 1 <= highest }
+    }
+
+    invariant highest == -1 or (highest >= 0 and reaches(sets, highest, level))
+
     if set.level <= level { highest = max(highest, set.keys.size - 1) }
   }
 
@@ -81,6 +106,7 @@ fn all_features<K: Key + Ordered + Copy + Owned>(
   proved require is_listing(sets)
   claim never panics
   claim terminates
+  claim are_features_of(result, old sets, max_dimension)
 
   proof small_sets_are_listing(sets, max_dimension)
   sets.retain(set => set.keys.size - 2 <= max_dimension)
@@ -88,16 +114,27 @@ fn all_features<K: Key + Ordered + Copy + Owned>(
   proof faces_are_sound(faces, sets)
   roles = pairing.roles_of(faces)
   var found = List<Feature<K>>()
+  spec var openings = List<Int>()
   for at, opening in sets {
+    invariant every feature in found { feature.is_from(sets, max_dimension) }
+    invariant openings.size == found.size and every i, feature in found {
+      0 <= openings[i] < at and feature.is_at(openings[i], sets, roles)
+    }
+
+    invariant is_path(openings)
+
     dimension = opening.keys.size - 1
     if dimension > max_dimension { continue }
     match roles[at] {
       :never_closed => found.push(Feature { dimension, opening, closing: none })
       :closed_by(other) => found.push(Feature { dimension, opening, closing: sets[other] })
-      :closes(_) => {}
+      :closes(_) => continue
     }
+
+    spec openings = openings + [at]
   }
 
+  proof features_are_apart(found, openings, sets, roles, faces)
   found
 }
 
@@ -203,4 +240,81 @@ spec fn are_faces_of<K: Key + Ordered + Copy + Owned>(
 ) -> Bool {
   own.size == (if keys.size == 1 { 0 } else { keys.size })
     and every gap, at in own { at < sets.size and sets[at].keys == keys.without(gap) }
+}
+
+// Whether each feature is made of these sets, and no two have a set in common.
+pub spec fn are_features_of<K: Key + Ordered + Copy + Owned>(
+  features: [Feature<K>],
+  sets: [Simplex<K>],
+  max_dimension: Int,
+) -> Bool {
+  every feature in features { feature.is_from(sets, max_dimension) } and share_no_set(features)
+}
+
+pub spec fn Feature.is_from(self, sets: [Simplex<K>], max_dimension: Int) -> Bool {
+  @dimension == @opening.keys.size - 1 <= max_dimension
+    and any set in sets { identical(set, @opening) }
+    and if @closing is some(closing) {
+      any set in sets { identical(set, closing) }
+        and closing.keys.size == @opening.keys.size + 1
+        and closing.level >= @opening.level
+    }
+}
+
+pub spec fn share_no_set<K: Key + Ordered + Copy + Owned>(features: [Feature<K>]) -> Bool {
+  every j in 0..features.size {
+    every i in 0..j { features[i].is_apart_from(features[j]) }
+  }
+}
+
+pub spec fn Feature.is_apart_from(self, other: Feature<K>) -> Bool {
+  not @has_set(other.opening.keys)
+    and if other.closing is some(closing) { not @has_set(closing.keys) }
+}
+
+pub spec fn Feature.has_set(self, keys: [K]) -> Bool {
+  @opening.keys == keys or (@closing is some(closing) and closing.keys == keys)
+}
+
+pub spec fn Feature.is_kept(self, threshold: F64) -> Bool {
+  if @closing is some(closing) {
+    closing.level > @opening.level and closing.level - @opening.level > threshold
+  }
+}
+
+// Whether a list is in order of dimension, then those that never close, and then the longest first.
+pub spec fn is_ranked<K: Key + Ordered + Copy + Owned>(features: [Feature<K>]) -> Bool {
+  every j in 0..features.size {
+    every i in 0..j { not features[j].outranks(features[i]) }
+  }
+}
+
+pub spec fn Feature.outranks(self, other: Feature<K>) -> Bool {
+  if @dimension != other.dimension { return @dimension < other.dimension }
+  match (@closing, other.closing) {
+    (some(a), some(b)) => a.level - @opening.level > b.level - other.opening.level
+    (none, some(_)) => true
+    (_, none) => false
+  }
+}
+
+// Whether some set at or below `level` has enough keys to open a feature of this dimension.
+pub spec fn reaches<K: Key + Ordered + Copy + Owned>(
+  sets: [Simplex<K>],
+  dimension: Int,
+  level: F64,
+) -> Bool {
+  any set in sets { set.level <= level and dimension < set.keys.size }
+}
+
+pub spec fn open_count<K: Key + Ordered + Copy + Owned>(
+  features: [Feature<K>],
+  dimension: Int,
+  level: F64,
+) -> Int {
+  features.count(feature => {
+    feature.dimension == dimension
+      and feature.opening.level <= level
+      and if feature.closing is some(closing) { level < closing.level }
+  })
 }

@@ -633,6 +633,13 @@ pub fn SimplexTree.features(self, max_dimension: Dimension, threshold: F64) -> L
   claim never panics except ["deep recursion"]
   claim terminates
   claim if threshold.is_nan() { fails :nan_level } else { succeeds }
+  claim if succeeds {
+    every feature in result {
+      @has_sets_for(feature) and feature.dimension <= max_dimension and feature.is_kept(threshold)
+    }
+  }
+
+  claim if succeeds { shape.share_no_set(result) and shape.is_ranked(result) }
 
   if threshold.is_nan() { fail :nan_level }
   sets = @sets()
@@ -648,6 +655,18 @@ pub fn SimplexTree.count_features(self, max_dimension: Dimension, level: F64) ->
   claim never panics except ["deep recursion"]
   claim terminates
   claim if level.is_nan() { fails :nan_level } else { succeeds }
+  claim if succeeds {
+    every dimension: Size {
+      (dimension < result.size)
+        == (dimension <= max_dimension and shape.reaches(@sets(), dimension, level))
+    }
+  }
+
+  claim if succeeds {
+    every dimension, count in result {
+      count == shape.open_count(@features(max_dimension, 0.0), dimension, level)
+    }
+  }
 
   if level.is_nan() { fail :nan_level }
   sets = @sets()
@@ -720,6 +739,16 @@ pub spec fn has_subsets_first<K: Key + Ordered + Copy + Owned>(sets: [Simplex<K>
   every j in 0..sets.size {
     every i in 0..j { not has_all(sets[i].keys, sets[j].keys) }
   }
+}
+
+// Whether a feature's sets are stored at the levels that it gives, and have the sizes that its
+// dimension calls for.
+pub spec fn SimplexTree.has_sets_for(self, feature: Feature<K>) -> Bool {
+  @holds(feature.opening)
+    and feature.opening.keys.size == feature.dimension + 1
+    and if feature.closing is some(closing) {
+      @holds(closing) and closing.keys.size == feature.dimension + 2
+    }
 }
 
 pub spec fn SimplexTree.is_insert_of(
