@@ -20,6 +20,7 @@ fn main() {
   tree.set_value([('a', true)], "moved")
   _ = tree.merge(('a', true), into: ('b', false))
   Console.print("{tree.maximal().size} {tree.value([('b', false)]) else "lost"}")
+  Console.print("{tree.features(2, 0.0).size} {tree.count_features(2, 1.0)}")
 }
 END
 
@@ -29,4 +30,5 @@ if grep '^Proved' release.log; then
   exit 1
 fi
 
-[ "$(out/main)" = "1 moved" ]
+[ "$(out/main)" = "1 moved
+1 [1]" ]
