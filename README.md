@@ -25,7 +25,7 @@ fn main() {
 [1, 2] at 0.5: no value
 [2, 4] at 1: bridge
 ```
-demo/main.stet is a longer program, which finds the ring that some villages make around a lake.
+demo/main.stet is a longer program, which finds the ring that some villages make around a lake, and the distances at which it opens and closes.
 
 ## Calls
 Pass a set as a list of keys, whose order and repeats don't matter. A key can be of any type that can be ordered and be a Map's key, such as Int or Text. If sets need no values, give `()` as their type.
@@ -43,19 +43,72 @@ Pass a set as a list of keys, whose order and repeats don't matter. A key can be
 | `subsets(keys)`, `supersets(keys)` | List the stored subsets or supersets, including the set itself. |
 | `maximal()` | Lists the sets that are inside no other. |
 | `largest()` | Lists the sets that have the most keys. |
+| `features(max_dimension, threshold)` | Lists the shape's pieces, rings and voids, with the sets that open and close each. |
+| `count_features(max_dimension, level)` | Counts the features of each dimension that are open at the level. |
 
-A list is in order of level, then size, then keys, so each set comes after its subsets.
+A list of sets is in order of level, then size, then keys, so each set comes after its subsets.
 
-A call that's refused fails with a `Refusal`, and changes nothing. `insert` can fail with `:over_budget`, `insert` and `remove` with `:empty_set`, `insert` and `cut_above` with `:nan_level`, and `set_value` with `:not_stored`.
+A call that's refused fails with a `Refusal`, and changes nothing. `insert` can fail with `:over_budget`, `insert` and `remove` with `:empty_set`, and `set_value` with `:not_stored`. Any call that takes a level or a threshold fails with `:nan_level` if that's NaN.
+
+## Reading the shape
+The tree gives its persistent homology, modulo 2. A *feature* of dimension 0 is a connected piece, 1 a ring, 2 a void, and so on. In the order that `sets` lists them, each set of n keys either opens a feature of dimension n - 1, or closes one of dimension n - 2. Where it joins features, the one that opened latest closes. Values play no part.
+
+```stet
+import shapes/simplextree { SimplexTree }
+
+fn main() {
+  var tree = SimplexTree<Int, ()>.new(1000)
+  for key in 1..=3 { tree.insert([key], 0.0) }
+  tree.insert([1, 2], 0.1)     // This closes a piece too soon for it to be listed.
+  tree.insert([2, 3], 1.0)     // This closes another.
+  tree.insert([1, 3], 2.0)     // This opens a ring.
+  tree.insert([1, 2, 3], 5.0)  // This closes it.
+
+  for feature in tree.features(max_dimension: 1, threshold: 0.5) {
+    start = "{feature.opening.keys} at {feature.opening.level}"
+    end = if feature.closing is some(set) { "{set.keys} at {set.level}" } else { "nothing" }
+    Console.print("{feature.dimension}: {start}, closed by {end}")
+  }
+
+  Console.print("{tree.count_features(max_dimension: 1, level: 3.0)}")
+}
+```
+```text
+0: [1] at 0, closed by nothing
+0: [3] at 0, closed by [2, 3] at 1
+1: [1, 3] at 2, closed by [1, 2, 3] at 5
+[1, 1]
+```
+
+**A tree with no triples closes no rings,** one with no quadruples closes no voids, and likewise higher up. Three keys that are all paired stay a ring until you insert their triple. To read dimension d, store the sets of up to d + 2 keys, or you'll see features that never close just because those are missing.
+
+- **What's listed.** A feature's length is its closing level minus its opening level. One that closes is listed if that's strictly above the threshold, but never if the two levels are the same. One that never closes is always listed, and its `closing` is none, unlike that of one that closes at infinity.
+- **The order** is by dimension, then those that never close, then the longest first, and then that of the opening sets.
+- **What's counted.** A feature is open from its opening level up to, but not at, its closing level. The counts run from dimension 0 to `max_dimension`, or to one less than the most keys of any set at or below the level, if that's lower. With no such set there are none.
+- **`max_dimension`** is any Int from 0 up. It only selects, so asking for rings still shows the triples that close them.
 
 ## Costs
 A set of n keys has 2^n - 1 nonempty subsets, and each counts toward the budget, so choose one that your memory can hold. Ten million sets of up to four Int keys took 3 seconds to insert, and 1.3 GB. Each set holds its own copy of one key, so long keys cost more: with texts of 1,000 bytes, a set took 1.1 KB.
 
-- `sets`, `maximal`, `largest` and `cut_above` visit the whole tree.
+- `sets`, `maximal`, `largest`, `cut_above`, `features` and `count_features` visit the whole tree.
 - `supersets`, `remove` and `merge` visit the sets that they find. For each, they may also try every neighbor of the given key that has the fewest. That's slow where keys have many neighbors that aren't paired with each other. With 1,000 people each paired with 1,000 events, listing every event's supersets took 6 to 8 seconds, and every person's 0.03, when the people's keys sorted first.
 - The memory of removed sets is freed once they outnumber the stored ones. The call that frees it visits the whole tree.
 - The other calls only visit the sets around their keys.
 - An insertion is refused as soon as the missing subsets that it has counted won't fit. That takes microseconds in a full tree, and took 0.05 seconds for a set that just missed fitting in room for a million.
+
+These are the times to read two shapes with Int keys, and the program's peak memory, which includes the tree. The torus has 2,000 points and 24,655 close pairs, with all their triples and quadruples. The grid of triples has 200,704 keys, with its keys and levels shuffled, which was its slowest order.
+
+| | Torus, 544,817 sets | Grid, 1,200,643 sets |
+|-|-|-|
+| The tree alone | 81 MB | 195 MB |
+| `sets` | 0.2 s, 126 MB | 0.4 s, 257 MB |
+| Only the pieces | 0.2 s, 126 MB | 0.6 s, 293 MB |
+| Listing or counting up to voids | 0.7 s, 214 MB | 1.7 s, 367 MB |
+
+- Rings and stars of 200,000 keys, made of pairs or of triples, took from 0.1 to 1.4 seconds. Ten million sets in a strip took 5 seconds and 3 GB.
+- Where a tree is mostly keys and pairs, the pieces take up to three times as long as `sets`.
+- Each call starts afresh. To count at many levels, list the features once with threshold 0, and count those.
+- No bound on the time is proved, and some shapes take more than linear time. The slowest that we built from 200,000 keys took 5 seconds. It had 100,000 triples around one pair, each with another triple attached.
 
 ## What's proved
 - Every nonempty subset of a stored set is stored, at a level no higher.
@@ -67,16 +120,21 @@ A set of n keys has 2^n - 1 nonempty subsets, and each counts toward the budget,
 - A merge loses no value and repeats none. Each set keeps the first value that comes to it, in the order that NOTES.md gives, and the others are returned with its keys. A set with neither key keeps its value.
 - `sets`, `subsets`, `supersets`, `maximal` and `largest` list each set that was asked for once, at its level, and no other. Each list is in order of level, size and keys, and no set comes before one of its subsets.
 - `has`, `level` and `value` report what's stored. Setting or taking a value changes only that value.
+- Each listed feature is made of stored sets at their levels, and has a dimension that was asked for. If it closes, its closing set has one more key and a higher level than its opening set, and its length is above the threshold. No set opens or closes two listed features.
+- Features are listed by dimension, then those that never close, and then the longest first.
+- The counts at a level are those of the features listed with threshold 0 that are open there, for just the dimensions given above. Finding the right features is only tested.
+- `features` and `count_features` are refused only for a NaN. They change nothing, since the compiler only lets them read the tree.
 - Every call ends, and none panics, unless it runs out of memory or stack.
 
 ### Where the proofs stop
 - **Types.** A proof is about particular types. All of the above is proved with Text values and keys of `Int`, `u32`, `Text`, `(Int, Int)`, `List<u8>`, `List<Text>` and a record, and with Int keys and no values (proved.stet). If a claim of yours relies on one of these, your release proves it again for your own types, which takes time and may not succeed. Otherwise it has none of these to prove.
 - **Memory.** The budget counts sets, and not bytes.
 - **Stack.** The trie is recursive, and the prover can't rule out that any recursion runs out of stack. It does prove that no stored set has more than 56 keys, so the trie is at most that deep. Even so, a program that says `must not panic` is refused if it calls `insert`. One that says `must only panic explicitly` is fine.
-- **Guards.** `stet add` reports about 30 unproved guards, since it doesn't run these proofs. Eleven are the checks on the stack. The others stay in the built code, but are proved never to fail for the types above.
+- **Guards.** `stet add` reports about 50 unproved guards, one `panic` and four loops that may not end, since it doesn't run these proofs. Eleven of the guards are the checks on the stack. The rest stay in the built code, but for the types above, it's proved that they never fail and that the loops end.
 
 ### What's only tested
-- Speed. test/large.stet runs trees of up to 400,000 sets, and fails if a job is slow.
+- That the features are the right ones with none left out, that ties are in the order of their opening sets, and that the counts match what never closes after a cut. tests/shape_model.tests compares them with the textbook method, on random trees and after random changes.
+- Speed. test/large.stet runs trees of up to 400,000 sets, and test/large_shapes.stet reads shapes of up to 1.2 million. Each fails if a job is slow.
 - That removed sets give their memory back (test/memory.stet).
 - That the tree's index of pairs forgets those that are removed. A stale one would waste time and memory, but change no answer.
 - That a program can import the package without proving it again (test/importer.sh).
