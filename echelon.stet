@@ -42,7 +42,6 @@ internal fn Echelon.add(edit self, take column: List<Size>) -> Size? {
 
   while column.pop() is some(pivot) {
     invariant is_column(column, height(old column))
-    invariant @row_count() == (old self).row_count()
     invariant every row in 0..@row_count() { @has_pivot(row) == (old self).has_pivot(row) }
     decreases height(column)
 

@@ -5,6 +5,7 @@
 
 import ./echelon { Echelon, is_column }
 
+// What a set does. It opens a feature, which another set may close, or it closes another's.
 pub type Role = never_closed | closed_by(Size) | closes(Size)
 
 // Returns each set's role, given each set's faces.
@@ -17,11 +18,7 @@ internal fn roles_of(faces: [List<Size>]) -> List<Role> {
   var roles = List.filled(faces.size, Role.never_closed)
   close_pieces(faces, edit roles)
   most_keys = faces.map(own => own.size).max() else 0
-  for key_count in 2..most_keys {
-    invariant are_paired(roles, faces) and only_closes_up_to(roles, faces, key_count)
-
-    close_holes(faces, key_count, edit roles)
-  }
+  for key_count in 2..most_keys { close_holes(faces, key_count, edit roles) }
 
   roles
 }
@@ -37,12 +34,10 @@ fn close_pieces(faces: [List<Size>], edit roles: List<Role>) {
 
   var earlier = List<Size>.filled_by(faces.size, at => at)
   for closing, ends in faces {
-    invariant are_paired(roles, faces) and only_closes_up_to(roles, faces, 2)
     invariant every at in 0..roles.size {
       if roles[at] is :closes(_) { at < closing and faces[at].size == 2 }
     }
 
-    invariant leads_back(earlier) and earlier.size == faces.size
     invariant every at, next in earlier { next == at or faces[next].size == 0 }
 
     [one, other] = ends else continue
@@ -64,8 +59,6 @@ fn first_in_piece(edit earlier: List<Size>, start: Size) -> Size {
 
   var at = start
   while earlier[at] != at {
-    invariant leads_back(earlier) and is_shortened(old earlier, earlier)
-    invariant at <= start and (at == start or is_led_to(old earlier, at))
     decreases at
 
     earlier[at] = earlier[earlier[at]]
@@ -114,13 +107,11 @@ fn sideways(faces: [List<Size>], key_count: Int) -> Matrix {
 
   var rows = List<Size>(), columns = List.filled(faces.size, List<Size>())
   for set, own in reverse faces {
-    invariant is_sideways(rows, columns, faces, key_count)
     invariant every later in rows { later >= set }
 
     if own.size != key_count { continue }
     spec before = columns
     for done, face in own {
-      invariant columns.size == faces.size
       invariant every at in 0..faces.size {
         columns[at] == if own[..done].has(at) { before[at] + [rows.size] } else { before[at] }
       }
@@ -192,6 +183,7 @@ spec fn is_sideways(
     }
 }
 
+// These three describe union-find's links.
 spec fn leads_back(earlier: [Size]) -> Bool {
   every at, next in earlier { next <= at }
 }

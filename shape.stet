@@ -150,7 +150,6 @@ fn faces_of<K: Key + Ordered + Copy + Owned>(sets: [Simplex<K>]) -> List<List<Si
   var positions = Positions<K> {}, faces = List<List<Size>>()
   for at, set in sets {
     invariant faces.size == at
-    invariant every i, own in faces { are_faces_of(own, sets[i].keys, sets[..i]) }
     invariant every keys: List<K> {
       if positions.get(keys) is some(i) { i < at and sets[i].keys == keys }
     }

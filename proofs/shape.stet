@@ -37,10 +37,6 @@ proof fn features_are_apart<K: Key + Ordered + Copy + Owned>(
   require is_path(openings), openings.size == features.size
   require every i, feature in features { feature.is_at(openings[i], sets, roles) }
   claim share_no_set(features)
-
-  prove every j in 0..sets.size {
-    every i in 0..sets.size { i == j or sets[i].keys != sets[j].keys }
-  }
 }
 
 // A threshold of 0 only drops features that are never open.

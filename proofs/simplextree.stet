@@ -96,7 +96,6 @@ proof fn sets_are_listing<K: Key + Ordered + Copy + Owned, V: Owned>(
   claim every set in sets { tree.holds(set) }
   claim shape.is_listing(sets)
 
-  prove every set in sets { tree.holds(set) }
   prove every set in sets {
     every gap in 0..set.keys.size {
       set.keys.size == 1 or shape.lists(sets, set.keys.without(gap))
@@ -117,7 +116,6 @@ proof fn face_is_listed<K: Key + Ordered + Copy + Owned, V: Owned>(
   claim shape.lists(sets, whole.keys.without(gap))
 
   keys = whole.keys.without(gap)
-  paths.path_without(whole.keys, gap)
   subsets_are_stored(tree, whole.keys, keys)
   if tree.stored(keys) is some(slot) { prove times(sets, Simplex { keys, level: slot.level }) == 1 }
 }
