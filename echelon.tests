@@ -38,3 +38,12 @@ type Row = Int where 0 <= it < row_count
 test "shortening chains changes no pivot" (links: List<(Row, Row)>, columns: List<u8>) {
   expect_lowest_pivots(links.map(((a, b)) => u8((1 << a) | (1 << b))) + columns)
 }
+
+// A grid makes these columns if its triples form along a winding path, and then beside it. Walking
+// the whole chain for each would run past the test's time limit.
+test "a long chain is only walked once" {
+  length = 200_000
+  var echelon = Echelon.new(2 * length)
+  for row in length + 1..2 * length { _ = echelon.add([row - 1, row]) }
+  for row in reverse 0..length { expect echelon.add([row, length + row]) == row + 1 }
+}

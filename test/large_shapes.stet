@@ -120,8 +120,9 @@ fn Shape.sets(self) -> List<List<Int>> {
   sets
 }
 
-// In the last two, smaller sets come first. `opposed` has the pairs fall as the other sets rise.
-type Order = tied | rising | falling | opposed | shuffled
+// In the last three, smaller sets come first. Where the pairs rise or fall, the other sets go the
+// opposite way.
+type Order = tied | rising | falling | pairs_rising | pairs_falling | shuffled
 
 fn Order.level(self, keys: [Int], edit rng: random.Rng) -> F64 {
   sum = F64(keys.sum())
@@ -130,7 +131,8 @@ fn Order.level(self, keys: [Int], edit rng: random.Rng) -> F64 {
     :tied => 0.0
     :rising => middle
     :falling => -middle
-    :opposed => 1e9 * F64(keys.size) + if keys.size == 2 { -sum } else { sum }
+    :pairs_rising => 1e9 * F64(keys.size) + if keys.size == 2 { sum } else { -sum }
+    :pairs_falling => 1e9 * F64(keys.size) + if keys.size == 2 { -sum } else { sum }
     :shuffled => F64(keys.size) + rng.float()
   }
 }
