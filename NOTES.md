@@ -1,7 +1,7 @@
 # Notes
 
 ## Open questions
-None.
+- **Should a correction move the sets that are in its way?** The ticket doesn't say what happens when a set is raised above a superset, or lowered below a subset, and rule 1 forbids leaving them so. Today they move to the new level too (rule 14), since the ticket lets any stored set take any level. But their old levels are lost, so correcting the set back doesn't restore them. The other choice is a fourth refusal, which would turn down most raises of a pair whose triples are at their longest pair's level.
 
 ## Rules that must always hold
 1. If a set is stored, so is every nonempty subset of it, at a level no higher.
@@ -17,10 +17,13 @@ None.
 11. Asking about the shape changes nothing in the tree.
 12. The counts at a level match the features listed with threshold 0 that are open there, and also those that never close once the tree is cut at that level.
 13. No set opens or closes more than one feature, and a listed feature's closing set has one more key and a higher level than its opening set.
+14. After a correction, the set is at the level that was given. So are its subsets that were higher and its supersets that were lower, and no other level changes.
+15. A correction adds no set and removes none, and every value stays on its set. A refused one changes nothing.
 
 ## Other rules
-- The empty set is never stored. Inserting or removing it is refused, and its supersets are all the sets.
+- The empty set is never stored. Inserting, removing or correcting it is refused, and its supersets are all the sets.
 - An insertion with several faults is refused for the first of these: no keys, a NaN level, no room.
+- A correction with several faults is refused for the first of these: no keys, a NaN level, a set that isn't stored.
 - A level may be negative or infinite. Zero and negative zero are the same level.
 - A set that's exactly at a cut's level stays.
 - Removing a set that isn't stored does nothing. So does merging a key that isn't stored, or a key into itself.
