@@ -153,6 +153,25 @@ fn SimplexTree.add_subsets(edit self, path: [K], level: Level) {
   }
 }
 
+// Moves a stored set to `level`, and returns the level that it had.
+//
+// Careful: no subset may be above its set, so any subset that's higher than `level` comes down to
+// it, and any superset that's lower goes up to it. Correcting the set back doesn't restore those.
+pub fn SimplexTree.correct_level(edit self, keys: [K], level: F64) -> ignorable F64 fails Refusal {
+  if keys.is_empty() { fail :empty_set }
+  checked_level = Level.of(level) else fail :nan_level
+  previous = @level(keys) else fail :not_stored
+  path = ascending(keys)
+  if level < previous {
+    // The subsets are all stored, so this only lowers them.
+    @add_subsets(path, checked_level)
+  } else {
+    @root.raise_supersets(path, @pairs, checked_level)
+  }
+
+  previous
+}
+
 // Returns a set's value, or none if it has no value or isn't stored.
 pub fn SimplexTree.value(self, keys: [K]) -> read V? {
   from self

@@ -182,6 +182,29 @@ pub fn Node.remove_supersets(edit self, keys: [K], pairs: Pairs<K>) -> Size {
   removed
 }
 
+// Raises the nodes whose paths from here have all of `keys` to `level`, unless they're that high.
+// allow(deep-input): it goes no deeper than the trie, or than a set that fits a budget.
+pub fn Node.raise_supersets(edit self, keys: [K], pairs: Pairs<K>, level: Level) {
+  decreases (keys.size, @size)
+
+  if keys.is_empty() { return @raise_all(level) }
+
+  // A set that's high enough already has supersets that are too.
+  if not (@find(keys) is some(node) and node.level < level) { return }
+
+  for key in @children_before(keys, pairs) { @children[key].raise_supersets(keys, pairs, level) }
+  @children[keys[0]].raise_supersets(keys[1..], pairs, level)
+}
+
+// Raises this node and all that are under it to `level`, unless they're that high.
+// allow(deep-input): it goes no deeper than the trie, or than a set that fits a budget.
+fn Node.raise_all(edit self, level: Level) {
+  decreases @size
+
+  if @level < level { @level = level }
+  for _, edit child in @children { child.raise_all(level) }
+}
+
 // Removes the nodes under this one that are above `level`.
 // allow(deep-input): it goes no deeper than the trie, or than a set that fits a budget.
 pub fn Node.cut_above(edit self, level: Level) {

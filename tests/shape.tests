@@ -6,15 +6,21 @@ type Tree = SimplexTree<Int, Text>
 const nan = 0.0 / 0.0
 const infinity = F64.infinity()
 
-fn lasting(dimension: Size, keys: [Int], level: F64) -> Feature<Int> {
+pub fn lasting(dimension: Size, keys: [Int], level: F64) -> Feature<Int> {
   Feature { dimension, opening: Simplex { keys, level }, closing: none }
 }
 
-fn closed(dimension: Size, keys: [Int], level: F64, by_keys: [Int], by_level: F64) -> Feature<Int> {
+pub fn closed(
+  dimension: Size,
+  keys: [Int],
+  level: F64,
+  by_keys: [Int],
+  by_level: F64,
+) -> Feature<Int> {
   Feature { ..lasting(dimension, keys, level), closing: Simplex { keys: by_keys, level: by_level } }
 }
 
-fn square() -> Tree {
+pub fn square() -> Tree {
   var tree = Tree.new(11)
   for key in 1..=4 { tree.insert([key], 0.0) }
   for pair in [[1, 2], [3, 4]] { tree.insert(pair, 1.0) }
