@@ -22,6 +22,8 @@ table Height | level: F64 {
 type Step =
   | insert(Bits, Height)
   | insert_pair(SmallKey, SmallKey, Height)
+  | correct(Bits, Height)
+  | correct_stored(Bits, Height)
   | remove(Bits)
   | remove_pair(SmallKey, SmallKey)
   | cut_above(Height)
@@ -47,6 +49,10 @@ fn Model.keys_of(self, set: Int) -> List<K> { bits_of(set).map(bit => @keys[bit]
 fn is_inside(part: Int, whole: Int) -> Bool { part & whole == part }
 
 fn Model.size(self) -> Size { @levels.count(level => level is not none) }
+
+fn Model.stored(self) -> List<Int> {
+  List.filled_by(set_count, set => Int(set)).filter(set => @levels[set] is not none)
+}
 
 fn Model.lower(edit self, set: Int, level: F64) {
   @levels[set] = min(level, @levels[set] else level)
@@ -80,6 +86,27 @@ fn insert<K: Key + Ordered + Copy + Owned>(
   } else {
     expect tree.insert(keys, level) == next.size() - model.size()
     model = next
+  }
+}
+
+fn correct<K: Key + Ordered + Copy + Owned>(
+  edit tree: Tree<K>,
+  edit model: Model<K>,
+  set: Int,
+  level: F64,
+) {
+  keys = model.keys_of(set).reversed()
+  previous = model.levels[set] else {
+    expect tree.correct_level(keys, level) fails Refusal.not_stored
+    return
+  }
+
+  expect tree.correct_level(keys, level) == previous
+  expect tree.level(keys) == level
+  for other in 1..set_count {
+    stored = model.levels[other] else continue
+    if is_inside(other, set) and stored > level { model.levels[other] = level }
+    if is_inside(set, other) and stored < level { model.levels[other] = level }
   }
 }
 
@@ -152,6 +179,10 @@ fn take_step<K: Key + Ordered + Copy + Owned>(
   match step {
     :insert(set, height) => insert(edit tree, edit model, set, height.level)
     :insert_pair(a, b, height) => insert(edit tree, edit model, (1 << a) | (1 << b), height.level)
+    :correct(set, height) => correct(edit tree, edit model, set, height.level)
+    :correct_stored(pick, height) => if model.size() > 0 {
+      correct(edit tree, edit model, model.stored()[pick % model.size()], height.level)
+    }
     :remove(set) => remove(edit tree, edit model, set)
     :remove_pair(a, b) => remove(edit tree, edit model, (1 << a) | (1 << b))
     :cut_above(height) => {
@@ -191,7 +222,7 @@ fn expect_same_listings<K: Key + Ordered + Copy + Owned>(
 }
 
 fn expect_same_largest<K: Key + Ordered + Copy + Owned>(tree: Tree<K>, model: Model<K>) {
-  stored = List.filled_by(set_count, set => set).filter(set => model.levels[set] is not none)
+  stored = model.stored()
   expect tree.maximal() == model.list(set => stored.count(other => is_inside(set, other)) == 1)
   most_keys = stored.map(set => bits_of(set).size).max()
   expect tree.largest() == model.list(set => bits_of(set).size == most_keys)
@@ -243,8 +274,8 @@ test "keys can be lists of text" (steps: List<Step>, budget: Bits?, asked: Bits)
   expect_agreement<List<Text>>(keys, steps, budget, asked)
 }
 
-// Random steps seldom fill the budget just before a merge.
-test "a merge fits in a full tree" (sets: List<(Bits, Height)>, key: SmallKey, into: SmallKey) {
+// Random steps seldom fill the budget just before a merge or a correction. Each set has a value.
+fn full_tree(sets: [(Bits, Height)]) -> (Tree<Int>, Model<Int>) {
   var sizing = Tree<Int>.new(set_count)
   for (set, height) in sets { sizing.insert(bits_of(set), height.level) }
 
@@ -252,9 +283,26 @@ test "a merge fits in a full tree" (sets: List<(Bits, Height)>, key: SmallKey, i
   var model = Model<Int> { keys: [0, 1, 2, 3, 4, 5], budget: sizing.size }
   for (set, height) in sets { take_step(edit tree, edit model, :insert(set, height)) }
   take_step(edit tree, edit model, :label_all)
+  (tree, model)
+}
+
+test "a merge fits in a full tree" (sets: List<(Bits, Height)>, key: SmallKey, into: SmallKey) {
+  var (tree, model) = full_tree(sets)
   take_step(edit tree, edit model, :merge(key, into))
   expect_same_sets(tree, model)
   expect_same_listings(tree, model, set_count - 1)
+}
+
+test "a batch of corrections fits in a full tree" (
+  sets: List<(Bits, Height)>,
+  corrections: List<(Bits, Height)>,
+) {
+  var (tree, model) = full_tree(sets)
+  for (pick, height) in corrections {
+    take_step(edit tree, edit model, :correct_stored(pick, height))
+    expect_same_sets(tree, model)
+    expect_closed(tree, model)
+  }
 }
 
 fn expect_shape_to_follow<K: Key + Ordered + Copy + Owned>(
