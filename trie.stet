@@ -202,7 +202,9 @@ fn Node.raise_all(edit self, level: Level) {
   decreases @size
 
   if @level < level { @level = level }
-  for _, edit child in @children { child.raise_all(level) }
+  for _, edit child in @children {
+    if child.level < level { child.raise_all(level) }
+  }
 }
 
 // Removes the nodes under this one that are above `level`.

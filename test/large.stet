@@ -51,6 +51,8 @@ fn star(spokes: Int, hub: Int) {
   timed("star, insert", tree.budget, () => total(spokes, key => tree.insert([key, hub], 1.0)))
   timed("star, supersets", 2 * spokes, () => total(spokes, key => tree.supersets([key]).size))
   timed("star, maximal", spokes, () => tree.maximal().size)
+  timed("star, correct", spokes, () => total(spokes, key => raise(edit tree, [key], 2.0)))
+  timed("star, correct the hub", 1, () => raise(edit tree, [hub], 3.0))
   timed("star, merge", tree.budget, () => {
     _ = tree.merge(hub, into: -5)
     _ = tree.merge(-5, into: hub)
@@ -94,6 +96,11 @@ fn book(pages: Int, hubs: [Int; 2]) {
     )
 
     var rest = copy tree
+    timed(
+      "{name}, correct",
+      pages,
+      () => total(pages, at => raise(edit rest, page_with(at, named), 2.0)),
+    )
     timed("{name}, remove", above, () => total(pages, at => rest.remove(page_with(at, named))))
   }
 
@@ -125,6 +132,17 @@ fn solid(key_count: Int) {
     }))
   }
 
+  timed("solid, correct up", 1, () => raise(edit tree, [key_count - 1], 2.0))
+  timed("solid, correct down", 1, () => Int(tree.correct_level(keys, -1.0) == 2.0))
+
+  // A key that stays below its pairs has no need to visit its larger supersets.
+  for key in [0, key_count - 1] {
+    timed("solid, correct {key} alone", 100_000, () => total(100_000, _ => {
+      tree.correct_level([key], -3.0)
+      raise(edit tree, [key], -2.0)
+    }))
+  }
+
   timed("solid, supersets", half, () => tree.supersets([key_count - 1]).size)
   timed("solid, maximal", 1, () => tree.maximal().size)
   timed("solid, merge", tree.budget, () => {
@@ -133,6 +151,11 @@ fn solid(key_count: Int) {
   })
 
   timed("solid, remove", half, () => tree.remove([key_count]))
+}
+
+// Corrects a set's level, and returns 1 if that raised it.
+fn raise(edit tree: Tree, keys: [Int], level: F64) -> Int {
+  Int(tree.correct_level(keys, level) < level)
 }
 
 fn total(count: Int, each: fn(Int) -> Int fails simplextree.Refusal) -> Int {

@@ -1,5 +1,5 @@
 // Reads large shapes whose features are known, and prints how long it took. A reading that slips
-// into quadratic time fails here.
+// into quadratic time fails here. So does a slow batch of corrections to the torus.
 import math { tau }
 import random
 import simplextree { Refusal, SimplexTree }
@@ -85,6 +85,38 @@ fn check_torus() {
   Console.print("torus: counts in {counting}, sets in {listing}, pieces in {pieces}")
   if counting > time_limit { panic("counting took over {time_limit}") }
   if pieces > listing * 2 { panic("the pieces took over twice as long as the sets") }
+  for size in 1..=4 {
+    for direction in [1.0, -1.0] { check_corrections(tree, size, direction) }
+  }
+}
+
+const batch_size = 1000
+const batch_limit = 1s
+
+// Corrects sets of one size. Each goes past every level so far, so it moves as many as it can.
+fn check_corrections(torus: Tree, size: Int, direction: F64) {
+  var rng = random.new(3), sets = torus.sets().filter(set => set.keys.size == size)
+  rng.shuffle(edit sets)
+  sets.truncate(batch_size)
+
+  name = "torus, {sets.size} corrections to sets of {size} keys, in direction {direction}"
+  var best = time_limit
+  for _ in 0..3 {
+    var tree = copy torus
+    elapsed = time_of(() => {
+      for at, set in sets { tree.correct_level(set.keys, direction * F64(at + 1)) }
+    })
+
+    best = min(best, elapsed)
+    last = sets[batch_size - 1].keys
+    moved = if direction > 0.0 { tree.supersets(last) } else { tree.subsets(last) }
+    if tree.size != torus.size or moved.any(set => set.level != direction * F64(batch_size)) {
+      panic("{name} left the wrong levels")
+    }
+  }
+
+  Console.print("{name}: {best}")
+  if best >= batch_limit { panic("{name} took over {batch_limit}") }
 }
 
 // A wheel is a star of triples around a key, and a book is one around a pair. A band is a ring of
