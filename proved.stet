@@ -24,6 +24,7 @@ pub fn without_values(a: Int, b: Int) -> Int { use_each_call(a, b, ()) }
 fn use_each_call<K: Key + Ordered + Copy + Owned, V: Owned>(a: K, b: K, take value: V) -> Int {
   var tree = SimplexTree<K, V>.new(3)
   tree.insert([a, b], 1.0)
+  tree.correct_level([a], 1.5)
   _ = tree.set_value([a], value)
   tree.cut_above(tree.level([a]) else 2.0)
   _ = tree.merge(a, into: b)

@@ -158,17 +158,52 @@ fn SimplexTree.add_subsets(edit self, path: [K], level: Level) {
 // Careful: no subset may be above its set, so any subset that's higher than `level` comes down to
 // it, and any superset that's lower goes up to it. Correcting the set back doesn't restore those.
 pub fn SimplexTree.correct_level(edit self, keys: [K], level: F64) -> ignorable F64 fails Refusal {
+  claim never panics except ["deep recursion"]
+  claim terminates
+  claim if keys.size == 0 {
+    fails :empty_set
+  } else if level.is_nan() {
+    fails :nan_level
+  } else if (old self).stored(keys) is some(slot) {
+    succeeds and identical(result, F64(slot.level))
+  } else {
+    fails :not_stored
+  }
+
+  claim if fails {
+    identical(self, old self)
+  } else {
+    @stored(keys) is some(slot) and slot.level == level and @size == old @size
+  }
+
+  claim if succeeds {
+    every set: Keys<K> { @is_correction_of(old self, keys, level, set.list) }
+  }
+
   if keys.is_empty() { fail :empty_set }
   checked_level = Level.of(level) else fail :nan_level
   previous = @level(keys) else fail :not_stored
   path = ascending(keys)
   if level < previous {
     // The subsets are all stored, so this only lowers them.
+    proof trie.none_missing(@root, path)
     @add_subsets(path, checked_level)
+    prove every set: Keys<K> { @is_correction_of(old self, keys, level, set.list) } by {
+      lowering_corrects(old self, self, keys, level, set.list)
+    }
   } else {
     @root.raise_supersets(path, @pairs, checked_level)
+    proof {
+      trie.raise_keeps_closed(old @root, @root, path, checked_level)
+      trie.pairs_after_raise(old @root, @root, path, checked_level)
+    }
+
+    prove every set: Keys<K> { @is_correction_of(old self, keys, level, set.list) } by {
+      raising_corrects(old self, self, keys, checked_level, set.list)
+    }
   }
 
+  prove @is_correction_of(old self, keys, level, Keys<K> { list: keys }.list)
   previous
 }
 
@@ -782,6 +817,21 @@ pub spec fn SimplexTree.is_insert_of(
   } else {
     identical(@stored(set), before.stored(set))
   }
+}
+
+// No set comes or goes, and no value does. Only a set that's on the wrong side of `level` moves.
+pub spec fn SimplexTree.is_correction_of(
+  self,
+  before: SimplexTree<K, V>,
+  keys: [K],
+  level: F64,
+  set: [K],
+) -> Bool {
+  was = before.stored(set) else return @stored(set) is none
+  now = @stored(set) else return false
+  moves = (has_all(keys, set) and was.level > level) or (has_all(set, keys) and was.level < level)
+  identical(now.value, was.value)
+    and identical(F64(now.level), if moves { level } else { F64(was.level) })
 }
 
 pub spec fn SimplexTree.is_removal_of(

@@ -185,26 +185,78 @@ pub fn Node.remove_supersets(edit self, keys: [K], pairs: Pairs<K>) -> Size {
 // Raises the nodes whose paths from here have all of `keys` to `level`, unless they're that high.
 // allow(deep-input): it goes no deeper than the trie, or than a set that fits a budget.
 pub fn Node.raise_supersets(edit self, keys: [K], pairs: Pairs<K>, level: Level) {
+  spec is_sound = (old self).is_closed() and (old self).is_indexed(pairs) and is_path(keys)
+
   decreases (keys.size, @size)
+  claim terminates
+  claim never panics except ["deep recursion"]
+  claim @size == old @size
+  claim if is_sound { is_raised(old self, self, keys, level) }
 
   if keys.is_empty() { return @raise_all(level) }
 
   // A set that's high enough already has supersets that are too.
-  if not (@find(keys) is some(node) and node.level < level) { return }
+  if not (@find(keys) is some(node) and node.level < level) {
+    proof if is_sound { already_raised(self, keys, level) }
+    return
+  }
 
-  for key in @children_before(keys, pairs) { @children[key].raise_supersets(keys, pairs, level) }
-  @children[keys[0]].raise_supersets(keys[1..], pairs, level)
+  first = keys[0]
+  branches = @children_before(keys, pairs)
+  for at, key in branches {
+    invariant total_size(@children) == @size
+    invariant every each: K {
+      if branches[..at].has(each) {
+        @children.get(each) is some(child)
+          and if is_sound { is_raised((old @children)[each], child, keys, level) }
+      } else {
+        identical(@children.get(each), (old @children).get(each))
+      }
+    }
+
+    prove not branches[..at].has(key)
+    proof if is_sound { child_is_sound(old self, key, pairs) }
+    prove @children[key].size < old @size
+    @children[key].raise_supersets(keys, pairs, level)
+  }
+
+  prove not branches.has(first)
+  proof if is_sound { child_is_sound(old self, first, pairs) }
+  @children[first].raise_supersets(keys[1..], pairs, level)
+  proof if is_sound { raise_step(old self, self, keys, pairs, level) }
 }
 
 // Raises this node and all that are under it to `level`, unless they're that high.
 // allow(deep-input): it goes no deeper than the trie, or than a set that fits a budget.
 fn Node.raise_all(edit self, level: Level) {
+  spec is_sound = (old self).is_closed()
+
   decreases @size
+  claim terminates
+  claim never panics except ["deep recursion"]
+  claim @size == old @size
+  claim if is_sound { is_raised(old self, self, [], level) }
 
   if @level < level { @level = level }
-  for _, edit child in @children {
+  for key, edit child in @children {
+    invariant every each: K {
+      if (old @children).has(each) and not _rest.has(each) {
+        @children.get(each) is some(done)
+          and if is_sound { is_raised((old @children)[each], done, [], level) }
+      } else {
+        identical(@children.get(each), (old @children).get(each))
+      }
+    }
+
+    proof if is_sound {
+      children_are_closed(old self, key, child)
+      if level <= child.level { high_child_is_raised(old self, key, level) }
+    }
+
     if child.level < level { child.raise_all(level) }
   }
+
+  proof if is_sound { raise_all_step(old self, self, level) }
 }
 
 // Removes the nodes under this one that are above `level`.
@@ -548,6 +600,30 @@ pub spec fn is_pruned<K: Key + Ordered + Copy + Owned, V: Owned>(
       if has_all(path.list, keys) { none } else { before.at(path.list) },
     )
   }
+}
+
+pub spec fn is_raised<K: Key + Ordered + Copy + Owned, V: Owned>(
+  before: Node<K, V>,
+  after: Node<K, V>,
+  keys: [K],
+  level: Level,
+) -> Bool {
+  opaque
+  every path: Keys<K> {
+    identical(
+      after.at(path.list),
+      if has_all(path.list, keys) {
+        raised(before.at(path.list), level)
+      } else {
+        before.at(path.list)
+      },
+    )
+  }
+}
+
+pub spec fn raised<V: Owned>(slot: Slot<V>?, level: Level) -> Slot<V>? {
+  stored = try slot
+  if stored.level < level { Slot { level, value: stored.value } } else { stored }
 }
 
 pub spec fn Node.has_pair(self, low: K, high: K) -> Bool {

@@ -27,6 +27,42 @@ pub proof fn sets_are_small<K: Key + Ordered + Copy + Owned, V: Owned>(
   trie.paths_are_short(tree.root, path_of(set))
 }
 
+// A set that goes down has no superset in its way, and no subset to add.
+proof fn lowering_corrects<K: Key + Ordered + Copy + Owned, V: Owned>(
+  before: SimplexTree<K, V>,
+  after: SimplexTree<K, V>,
+  keys: [K],
+  level: F64,
+  set: [K],
+) {
+  require before.stored(keys) is some(slot) and level < slot.level
+  require after.is_insert_of(before, path_of(keys), level, set)
+  claim after.is_correction_of(before, keys, level, set)
+
+  prove has_all(keys, set) == has_all(path_of(keys), set)
+
+  if set.size > 0 and has_all(keys, set) { subsets_are_stored(before, keys, set) }
+  if has_all(set, keys) { subsets_are_stored(before, set, keys) }
+}
+
+// A set that goes up has no subset in its way.
+proof fn raising_corrects<K: Key + Ordered + Copy + Owned, V: Owned>(
+  before: SimplexTree<K, V>,
+  after: SimplexTree<K, V>,
+  keys: [K],
+  level: Level,
+  set: [K],
+) {
+  require before.stored(keys) is some(slot) and slot.level <= level
+  require trie.is_raised(before.root, after.root, path_of(keys), level)
+  claim after.is_correction_of(before, keys, level, set)
+
+  prove has_all(set, keys) == has_all(path_of(set), path_of(keys))
+
+  trie.raised_at(before.root, after.root, path_of(keys), level, path_of(set))
+  if set.size > 0 and has_all(keys, set) { subsets_are_stored(before, keys, set) }
+}
+
 proof fn held_by_root<K: Key + Ordered + Copy + Owned, V: Owned>(tree: SimplexTree<K, V>) {
   claim every set: Simplex<K> { tree.root.holds([], set) == tree.holds(set) } by {
     if is_path(set.keys) { paths.same_path(set.keys, path_of(set.keys)) }

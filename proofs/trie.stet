@@ -119,7 +119,7 @@ proof fn insert_step<K: Key + Ordered + Copy + Owned, V: Owned>(
   }
 }
 
-proof fn none_missing<K: Key + Ordered + Copy + Owned, V: Owned>(node: Node<K, V>, keys: [K]) {
+pub proof fn none_missing<K: Key + Ordered + Copy + Owned, V: Owned>(node: Node<K, V>, keys: [K]) {
   require node.is_closed(), node.at(keys) is not none
   decreases keys.size
   claim node.missing(keys) == 0
@@ -230,6 +230,122 @@ proof fn prune_step<K: Key + Ordered + Copy + Owned, V: Owned>(
   }
 }
 
+// Applies `is_raised` to one path.
+pub proof fn raised_at<K: Key + Ordered + Copy + Owned, V: Owned>(
+  before: Node<K, V>,
+  after: Node<K, V>,
+  keys: [K],
+  level: Level,
+  path: [K],
+) {
+  require is_raised(before, after, keys, level)
+  claim identical(
+    after.at(path),
+    if has_all(path, keys) { raised(before.at(path), level) } else { before.at(path) },
+  )
+}
+
+proof fn already_raised<K: Key + Ordered + Copy + Owned, V: Owned>(
+  node: Node<K, V>,
+  keys: [K],
+  level: Level,
+) {
+  require node.is_closed(), is_path(keys), keys.size > 0
+  require if node.at(keys) is some(slot) { level <= slot.level }
+  claim is_raised(node, node, keys, level)
+
+  prove every path: Keys<K> {
+    if has_all(path.list, keys) and node.at(path.list) is some(slot) { level <= slot.level }
+  } by {
+    closed_at(node, path.list, keys)
+  }
+}
+
+// No node under a child is lower than it.
+proof fn high_child_is_raised<K: Key + Ordered + Copy + Owned, V: Owned>(
+  node: Node<K, V>,
+  key: K,
+  level: Level,
+) {
+  require node.is_closed(), node.children.has(key), level <= node.children[key].level
+  claim is_raised(node.children[key], node.children[key], [], level)
+
+  prove every path: Keys<K> {
+    if node.children[key].at(path.list) is some(slot) { level <= slot.level }
+  } by {
+    closed_at(node, [key] + path.list, [key])
+  }
+}
+
+proof fn raise_all_step<K: Key + Ordered + Copy + Owned, V: Owned>(
+  before: Node<K, V>,
+  after: Node<K, V>,
+  level: Level,
+) {
+  require identical(some(after.slot()), raised(some(before.slot()), level))
+  require every key: K {
+    if before.children.get(key) is some(child) {
+      after.children.get(key) is some(grown) and is_raised(child, grown, [], level)
+    } else {
+      not after.children.has(key)
+    }
+  }
+
+  claim is_raised(before, after, [], level)
+
+  prove every path: Keys<K> {
+    identical(after.at(path.list), raised(before.at(path.list), level))
+  } by {
+    if path.list.size > 0 and before.children.get(path.list[0]) is some(child) {
+      raised_at(child, after.children[path.list[0]], [], level, path.list[1..])
+    }
+  }
+}
+
+proof fn raise_step<K: Key + Ordered + Copy + Owned, V: Owned>(
+  before: Node<K, V>,
+  after: Node<K, V>,
+  keys: [K],
+  pairs: Pairs<K>,
+  level: Level,
+) {
+  require before.is_closed(), before.is_indexed(pairs), is_path(keys), keys.size > 0
+  require identical(after.slot(), before.slot()), before.children.has(keys[0])
+  require after.children.get(keys[0]) is some(child)
+    and is_raised(before.children[keys[0]], child, keys[1..], level)
+
+  require every key: K {
+    if before.children.has(key) and pairs.has_each(key, keys) {
+      after.children.get(key) is some(child) and is_raised(before.children[key], child, keys, level)
+    } else {
+      key == keys[0] or identical(after.children.get(key), before.children.get(key))
+    }
+  }
+
+  claim is_raised(before, after, keys, level)
+
+  prove every path: Keys<K> {
+    identical(
+      after.at(path.list),
+      if has_all(path.list, keys) {
+        raised(before.at(path.list), level)
+      } else {
+        before.at(path.list)
+      },
+    )
+  } by {
+    if path.list.size > 0 {
+      first = path.list[0]
+      split_superset(before, pairs, keys, path.list)
+      if first == keys[0] {
+        raised_at(before.children[first], after.children[first], keys[1..], level, path.list[1..])
+      } else if before.children.has(first) and pairs.has_each(first, keys) {
+        raised_at(before.children[first], after.children[first], keys, level, path.list[1..])
+      }
+    }
+  }
+}
+
 // These changes leave a closed trie closed.
 
 pub proof fn insert_keeps_closed<K: Key + Ordered + Copy + Owned, V: Owned>(
@@ -249,6 +365,24 @@ pub proof fn prune_keeps_closed<K: Key + Ordered + Copy + Owned, V: Owned>(
 ) {
   require before.is_closed(), is_pruned(before, after, keys)
   claim after.is_closed()
+}
+
+pub proof fn raise_keeps_closed<K: Key + Ordered + Copy + Owned, V: Owned>(
+  before: Node<K, V>,
+  after: Node<K, V>,
+  keys: [K],
+  level: Level,
+) {
+  require before.is_closed(), is_raised(before, after, keys, level)
+  claim after.is_closed()
+
+  prove every whole: Keys<K> {
+    every part: Keys<K> { after.is_closed_at(whole.list, part.list) }
+  } by {
+    closed_at(before, whole.list, part.list)
+    raised_at(before, after, keys, level, whole.list)
+    raised_at(before, after, keys, level, part.list)
+  }
 }
 
 pub proof fn new_value_keeps_closed<K: Key + Ordered + Copy + Owned, V: Owned>(
@@ -357,6 +491,24 @@ pub proof fn pairs_after_prune<K: Key + Ordered + Copy + Owned, V: Owned>(
     }
   } by {
     pair_at(before, low, high)
+  }
+}
+
+pub proof fn pairs_after_raise<K: Key + Ordered + Copy + Owned, V: Owned>(
+  before: Node<K, V>,
+  after: Node<K, V>,
+  keys: [K],
+  level: Level,
+) {
+  require is_raised(before, after, keys, level)
+  claim every low: K {
+    every high: K {
+      if after.has_pair(low, high) { before.has_pair(low, high) }
+    }
+  } by {
+    pair_at(before, low, high)
+    pair_at(after, low, high)
+    raised_at(before, after, keys, level, [low, high])
   }
 }
 
