@@ -42,7 +42,6 @@ proof fn lowering_corrects<K: Key + Ordered + Copy + Owned, V: Owned>(
   prove has_all(keys, set) == has_all(path_of(keys), set)
 
   if set.size > 0 and has_all(keys, set) { subsets_are_stored(before, keys, set) }
-  if has_all(set, keys) { subsets_are_stored(before, set, keys) }
 }
 
 // A set that goes up has no subset in its way.

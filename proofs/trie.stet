@@ -253,12 +253,6 @@ proof fn already_raised<K: Key + Ordered + Copy + Owned, V: Owned>(
   require node.is_closed(), is_path(keys), keys.size > 0
   require if node.at(keys) is some(slot) { level <= slot.level }
   claim is_raised(node, node, keys, level)
-
-  prove every path: Keys<K> {
-    if has_all(path.list, keys) and node.at(path.list) is some(slot) { level <= slot.level }
-  } by {
-    closed_at(node, path.list, keys)
-  }
 }
 
 // No node under a child is lower than it.
@@ -295,10 +289,6 @@ proof fn raise_all_step<K: Key + Ordered + Copy + Owned, V: Owned>(
 
   prove every path: Keys<K> {
     identical(after.at(path.list), raised(before.at(path.list), level))
-  } by {
-    if path.list.size > 0 and before.children.get(path.list[0]) is some(child) {
-      raised_at(child, after.children[path.list[0]], [], level, path.list[1..])
-    }
   }
 }
 
@@ -334,15 +324,7 @@ proof fn raise_step<K: Key + Ordered + Copy + Owned, V: Owned>(
       },
     )
   } by {
-    if path.list.size > 0 {
-      first = path.list[0]
-      split_superset(before, pairs, keys, path.list)
-      if first == keys[0] {
-        raised_at(before.children[first], after.children[first], keys[1..], level, path.list[1..])
-      } else if before.children.has(first) and pairs.has_each(first, keys) {
-        raised_at(before.children[first], after.children[first], keys, level, path.list[1..])
-      }
-    }
+    if path.list.size > 0 { split_superset(before, pairs, keys, path.list) }
   }
 }
 
@@ -375,14 +357,6 @@ pub proof fn raise_keeps_closed<K: Key + Ordered + Copy + Owned, V: Owned>(
 ) {
   require before.is_closed(), is_raised(before, after, keys, level)
   claim after.is_closed()
-
-  prove every whole: Keys<K> {
-    every part: Keys<K> { after.is_closed_at(whole.list, part.list) }
-  } by {
-    closed_at(before, whole.list, part.list)
-    raised_at(before, after, keys, level, whole.list)
-    raised_at(before, after, keys, level, part.list)
-  }
 }
 
 pub proof fn new_value_keeps_closed<K: Key + Ordered + Copy + Owned, V: Owned>(
@@ -507,8 +481,6 @@ pub proof fn pairs_after_raise<K: Key + Ordered + Copy + Owned, V: Owned>(
     }
   } by {
     pair_at(before, low, high)
-    pair_at(after, low, high)
-    raised_at(before, after, keys, level, [low, high])
   }
 }
 
