@@ -18,6 +18,7 @@ fn main() {
   var tree = SimplexTree<(Char, Bool), Text>.new(3)
   tree.insert([('a', true), ('b', false)], 1.0)
   tree.set_value([('a', true)], "moved")
+  Console.print("{tree.correct_level([('a', true)], 0.5)}")
   _ = tree.merge(('a', true), into: ('b', false))
   Console.print("{tree.maximal().size} {tree.value([('b', false)]) else "lost"}")
   Console.print("{tree.features(2, 0.0).size} {tree.count_features(2, 1.0)}")
@@ -30,5 +31,6 @@ if grep '^Proved' release.log; then
   exit 1
 fi
 
-[ "$(out/main)" = "1 moved
+[ "$(out/main)" = "1
+1 moved
 1 [1]" ]
