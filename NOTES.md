@@ -23,7 +23,6 @@
 ## Other rules
 - The empty set is never stored. Inserting, removing or correcting it is refused, and its supersets are all the sets.
 - An insertion with several faults is refused for the first of these: no keys, a NaN level, no room.
-- A correction with several faults is refused for the first of these: no keys, a NaN level, a set that isn't stored.
 - A level may be negative or infinite. Zero and negative zero are the same level.
 - A set that's exactly at a cut's level stays.
 - Removing a set that isn't stored does nothing. So does merging a key that isn't stored, or a key into itself.

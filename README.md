@@ -34,6 +34,7 @@ Pass a set as a list of keys, whose order and repeats don't matter. A key can be
 |-|-|
 | `new(budget)` | Makes a tree that holds at most `budget` sets. The fields `size` and `budget` can be read. |
 | `insert(keys, level)` | Stores a set and its missing subsets, and lowers any of them that's higher. Returns how many sets it added. |
+| `correct_level(keys, level)` | Moves a stored set to the level, along with any subset that's higher or superset that's lower. Returns the level that it had. |
 | `remove(keys)` | Removes a set and its supersets. Returns how many. |
 | `cut_above(level)` | Removes every set above the level. Returns how many. |
 | `merge(key, into)` | Replaces `key` with `into` everywhere. Sets that become the same get their lowest level. Returns the values that lost their places. |
@@ -48,7 +49,36 @@ Pass a set as a list of keys, whose order and repeats don't matter. A key can be
 
 A list of sets is in order of level, then size, then keys, so each set comes after its subsets.
 
-A call that's refused fails with a `Refusal`, and changes nothing. `insert` can fail with `:over_budget`, `insert` and `remove` with `:empty_set`, and `set_value` with `:not_stored`. Any call that takes a level or a threshold fails with `:nan_level` if that's NaN.
+A call that's refused fails with a `Refusal`, and changes nothing. `insert` can fail with `:over_budget`, `insert`, `correct_level` and `remove` with `:empty_set`, and `correct_level` and `set_value` with `:not_stored`. Any call that takes a level or a threshold fails with `:nan_level` if that's NaN.
+
+## Correcting a level
+Inserting a set again can only lower it. `correct_level` moves it either way, and works on a full tree. It adds no set and removes none, and every value stays on its set.
+
+```stet
+import shapes/simplextree { SimplexTree }
+
+fn main() {
+  var tree = SimplexTree<Int, Text>.new(1000)
+  tree.insert([1, 2], 1.5)
+  tree.insert([1, 2, 3], 2.0)
+  tree.set_value([1, 2], "ferry")
+
+  before = tree.correct_level([1, 2], 3.0)  // This also raises [1, 2, 3] to 3.
+  Console.print("{tree.value([1, 2]) else "no value"} was at {before}")
+  for set in tree.supersets([1, 2]) { Console.print("{set.keys} at {set.level}") }
+}
+```
+```text
+ferry was at 1.5
+[1, 2] at 3
+[1, 2, 3] at 3
+```
+
+**A correction can move other sets,** since no subset may be above its set. Raising a set takes its lower supersets up to the new level, and lowering one takes its higher subsets down to it. No other level changes.
+
+- Correcting the set back doesn't restore those that moved with it. If you may need their levels, list `supersets` or `subsets` first.
+- In a batch, the later correction wins where two disagree, as when a pair is put above its triple.
+- A correction with several faults is refused for the first of these: no keys, a NaN level, a set that isn't stored.
 
 ## Reading the shape
 The tree gives its persistent homology, modulo 2. A *feature* of dimension 0 is a connected piece, 1 a ring, 2 a void, and so on. In the order that `sets` lists them, each set of n keys either opens a feature of dimension n - 1, or closes one of dimension n - 2. Where it joins features, the one that opened latest closes. Values play no part.
@@ -92,6 +122,7 @@ A set of n keys has 2^n - 1 nonempty subsets, and each counts toward the budget,
 
 - `sets`, `maximal`, `largest`, `cut_above`, `features` and `count_features` visit the whole tree.
 - `supersets`, `remove` and `merge` visit the sets that they find. For each, they may also try every neighbor of the given key that has the fewest. That's slow where keys have many neighbors that aren't paired with each other. With 1,000 people each paired with 1,000 events, listing every event's supersets took 6 to 8 seconds, and every person's 0.03, when the people's keys sorted first.
+- `correct_level` visits at most the set's subsets to lower it. To raise it, it searches as `supersets` does, but skips the branches that are high enough. In the torus below, a thousand corrections took 0.1 seconds when each raised a single key and all of its supersets, and less for larger sets.
 - The memory of removed sets is freed once they outnumber the stored ones. The call that frees it visits the whole tree.
 - The other calls only visit the sets around their keys.
 - An insertion is refused as soon as the missing subsets that it has counted won't fit. That takes microseconds in a full tree, and took 0.05 seconds for a set that just missed fitting in room for a million.
@@ -113,6 +144,7 @@ These are the times to read two shapes with Int keys, and the program's peak mem
 ## What's proved
 - Every nonempty subset of a stored set is stored, at a level no higher.
 - An insertion adds or lowers the set and its subsets, and changes no other level and no value.
+- A correction leaves the set at the given level, and returns the one that it had. Its higher subsets and lower supersets move to that level, and no other level changes. No set comes or goes, and no value changes. It's refused exactly when it has no keys, a NaN level or a set that isn't stored, for the first of those.
 - A removal takes exactly the set and its supersets, and a cut takes exactly the sets above its level. The other sets keep their levels and values.
 - `size` is the number of stored sets, and never exceeds the budget. An insertion is refused exactly when it wouldn't fit, has no keys or has a NaN level.
 - A refused call changes nothing, and gives the `Refusal` that names its reason.
@@ -129,12 +161,12 @@ These are the times to read two shapes with Int keys, and the program's peak mem
 ### Where the proofs stop
 - **Types.** A proof is about particular types. All of the above is proved with Text values and keys of `Int`, `u32`, `Text`, `(Int, Int)`, `List<u8>`, `List<Text>` and a record, and with Int keys and no values (proved.stet). If a claim of yours relies on one of these, your release proves it again for your own types, which takes time and may not succeed. Otherwise it has none of these to prove.
 - **Memory.** The budget counts sets, and not bytes.
-- **Stack.** The trie is recursive, and the prover can't rule out that any recursion runs out of stack. It does prove that no stored set has more than 56 keys, so the trie is at most that deep. Even so, a program that says `must not panic` is refused if it calls `insert`. One that says `must only panic explicitly` is fine.
-- **Guards.** `stet add` reports about 50 unproved guards, one `panic` and four loops that may not end, since it doesn't run these proofs. Eleven of the guards are the checks on the stack. The rest stay in the built code, but for the types above, it's proved that they never fail and that the loops end.
+- **Stack.** The trie is recursive, and the prover can't rule out that any recursion runs out of stack. It does prove that no stored set has more than 56 keys, so the trie is at most that deep. Even so, a program that says `must not panic` is refused if it calls `insert` or `correct_level`. One that says `must only panic explicitly` is fine.
+- **Guards.** `stet add` reports about 50 unproved guards, one `panic` and four loops that may not end, since it doesn't run these proofs. Thirteen of the guards are the checks on the stack. The rest stay in the built code, but for the types above, it's proved that they never fail and that the loops end.
 
 ### What's only tested
 - That the features are the right ones with none left out, that ties are in the order of their opening sets, and that the counts match what never closes after a cut. tests/shape_model.tests compares them with the textbook method, on random trees and after random changes.
-- Speed. test/large.stet runs trees of up to 400,000 sets, and test/large_shapes.stet reads shapes of up to 1.2 million. Each fails if a job is slow.
+- Speed. test/large.stet runs trees of up to 400,000 sets, and test/large_shapes.stet reads shapes of up to 1.2 million and corrects the torus. Each fails if a job is slow.
 - That removed sets give their memory back (test/memory.stet).
 - That the tree's index of pairs forgets those that are removed. A stale one would waste time and memory, but change no answer.
 - That a program can import the package without proving it again (test/importer.sh).
