@@ -144,28 +144,31 @@ These are the times to read two shapes with Int keys, and the program's peak mem
 ## What's proved
 - Every nonempty subset of a stored set is stored, at a level no higher.
 - An insertion adds or lowers the set and its subsets, and changes no other level and no value.
-- A correction leaves the set at the given level, and returns the one that it had. Its higher subsets and lower supersets move to that level, and no other level changes. No set comes or goes, and no value changes. It's refused exactly when it has no keys, a NaN level or a set that isn't stored, for the first of those.
+- A correction leaves the set at the given level, and returns the one that it had. Its higher subsets and lower supersets move to that level, and no other level changes. No set comes or goes, and no value changes.
+- A correction is refused exactly when it has no keys, a NaN level or a set that isn't stored. If several apply, the first is the reason given.
 - A removal takes exactly the set and its supersets, and a cut takes exactly the sets above its level. The other sets keep their levels and values.
 - `size` is the number of stored sets, and never exceeds the budget. An insertion is refused exactly when it wouldn't fit, has no keys or has a NaN level.
 - A refused call changes nothing, and gives the `Refusal` that names its reason.
 - A merge leaves exactly the renamed sets, each at the lowest level of those that became it. It never makes the tree larger, and stays within the budget as it works.
-- A merge loses no value and repeats none. Each set keeps the first value that comes to it, in the order that NOTES.md gives, and the others are returned with its keys. A set with neither key keeps its value.
+- A merge loses no value and repeats none. Where sets become one, the value that stays is the first of these: the one on the set with only `into`, with only `key`, or with both. The others are returned with the merged set's keys. A set with neither key keeps its value.
 - `sets`, `subsets`, `supersets`, `maximal` and `largest` list each set that was asked for once, at its level, and no other. Each list is in order of level, size and keys, and no set comes before one of its subsets.
 - `has`, `level` and `value` report what's stored. Setting or taking a value changes only that value.
 - Each listed feature is made of stored sets at their levels, and has a dimension that was asked for. If it closes, its closing set has one more key and a higher level than its opening set, and its length is above the threshold. No set opens or closes two listed features.
 - Features are listed by dimension, then those that never close, and then the longest first.
-- The counts at a level are those of the features listed with threshold 0 that are open there, for just the dimensions given above. Finding the right features is only tested.
+- The counts at a level match the features listed with threshold 0 that are open there, and cover the dimensions that "What's counted" gives.
 - `features` and `count_features` are refused only for a NaN. They change nothing, since the compiler only lets them read the tree.
 - Every call ends, and none panics, unless it runs out of memory or stack.
 
 ### Where the proofs stop
-- **Types.** A proof is about particular types. All of the above is proved with Text values and keys of `Int`, `u32`, `Text`, `(Int, Int)`, `List<u8>`, `List<Text>` and a record, and with Int keys and no values (proved.stet). If a claim of yours relies on one of these, your release proves it again for your own types, which takes time and may not succeed. Otherwise it has none of these to prove.
+- **Features.** The proofs say that the listed features are well formed and agree with the counts. That they're the shape's real features, with none left out, is only tested.
+- **Time.** A call is proved to end, but not to end soon. Reading the shape of many overlapping groups can take minutes: the rings of every triple of 150 keys, at random levels, took 11 (REVIEWS.md).
+- **Types.** A proof is about particular types. All of the above is proved with Text values and keys of `Int`, `u32`, `Text`, `(Int, Int)`, `List<u8>`, `List<Text>` and a record, and with Int keys and no values (proved.stet). If a claim of yours relies on one of these, your release proves it again for the types that you use, even those above. That takes time and may not succeed. Otherwise your release has none of these to prove.
 - **Memory.** The budget counts sets, and not bytes.
-- **Stack.** The trie is recursive, and the prover can't rule out that any recursion runs out of stack. It does prove that no stored set has more than 56 keys, so the trie is at most that deep. Even so, a program that says `must not panic` is refused if it calls `insert` or `correct_level`. One that says `must only panic explicitly` is fine.
+- **Stack.** The trie is recursive, and the prover can't rule out that any recursion runs out of stack. It does prove that no stored set has more than 56 keys, so the trie is at most that deep. Even so, a program that says `must not panic` can't use the tree, since even a lookup is recursive. One that says `must only panic explicitly` is fine.
 - **Guards.** `stet add` reports about 50 unproved guards, one `panic` and four loops that may not end, since it doesn't run these proofs. Thirteen of the guards are the checks on the stack. The rest stay in the built code, but for the types above, it's proved that they never fail and that the loops end.
 
 ### What's only tested
-- That the features are the right ones with none left out, that ties are in the order of their opening sets, and that the counts match what never closes after a cut. tests/shape_model.tests compares them with the textbook method, on random trees and after random changes.
+- That the features are the right ones, that ties are in the order of their opening sets, and that the counts match what never closes after a cut. tests/shape_model.tests compares them with the textbook method, on random trees and after random changes.
 - Speed. test/large.stet runs trees of up to 400,000 sets, and test/large_shapes.stet reads shapes of up to 1.2 million and corrects the torus. Each fails if a job is slow.
 - That removed sets give their memory back (test/memory.stet).
 - That the tree's index of pairs forgets those that are removed. A stale one would waste time and memory, but change no answer.
