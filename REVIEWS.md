@@ -37,7 +37,7 @@ These are Int keys, read with threshold 0, on a machine that was running up to f
 | With 150 keys | 1 | 562,625 | 661 s | 6 s |
 | 45,000 groups of three keys, each key `x % 300`, all at level 0 | 1 | 87,225 | 106 s | 4 s |
 | 80,000 such groups, with `x % 400` | 1 | 155,252 | stopped at 150 s | 16 s |
-| Every quadruple of 60 keys, at level `x` | 2 | 523,685 | stopped at 500 s | didn't finish |
+| Every quadruple of 60 keys, at level `x` | 2 | 523,685 | stopped at 500 s | stopped at about 70 s |
 | The quadruples of a torus like README.md's, at level `x` | 2 | 549,456 | 82 s | 244 s |
 
 - The last two rows look like the same trouble, but I haven't shown that seconds would do for them.
@@ -52,6 +52,6 @@ README.md or NOTES.md names each of these, so they aren't counted as bugs.
 
 ### What I tried
 - A million random calls from an importing program, against a model written apart in Python, with every answer the same. They covered each kind of change, listing and reading, and had up to 25 keys, sets of up to 7, extreme Ints, full and zero budgets, many ties, and NaN, infinite, huge, tiny and negative zero levels.
-- Forty shapes of 0.4 to 1.8 million sets: flat and solid grids, tori, complete and random groups, and groups with a few popular members, each with five kinds of level. Eleven showed the slowness above, and the others each took under 3 seconds.
+- Forty shapes of 0.4 to 1.8 million sets: flat and solid grids, tori, complete and random groups, and groups with a few popular members, each with five kinds of level. Eleven showed the slowness above, and the others were each read in under 3 seconds.
 - Batches of corrections in the torus, at 0.2 seconds or less for a thousand. Calls with 200,000 keys, a chain of 200,000 merges, and keys that differ only in their high bits.
 - Odd texts and `()` as keys, optional and `unique` values through a merge, a copied tree, README.md's examples, and importers with each `must` line.
