@@ -161,7 +161,7 @@ These are the times to read two shapes with Int keys, and the program's peak mem
 
 ### Where the proofs stop
 - **Features.** The proofs say that the listed features are well formed and agree with the counts. That they're the shape's real features, with none left out, is only tested.
-- **Time.** A call is proved to end, but not to end soon. Reading the shape of many overlapping groups can take minutes: the rings of every triple of 150 keys, at random levels, took 11 (REVIEWS.md).
+- **Time.** A call is proved to end, but not to end soon. Reading the shape of many overlapping groups can be slow. With every triple of 150 keys at random levels, listing the rings took 11 minutes (REVIEWS.md).
 - **Types.** A proof is about particular types. All of the above is proved with Text values and keys of `Int`, `u32`, `Text`, `(Int, Int)`, `List<u8>`, `List<Text>` and a record, and with Int keys and no values (proved.stet). If a claim of yours relies on one of these, your release proves it again for the types that you use, even those above. That takes time and may not succeed. Otherwise your release has none of these to prove.
 - **Memory.** The budget counts sets, and not bytes.
 - **Stack.** The trie is recursive, and the prover can't rule out that any recursion runs out of stack. It does prove that no stored set has more than 56 keys, so the trie is at most that deep. Even so, a program that says `must not panic` can't use the tree, since even a lookup is recursive. One that says `must only panic explicitly` is fine.
