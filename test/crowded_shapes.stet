@@ -1,0 +1,90 @@
+// Reads the shapes of many overlapping groups. The answers and the time limits are the owner's, and
+// each limit includes building the tree.
+import simplextree { Feature, Simplex, SimplexTree }
+import ./support/jobs { Draws, check_job }
+
+type Tree = SimplexTree<Int, ()>
+
+const budget = 4_000_000
+
+fn all_triples(key_count: Int) -> Tree {
+  var tree = Tree.new(budget), draws = Draws {}
+  for a in 0..key_count {
+    for b in a + 1..key_count {
+      for c in b + 1..key_count { tree.insert([a, b, c], F64(draws.next())) }
+    }
+  }
+
+  tree
+}
+
+fn groups(count: Int, key_count: Int) -> Tree {
+  var tree = Tree.new(budget), draws = Draws {}
+  for _ in 0..count {
+    tree.insert(List.filled_by(3, _ => draws.next() % key_count), 0.0)
+  }
+
+  tree
+}
+
+fn bit_strings() -> Tree {
+  var tree = Tree.new(budget), draws = Draws {}
+  strings = List.filled_by(2500, _ => draws.next() % 65536)
+  insert_close(edit tree, strings, [], List.filled_by(strings.size, key => key))
+  tree
+}
+
+// Inserts each set of up to four close strings that adds some of `near` to `group`.
+// allow(deep-input): it stops at four strings.
+fn insert_close(edit tree: Tree, strings: [Int], group: [Int], near: [Int]) {
+  decreases near.size
+
+  for at, key in near {
+    var level = tree.level(group) else 0.0
+    for other in group { level = max(level, distance(strings[key], strings[other])) }
+    tree.insert(group + [key], level)
+    if group.size == 3 { continue }
+    nearer = near[at + 1..].filter(other => distance(strings[key], strings[other]) <= 4.0)
+    insert_close(edit tree, strings, group + [key], nearer)
+  }
+}
+
+fn distance(a: Int, b: Int) -> F64 { F64((a ^ b).count_ones()) }
+
+// Counts the pieces, rings and voids.
+fn tally(features: [Feature<Int>]) -> List<Size> {
+  List.filled_by(3, dimension => features.count(each => each.dimension == dimension))
+}
+
+fn lists_all_triples() -> Bool {
+  tree = all_triples(150)
+  found = tree.features(1, 0.0)
+  tree.size == 562_625
+    and tally(found) == [22, 4190, 0]
+    and found[22..].all(ring => ring.closing is not none)
+    and found[22].opening == Simplex<Int> { keys: [26, 57], level: 14944984.0 }
+    and found[22].closing == Simplex<Int> { keys: [26, 126, 137], level: 75761566.0 }
+}
+
+fn lists_groups(tree: Tree, size: Size, rings: Size) -> Bool {
+  found = tree.features(1, 0.0)
+  tree.size == size and tally(found) == [1, rings, 0] and found.all(each => each.closing is none)
+}
+
+fn lists_bit_strings() -> Bool {
+  tree = bit_strings()
+  tree.size == 3_649_610 and tally(tree.features(2, 0.0)) == [2451, 3620, 472]
+}
+
+fn main() {
+  check_job("all triples of 150 keys", 10s, lists_all_triples)
+  check_job("counts at 0", 2s, () => all_triples(100).count_features(1, 0.0).is_empty())
+  check_job("counts at 5e7", 2s, () => all_triples(100).count_features(1, 5e7) == [1, 532])
+  check_job("counts at infinity", 2s, () => {
+    all_triples(100).count_features(1, F64.infinity()) == [1, 0]
+  })
+
+  check_job("45,000 groups", 10s, () => lists_groups(groups(45_000, 300), 87_225, 560))
+  check_job("80,000 groups", 30s, () => lists_groups(groups(80_000, 400), 155_252, 928))
+  check_job("bit strings", 60s, lists_bit_strings)
+}
