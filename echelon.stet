@@ -5,6 +5,8 @@
 pub type Echelon {
   // For each row that's the pivot of a kept column, the rest of that column.
   tails: List<List<Size>?>,
+  // Roughly how many steps it has taken.
+  pub readonly work: F64 = 0.0,
 }
   claim every pivot, kept in @tails {
     if kept is some(tail) { is_column(tail, pivot) }
@@ -53,7 +55,7 @@ internal fn Echelon.add(edit self, take column: List<Size>) -> Size? {
 
     // Either column can be the one that's kept. A long one would be added again and again.
     if column.size < tail.size { swap(edit column, edit tail) }
-    toggle_all(edit column, tail)
+    @work += F64(1 + toggle_all(edit column, tail))
   }
 
   none
@@ -84,14 +86,14 @@ fn Echelon.shorten_chain(edit self, start: Size) {
   }
 }
 
-// Adds `rows` to a column, modulo 2.
-fn toggle_all(edit column: List<Size>, rows: [Size]) {
+// Adds `rows` to a column, modulo 2. Returns how many rows it had to go through.
+fn toggle_all(edit column: List<Size>, rows: [Size]) -> ignorable Size {
   spec limit = max(height(old column), height(rows))
 
   proved require is_column(column, height(column)), is_column(rows, height(rows))
   claim is_column(column, limit)
 
-  lowest = rows.first() else return
+  lowest = rows.first() else return 0
   rest = column.split_off(column.partition_point(row => row < lowest))
   var at = 0
   for done, row in rows {
@@ -111,4 +113,5 @@ fn toggle_all(edit column: List<Size>, rows: [Size]) {
   }
 
   column.extend(rest[at..])
+  rows.size + rest.size
 }

@@ -4,6 +4,7 @@
 // fewer, so a single key has none, and any other set has one for each key.
 
 import ./echelon { Echelon, is_column }
+import ./sweep { Sweep }
 
 // What a set does. It opens a feature, which another set may close, or it closes another's.
 pub type Role = never_closed | closed_by(Size) | closes(Size)
@@ -73,6 +74,9 @@ fn first_in_piece(edit earlier: List<Size>, start: Size) -> Size {
 // This reduces the matrix of faces turned on its side, with both orders reversed, which gives the
 // same pairs (persistent cohomology). That way the larger sets, which are often many more, need no
 // columns, and nor do those that are already known to close something.
+//
+// Among many overlapping groups those columns fill up, and a Sweep is far faster. A Sweep can take
+// quadratic time on a thin shape, though. So the two take turns, until either has finished.
 fn close_holes(faces: [List<Size>], key_count: Size, edit roles: List<Role>) {
   proved require are_faces(faces), key_count >= 2
   proved require are_paired(roles, faces), only_closes_up_to(roles, faces, key_count)
@@ -81,7 +85,7 @@ fn close_holes(faces: [List<Size>], key_count: Size, edit roles: List<Role>) {
   claim are_paired(roles, faces) and only_closes_up_to(roles, faces, key_count + 1)
 
   matrix = sideways(faces, key_count + 1)
-  var echelon = Echelon.new(matrix.rows.size)
+  var echelon = Echelon.new(matrix.rows.size), sweep = Sweep.new(key_count)
   for opening in reverse 0..faces.size {
     invariant are_paired(roles, faces) and only_closes_up_to(roles, faces, key_count + 1)
     invariant echelon.row_count() == matrix.rows.size
@@ -92,8 +96,18 @@ fn close_holes(faces: [List<Size>], key_count: Size, edit roles: List<Role>) {
     if roles[opening] is :never_closed and echelon.add(matrix.columns[opening]) is some(row) {
       pair(edit roles, opening, matrix.rows[row])
     }
+
+    sweep.advance(faces, roles, sweep_share * (echelon.work - head_start * F64(faces.size)))
+    if sweep.is_done(faces) { return pair_the_rest(edit roles, sweep.closed) }
   }
 }
+
+// The Echelon takes this many steps for each set before the Sweep starts, so that a thin shape
+// spends no time or memory on it.
+const head_start = 128.0
+
+// From then on, the Sweep takes this many steps for each of the Echelon's.
+const sweep_share = 4.0
 
 // `rows` is some sets, from the last to the first. Each set has a column, of the rows that it's a
 // face of.
@@ -128,6 +142,14 @@ fn sideways(faces: [List<Size>], key_count: Int) -> Matrix {
 fn pair(edit roles: List<Role>, opening: Size, closing: Size) {
   roles[opening] = :closed_by(closing)
   roles[closing] = :closes(opening)
+}
+
+fn pair_the_rest(edit roles: List<Role>, closed: [(Size, Size)]) {
+  for (opening, closing) in closed {
+    if roles[opening] is :never_closed and roles[closing] is :never_closed {
+      pair(edit roles, opening, closing)
+    }
+  }
 }
 
 // The claims above are written in terms of these definitions.

@@ -87,6 +87,7 @@ internal fn counts<K: Key + Ordered + Copy + Owned>(
     if set.level <= level { highest = max(highest, set.keys.size - 1) }
   }
 
+  if highest == -1 { return [] }
   found = all_features(sets, max_dimension)
   List.filled_by(min(highest, max_dimension) + 1, dimension => {
     found.count(feature => feature.dimension == dimension and feature.is_open_at(level))

@@ -1,0 +1,41 @@
+// Goes through the sets in order, and finds which of them close the features of one dimension. It
+// can stop after any set, and carry on later. As in pairing.stet, a set is its position.
+
+import ./pairing { Role }
+import ./reduced { Reduced }
+
+pub type Sweep {
+  // How many keys the opening sets have.
+  key_count: Size,
+  // It has a row for each opening set, and a column for each set with one more key.
+  matrix: Reduced = Reduced.new(),
+  // The row of each set that's been passed, and the set of each row.
+  rows: List<Size?> = [],
+  openings: List<Size> = [],
+  // Each opening set that's been closed, and the set that closed it.
+  pub readonly closed: List<(Size, Size)> = [],
+}
+
+pub fn Sweep.new(key_count: Size) -> Sweep { Sweep { key_count } }
+
+pub fn Sweep.is_done(self, faces: [List<Size>]) -> Bool { @rows.size >= faces.size }
+
+// Carries on until it's done, or has taken `work` steps in all. `roles` has to say which sets close
+// a feature of the dimension below.
+internal fn Sweep.advance(edit self, faces: [List<Size>], roles: [Role], work: F64) {
+  while not @is_done(faces) and @matrix.work < work {
+    set = @rows.size
+    if faces[set].size == @key_count and roles[set] is not :closes(_) {
+      @rows.push(@openings.size)
+      @openings.push(set)
+      @matrix.add_row()
+      continue
+    }
+
+    @rows.push(none)
+    if faces[set].size == @key_count + 1 {
+      column = faces[set].filter_map(face => @rows[face])
+      if @matrix.add(column) is some(row) { @closed.push((@openings[row], set)) }
+    }
+  }
+}
