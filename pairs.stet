@@ -30,7 +30,10 @@ pub fn Pairs.below(self, key: K) -> read Set<K>? {
   @smaller.get(key)
 }
 
-pub fn Pairs.add(edit self, low: K, high: K) {
+pub fn Pairs.count_below(self, key: K) -> Size { @below(key)?.size else 0 }
+
+// Returns whether the pair is new.
+pub fn Pairs.add(edit self, low: K, high: K) -> ignorable Bool {
   require low < high
 
   claim every a: K {
@@ -42,8 +45,8 @@ pub fn Pairs.add(edit self, low: K, high: K) {
   @smaller.get_or_insert(high, Set()).add(low)
 }
 
-// Adds every pair of these keys, which are in ascending order.
-internal fn Pairs.add_all(edit self, keys: [K]) {
+// Adds every pair of these keys, which are in ascending order. Returns whether any is new.
+internal fn Pairs.add_all(edit self, keys: [K]) -> ignorable Bool {
   proved require is_path(keys)
   claim every a: K {
     every b: K {
@@ -51,6 +54,7 @@ internal fn Pairs.add_all(edit self, keys: [K]) {
     }
   }
 
+  var has_new = false
   for at, high in keys {
     for done, low in keys[..at] {
       invariant every a: K {
@@ -65,9 +69,11 @@ internal fn Pairs.add_all(edit self, keys: [K]) {
 
       invariant every i in 0..done { @has(keys[i], high) }
 
-      @add(low, high)
+      if @add(low, high) { has_new = true }
     }
   }
+
+  has_new
 }
 
 pub fn Pairs.remove(edit self, low: K, high: K) {

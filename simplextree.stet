@@ -10,6 +10,7 @@ pub module
 
 part proofs/simplextree, proofs/merge_values, proofs/merge_budget
 
+import ./crowd { Crowd, few_pairs }
 import ./pairs { Pairs }
 import ./paths { Keys, ascending, has_all, has_same, is_one_short, is_path, path_of, replaced }
 import ./shape
@@ -40,6 +41,7 @@ pub type SimplexTree<K: Key + Ordered + Copy + Owned, V: Owned> {
   pub readonly size: Size,
   root: Node<K, V>,
   pairs: Pairs<K>,
+  crowd: Crowd<K>,
   // How many sets have been removed since their memory was last freed.
   unfreed: Size,
 }
@@ -75,7 +77,7 @@ pub fn SimplexTree.new(budget: Size) -> SimplexTree<K, V> {
   claim every set: Keys<K> { result.stored(set.list) is none }
 
   root = Node<K, V>.new(-F64.infinity())
-  SimplexTree { budget, size: 0, root, pairs: Pairs.new(), unfreed: 0 }
+  SimplexTree { budget, size: 0, root, pairs: Pairs.new(), crowd: Crowd.new(), unfreed: 0 }
 }
 
 // Returns a set's level, or none if it isn't stored.
@@ -140,16 +142,27 @@ fn SimplexTree.add_subsets(edit self, path: [K], level: Level) {
   claim @size == old @size + (old @root).missing(path) and @budget == old @budget
   claim every set: Keys<K> { @is_insert_of(old self, path, level, set.list) }
 
+  @crowd.add_missing(@root, path)
   @root.add_subsets(path, level)
-  @pairs.add_all(path)
+  has_new_pair = @pairs.add_all(path)
   @size = @root.size
   proof {
     trie.insert_keeps_closed(old @root, @root, path, level)
     trie.pairs_after_insert(old @root, @root, path, level)
   }
 
+  if has_new_pair { @add_crowded_keys(path) }
   prove every set: Keys<K> { @is_insert_of(old self, path, level, set.list) } by {
     trie.inserted_at(old @root, @root, path, level, path_of(set.list))
+  }
+}
+
+fn SimplexTree.add_crowded_keys(edit self, keys: [K]) {
+  for key in keys {
+    if not @crowd.has_key(key) and @pairs.count_below(key) + @root.pairs_from(key) > few_pairs {
+      sets = @supersets([key])
+      @crowd.add_key(key, sets)
+    }
   }
 }
 
@@ -192,7 +205,7 @@ pub fn SimplexTree.correct_level(edit self, keys: [K], level: F64) -> ignorable 
       lowering_corrects(old self, self, keys, level, set.list)
     }
   } else {
-    @root.raise_supersets(path, @pairs, checked_level)
+    @root.raise_supersets(path, @pairs, @crowd, [], checked_level)
     proof {
       trie.raise_keeps_closed(old @root, @root, path, checked_level)
       trie.pairs_after_raise(old @root, @root, path, checked_level)
@@ -309,7 +322,7 @@ fn SimplexTree.remove_supersets(edit self, keys: [K]) -> Size {
     []
   }
 
-  removed = @root.remove_supersets(path, @pairs)
+  removed = @root.remove_supersets(path, @pairs, @crowd, [])
   @size -= removed
   proof {
     trie.prune_keeps_closed(old @root, @root, path)
@@ -370,6 +383,7 @@ fn SimplexTree.free_memory(edit self, removed: Size) {
 
   @root.shrink_to_fit()
   @pairs = @root.pairs()
+  @crowd.rebuild(@root)
   @unfreed = 0
 }
 
@@ -593,7 +607,7 @@ pub fn SimplexTree.supersets(self, keys: [K]) -> List<Simplex<K>> {
 
   proof held_by_root(self)
   var found = List<Simplex<K>>()
-  @root.list_supersets(ascending(keys), @pairs, [], edit found)
+  @root.list_supersets(ascending(keys), @pairs, @crowd, [], edit found)
   in_order(found)
 }
 

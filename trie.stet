@@ -10,6 +10,7 @@
 
 part proofs/trie, proofs/counting
 
+import ./crowd { Crowd }
 import ./pairs { Pairs }
 import ./paths { Keys, has_all, is_part, is_path }
 
@@ -45,6 +46,9 @@ pub fn Node.find(self, path: [K]) -> read Node<K, V>? {
 }
 
 pub fn Node.child_keys(self) -> List<K> { @children.keys() }
+
+// Counts the pairs whose smaller key is `key`.
+pub fn Node.pairs_from(self, key: K) -> Size { @children.get(key)?.children.size else 0 }
 
 // Counts the subsets of `keys` that aren't stored, or returns none as soon as it's past `limit`.
 // It only goes down branches where one is missing, so its work grows with the count that it
@@ -132,7 +136,13 @@ internal fn Node.replace_value(edit self, path: [K], take value: V?) -> V? {
 
 // Removes the nodes whose paths from here have all of `keys`, and returns how many there were.
 // allow(deep-input): it goes no deeper than the trie, or than a set that fits a budget.
-pub fn Node.remove_supersets(edit self, keys: [K], pairs: Pairs<K>) -> Size {
+pub fn Node.remove_supersets(
+  edit self,
+  keys: [K],
+  pairs: Pairs<K>,
+  crowd: Crowd<K>,
+  path: [K],
+) -> Size {
   spec is_sound = (old self).is_closed() and (old self).is_indexed(pairs) and is_path(keys)
 
   require not keys.is_empty()
@@ -149,7 +159,7 @@ pub fn Node.remove_supersets(edit self, keys: [K], pairs: Pairs<K>) -> Size {
   }
 
   first = keys[0]
-  branches = @children_before(keys, pairs)
+  branches = @children_before(keys, pairs, crowd, path)
   var removed = 0
   for at, key in branches {
     invariant total_size(@children) == @size - removed and 0 <= removed <= @size
@@ -165,13 +175,13 @@ pub fn Node.remove_supersets(edit self, keys: [K], pairs: Pairs<K>) -> Size {
     prove not branches[..at].has(key)
     proof if is_sound { child_is_sound(old self, key, pairs) }
     prove @children[key].size < old @size
-    removed += @children[key].remove_supersets(keys, pairs)
+    removed += @children[key].remove_supersets(keys, pairs, crowd, path + [key])
   }
 
   prove not branches.has(first)
   proof if is_sound { child_is_sound(old self, first, pairs) }
   if keys.size > 1 {
-    removed += @children[first].remove_supersets(keys[1..], pairs)
+    removed += @children[first].remove_supersets(keys[1..], pairs, crowd, path + [first])
   } else {
     removed += 1 + @children[first].size
     _ = @children.swap_remove(first)
@@ -184,7 +194,14 @@ pub fn Node.remove_supersets(edit self, keys: [K], pairs: Pairs<K>) -> Size {
 
 // Raises the nodes whose paths from here have all of `keys` to `level`, unless they're that high.
 // allow(deep-input): it goes no deeper than the trie, or than a set that fits a budget.
-pub fn Node.raise_supersets(edit self, keys: [K], pairs: Pairs<K>, level: Level) {
+pub fn Node.raise_supersets(
+  edit self,
+  keys: [K],
+  pairs: Pairs<K>,
+  crowd: Crowd<K>,
+  path: [K],
+  level: Level,
+) {
   spec is_sound = (old self).is_closed() and (old self).is_indexed(pairs) and is_path(keys)
 
   decreases (keys.size, @size)
@@ -202,7 +219,7 @@ pub fn Node.raise_supersets(edit self, keys: [K], pairs: Pairs<K>, level: Level)
   }
 
   first = keys[0]
-  branches = @children_before(keys, pairs)
+  branches = @children_before(keys, pairs, crowd, path)
   for at, key in branches {
     invariant total_size(@children) == @size
     invariant every each: K {
@@ -217,12 +234,12 @@ pub fn Node.raise_supersets(edit self, keys: [K], pairs: Pairs<K>, level: Level)
     prove not branches[..at].has(key)
     proof if is_sound { child_is_sound(old self, key, pairs) }
     prove @children[key].size < old @size
-    @children[key].raise_supersets(keys, pairs, level)
+    @children[key].raise_supersets(keys, pairs, crowd, path + [key], level)
   }
 
   prove not branches.has(first)
   proof if is_sound { child_is_sound(old self, first, pairs) }
-  @children[first].raise_supersets(keys[1..], pairs, level)
+  @children[first].raise_supersets(keys[1..], pairs, crowd, path + [first], level)
   proof if is_sound { raise_step(old self, self, keys, pairs, level) }
 }
 
@@ -408,6 +425,7 @@ pub fn Node.list_supersets(
   self,
   keys: [K],
   pairs: Pairs<K>,
+  crowd: Crowd<K>,
   path: [K],
   edit out: List<Simplex<K>>,
 ) {
@@ -433,7 +451,7 @@ pub fn Node.list_supersets(
   }
 
   first = keys[0]
-  branches = @children_before(keys, pairs)
+  branches = @children_before(keys, pairs, crowd, path)
   for at, key in branches {
     invariant if is_sound {
       every set: Simplex<K> {
@@ -449,7 +467,7 @@ pub fn Node.list_supersets(
       superset_held_by_child(self, pairs, keys, path, key)
     }
 
-    @children[key].list_supersets(keys, pairs, path + [key], edit out)
+    @children[key].list_supersets(keys, pairs, crowd, path + [key], edit out)
   }
 
   prove not branches.has(first)
@@ -458,7 +476,7 @@ pub fn Node.list_supersets(
     superset_held_by_child(self, pairs, keys, path, first)
   }
 
-  @children[first].list_supersets(keys[1..], pairs, path + [first], edit out)
+  @children[first].list_supersets(keys[1..], pairs, crowd, path + [first], edit out)
 }
 
 fn Node.list_self(self, path: [K], edit out: List<Simplex<K>>) {
@@ -472,7 +490,24 @@ fn Node.list_self(self, path: [K], edit out: List<Simplex<K>>) {
 }
 
 // Returns the keys of the children that may have all of `keys` somewhere under them.
-fn Node.children_before(self, keys: [K], pairs: Pairs<K>) -> List<K> {
+fn Node.children_before(self, keys: [K], pairs: Pairs<K>, crowd: Crowd<K>, path: [K]) -> List<K> {
+  require not keys.is_empty()
+
+  if not crowd.tracks(path, keys) { return @children_paired_with(keys, pairs) }
+  joiners = crowd.joiners_of(path + keys) else return []
+
+  // After many removals, a key may have fewer pairs left than the set has joiners on record.
+  if keys.any(key => pairs.count_below(key) < joiners.size) {
+    return @children_paired_with(keys, pairs)
+  }
+
+  var found = @children_among(joiners)
+  found.retain(each => each < keys[0])
+  found
+}
+
+// Returns the keys of the children that are the smaller key of a pair with each of `keys`.
+fn Node.children_paired_with(self, keys: [K], pairs: Pairs<K>) -> List<K> {
   require not keys.is_empty()
 
   claim every each: K {
@@ -482,7 +517,7 @@ fn Node.children_before(self, keys: [K], pairs: Pairs<K>) -> List<K> {
   claim result.all_distinct(each => each)
 
   // Any of the keys may be a hub, so this starts from the one that has the fewest pairs.
-  rarest = keys.min_by(key => pairs.below(key)?.size else 0) else panic("there's a key")
+  rarest = keys.min_by(key => pairs.count_below(key)) else panic("there's a key")
   var found = @children_among(pairs.below(rarest) else return [])
   for at, key in keys {
     invariant found.all_distinct(each => each)

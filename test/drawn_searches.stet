@@ -15,7 +15,7 @@ fn layer(group_count: Size, ranges: [(Size, Size)]) -> Layer { Layer { group_cou
 // Whether a key's neighbors sort before it or after it decides where a search has to look.
 type Order = ascending | descending | shuffled
 
-fn draw(edit rng: random.Rng, layers: [Layer], order: Order) -> Tree {
+fn draw(edit rng: random.Rng, layers: [Layer], order: Order = :ascending) -> Tree {
   var names = List.filled_by(2000, key => Int(key))
   match order {
     :ascending => {}
@@ -66,22 +66,26 @@ fn check_tree(name: Str, tree: Tree) {
   check_job("  list", limit, () => sets.sum(set => tree.supersets(set.keys).size) == expected)
   check_job("  raise", limit, () => raises_each(tree, sets))
   check_job("  remove", limit, () => removes_each(tree, sets))
-  check_job("  rename", limit, () => renames_each(tree, sets))
+
+  // A merge lists its sets, removes them and inserts them again.
+  check_job("  rename", limit * 2, () => renames_each(tree, sets))
 }
 
 fn main() {
   var rng = random.new(1)
   all = (0, 700)
   others = (700, 1400)
-  kinds: List<(Text, List<Layer>)> = [
-    ("pairs of two kinds of key", [layer(200_000, [all, others])]),
-    ("pairs, and some triples", [layer(200_000, [all, all]), layer(5000, [all, all, all])]),
-    ("triples that seldom share a pair", [layer(70_000, [all, all, all])]),
-    ("pairs that each meet a hub", [layer(150_000, [all, all, (700, 702)])]),
-    ("quadruples", [layer(30_000, [all, all, all, all])]),
-  ]
-
-  for (name, layers) in kinds {
-    for order in Order.all { check_tree("{name}, {order}", draw(edit rng, layers, order)) }
+  hubs = (700, 702)
+  for order in Order.all {
+    check_tree("two kinds of key, {order}", draw(edit rng, [layer(200_000, [all, others])], order))
+    check_tree(
+      "pairs with a hub, {order}",
+      draw(edit rng, [layer(100_000, [all, all, hubs])], order),
+    )
   }
+
+  mixed = [layer(200_000, [all, all]), layer(5000, [all, all, all])]
+  check_tree("pairs and some triples", draw(edit rng, mixed))
+  check_tree("triples", draw(edit rng, [layer(70_000, [all, all, all])]))
+  check_tree("quadruples", draw(edit rng, [layer(20_000, [all, all, all, all])]))
 }

@@ -53,8 +53,28 @@ fn churn(loss: Loss, first_hub: Int, shared: [Int]) -> Int {
   tree.supersets([0]).size
 }
 
+// Every key is paired with every other, which makes them crowded. Each triple then comes and goes.
+fn churn_triples(key_count: Int) -> Int {
+  var tree = Tree.new(budget)
+  for c in 0..key_count {
+    for b in 0..c { tree.insert([b, c], 0.0) }
+  }
+
+  for c in 0..key_count {
+    for b in 0..c {
+      for a in 0..b {
+        tree.insert([a, b, c], 1.0)
+        tree.remove([a, b, c])
+      }
+    }
+  }
+
+  tree.size
+}
+
 fn main() {
   within_budget("cut stars", 2 * hubs + 1, cut_stars)
+  within_budget("crowded triples", 5050, () => churn_triples(100))
 
   // The trie holds a hub's larger keys, and the index of pairs holds its smaller ones.
   others = [-hubs - 1]
