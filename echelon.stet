@@ -5,7 +5,7 @@
 pub type Echelon {
   // For each row that's the pivot of a kept column, the rest of that column.
   tails: List<List<Size>?>,
-  // Roughly how many steps it has taken.
+  // Roughly how many rows it has gone through.
   pub readonly work: F64 = 0.0,
 }
   claim every pivot, kept in @tails {
@@ -27,37 +27,36 @@ pub spec fn is_column(rows: [Size], limit: Int) -> Bool {
 
 pub fn Echelon.new(row_count: Size) -> Echelon { Echelon { tails: List.filled(row_count, none) } }
 
-// Adds earlier columns to this one until its pivot is a new one, and returns that pivot. Returns
-// none if the column is a sum of earlier ones.
-internal fn Echelon.add(edit self, take column: List<Size>) -> Size? {
+// Takes one step with a new column. If its pivot is a new one, this keeps the column, leaves it
+// empty and returns the pivot. Otherwise it adds an earlier column, which takes that pivot away. So
+// repeated steps empty any column, and return no pivot if it was a sum of earlier ones.
+internal fn Echelon.reduce(edit self, edit column: List<Size>) -> Size? {
   proved require is_column(column, @row_count())
   claim never panics
   claim terminates
   claim @row_count() == (old self).row_count()
+  claim is_column(column, height(old column) - 1)
   claim every row in 0..@row_count() {
     if (old self).has_pivot(row) { @has_pivot(row) }
   }
 
   claim if result is some(pivot) {
-    pivot < height(old column) and @has_pivot(pivot) and not (old self).has_pivot(pivot)
+    pivot < height(old column)
+      and @has_pivot(pivot)
+      and not (old self).has_pivot(pivot)
+      and column.size == 0
   }
 
-  while column.pop() is some(pivot) {
-    invariant is_column(column, height(old column))
-    invariant every row in 0..@row_count() { @has_pivot(row) == (old self).has_pivot(row) }
-    decreases height(column)
-
-    @shorten_chain(pivot)
-    edit tail = @tails[pivot] else {
-      @tails[pivot] = column
-      return pivot
-    }
-
-    // Either column can be the one that's kept. A long one would be added again and again.
-    if column.size < tail.size { swap(edit column, edit tail) }
-    @work += F64(1 + toggle_all(edit column, tail))
+  pivot = try column.pop()
+  @shorten_chain(pivot)
+  edit tail = @tails[pivot] else {
+    @tails[pivot] = replace(edit column, [])
+    return pivot
   }
 
+  // Either column can be the one that's kept. A long one would be added again and again.
+  if column.size < tail.size { swap(edit column, edit tail) }
+  @work += F64(1 + toggle_all(edit column, tail))
   none
 }
 

@@ -4,6 +4,12 @@ fn rows_of(bits: u8) -> List<Size> {
   List.filled_by(row_count, row => Size(row)).filter(row => (bits >> row) & 1 == 1)
 }
 
+fn Echelon.add(edit self, take column: List<Size>) -> Size? {
+  var pivot: Size? = none
+  while not column.is_empty() { pivot = @reduce(edit column) }
+  pivot
+}
+
 test "a column gets a new pivot, unless it's a sum of earlier ones" {
   var echelon = Echelon.new(4)
   expect echelon.add([0, 3]) == 3

@@ -93,20 +93,21 @@ fn close_holes(faces: [List<Size>], key_count: Size, edit roles: List<Role>) {
       if roles[set] is :closes(_) { echelon.has_pivot(row) }
     }
 
-    if roles[opening] is :never_closed and echelon.add(matrix.columns[opening]) is some(row) {
-      pair(edit roles, opening, matrix.rows[row])
+    if roles[opening] is not :never_closed { continue }
+    var column = copy matrix.columns[opening]
+    while not column.is_empty() {
+      if echelon.reduce(edit column) is some(row) { pair(edit roles, opening, matrix.rows[row]) }
+      sweep.advance(faces, roles, sweep_share * (echelon.work - head_start * F64(faces.size)))
+      if sweep.is_done(faces) { return pair_the_rest(edit roles, sweep.closed) }
     }
-
-    sweep.advance(faces, roles, sweep_share * (echelon.work - head_start * F64(faces.size)))
-    if sweep.is_done(faces) { return pair_the_rest(edit roles, sweep.closed) }
   }
 }
 
-// The Echelon takes this many steps for each set before the Sweep starts, so that a thin shape
+// The Echelon does this much work for each set before the Sweep starts, so that a thin shape
 // spends no time or memory on it.
 const head_start = 128.0
 
-// From then on, the Sweep takes this many steps for each of the Echelon's.
+// From then on, the Sweep does this many times as much work as the Echelon.
 const sweep_share = 4.0
 
 // `rows` is some sets, from the last to the first. Each set has a column, of the rows that it's a

@@ -16,11 +16,11 @@ pub type Reduced {
   pivots: List<u64> = [],
   rank: Size = 0,
   sum: Sum = Sum {},
-  // Roughly how many steps it has taken.
+  // Roughly how many blocks it has gone through.
   pub readonly work: F64 = 0.0,
 }
 
-// What a block of memory counts for, in steps.
+// Keeping a block counts as this much work, so that a limit on work limits memory too.
 const block_cost = 32.0
 
 pub fn Reduced.new() -> Reduced { Reduced {} }

@@ -23,7 +23,9 @@ test "the pivots are an Echelon's, though rows come between the columns" (seed: 
     reduced.add_row()
     for _ in 0..rng.below(1 + row_count / 50) {
       rows = Set.of(List<Size>.filled_by(rng.below(6), _ => rng.below(row_count))).keys()
-      expect reduced.add(rows) == echelon.add(rows.sorted())
+      var column = rows.sorted(), expected: Size? = none
+      while not column.is_empty() { expected = echelon.reduce(edit column) }
+      expect reduced.add(rows) == expected
     }
   }
 }

@@ -20,8 +20,8 @@ pub fn Sweep.new(key_count: Size) -> Sweep { Sweep { key_count } }
 
 pub fn Sweep.is_done(self, faces: [List<Size>]) -> Bool { @rows.size >= faces.size }
 
-// Carries on until it's done, or has taken `work` steps in all. `roles` has to say which sets close
-// a feature of the dimension below.
+// Carries on until it's done, or has done this much work in all. `roles` has to say which sets
+// close a feature of the dimension below.
 internal fn Sweep.advance(edit self, faces: [List<Size>], roles: [Role], work: F64) {
   while not @is_done(faces) and @matrix.work < work {
     set = @rows.size

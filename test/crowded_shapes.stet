@@ -1,5 +1,5 @@
-// Reads the shapes of many overlapping groups. The answers and the time limits are the owner's, and
-// each limit includes building the tree.
+// Reads the shapes of many overlapping groups. Except for the hinge's, the answers and the time
+// limits are the owner's. Each limit includes building the tree.
 import simplextree { Feature, Simplex, SimplexTree }
 import ./support/jobs { Draws, check_job }
 
@@ -76,6 +76,25 @@ fn lists_bit_strings() -> Bool {
   tree.size == 3_649_610 and tally(tree.features(2, 0.0)) == [2451, 3620, 472]
 }
 
+// Many triples share one pair, and each has another triple attached. Nearly all of the work is in
+// that pair's column, so this is slow if the other method has to wait for the column's end.
+fn lists_hinge() -> Bool {
+  pages = 200_000
+  var tree = Tree.new(budget)
+  for end in [-2, -1] { tree.insert([-3, end], 0.0) }
+  tree.insert([-2, -1], 2.0)
+  for page in 0..pages {
+    flap = pages + page
+    tree.insert([-1, page], 0.0)
+    tree.insert([-2, flap], 0.0)
+    tree.insert([page, flap], 1.0)
+    tree.insert([-2, -1, page], F64(3 + page))
+    tree.insert([-2, page, flap], F64(3 + flap))
+  }
+
+  tally(tree.features(1, 0.0)) == [1, pages + 1, 0]
+}
+
 fn main() {
   check_job("all triples of 150 keys", 10s, lists_all_triples)
   check_job("counts at 0", 2s, () => all_triples(100).count_features(1, 0.0).is_empty())
@@ -87,4 +106,5 @@ fn main() {
   check_job("45,000 groups", 10s, () => lists_groups(groups(45_000, 300), 87_225, 560))
   check_job("80,000 groups", 30s, () => lists_groups(groups(80_000, 400), 155_252, 928))
   check_job("bit strings", 60s, lists_bit_strings)
+  check_job("hinge", 10s, lists_hinge)
 }
