@@ -229,7 +229,7 @@ pub fn SimplexTree.value(self, keys: [K]) -> read V? {
   claim if @stored(keys) is some(slot) { identical(result, slot.value) } else { result is none }
 
   if keys.is_empty() { return none }
-  (try @root.find(ascending(keys))).value
+  (try @root.find(ascending(keys))).value()
 }
 
 // Puts a value on a stored set, and returns the one that it had. Its subsets don't get the value.

@@ -208,6 +208,22 @@ test "a value needs a stored set, and can be taken off it" {
   expect tree.take_value([1]) is none and tree.take_value([2]) is none and tree.has([1])
 }
 
+data Reading { value: Int }
+
+// Values are kept in boxes, whose contents are also called `value`.
+test "a value can have a field called value, or be none" {
+  var readings = SimplexTree<Int, Reading>.new(1), optionals = SimplexTree<Int, Int?>.new(1)
+  readings.insert([1], 0.0)
+  readings.set_value([1], Reading { value: 7 })
+  expect readings.value([1]) == Reading { value: 7 }
+  expect readings.take_value([1]) == Reading { value: 7 }
+
+  optionals.insert([1], 0.0)
+  optionals.set_value([1], none)
+  expect optionals.value([1]) is some(none) and optionals.take_value([1]) is some(none)
+  expect optionals.value([1]) is none
+}
+
 test "merging the ends of a path makes a ring" {
   var tree = new_tree()
   for key in 1..4 { tree.insert([key, key + 1], F64(key)) }

@@ -18,7 +18,8 @@ pub type Level = F64 where not it.is_nan()
 
 pub type Node<K: Key + Ordered + Copy + Owned, V: Owned> {
   pub readonly level: Level,
-  pub readonly value: V?,
+  // A V may be large, and without the Box, a node with no value would still have room for one.
+  boxed: Box<V>?,
   // How many nodes are under this one.
   pub readonly size: Size,
   children: Map<K, Node<K, V>>,
@@ -29,7 +30,12 @@ pub type Node<K: Key + Ordered + Copy + Owned, V: Owned> {
 pub data Simplex<K: Key + Ordered + Copy + Owned> { keys: List<K>, level: F64 }
 
 pub fn Node.new(level: Level) -> Node<K, V> {
-  Node { level, value: none, size: 0, children: Map() }
+  Node { level, boxed: none, size: 0, children: Map() }
+}
+
+pub fn Node.value(self) -> read V? {
+  box = try @boxed
+  some(box.value)
 }
 
 pub fn Node.find(self, path: [K]) -> read Node<K, V>? {
@@ -130,9 +136,13 @@ internal fn Node.replace_value(edit self, path: [K], take value: V?) -> V? {
   claim is_revalued(old self, self, path, old value)
   claim @size == old @size
 
-  if path.is_empty() { return replace(edit @value, value) }
-  @children[path[0]].replace_value(path[1..], value)
+  if not path.is_empty() { return @children[path[0]].replace_value(path[1..], value) }
+  previous = @boxed.take()
+  if take value is some(new) { @boxed = Box.of(new) }
+  some(unboxed(try previous))
 }
+
+fn unboxed<V: Owned>(take box: Box<V>) -> V { box.value }
 
 // Removes the nodes whose paths from here have all of `keys`, and returns how many there were.
 // allow(deep-input): it goes no deeper than the trie, or than a set that fits a budget.
@@ -558,7 +568,7 @@ fn Node.children_among(self, keys: Set<K>) -> List<K> {
 // What the trie holds for one set.
 pub spec data Slot<V: Owned> { level: Level, value: V? }
 
-spec fn Node.slot(self) -> Slot<V> { Slot { level: @level, value: @value } }
+spec fn Node.slot(self) -> Slot<V> { Slot { level: @level, value: @boxed.map(box => box.value) } }
 
 pub spec fn Node.at(self, path: [K]) -> Slot<V>? {
   if path.size == 0 { return @slot() }
