@@ -3,7 +3,7 @@
 // Here a set is just its position in the tree's listing. Its faces are its subsets with one key
 // fewer, so a single key has none, and any other set has one for each key.
 
-import ./echelon { Echelon, is_column }
+import ./echelon { Echelon, height, is_column }
 import ./sweep { Sweep }
 
 // What a set does. It opens a feature, which another set may close, or it closes another's.
@@ -93,9 +93,21 @@ fn close_holes(faces: [List<Size>], key_count: Size, edit roles: List<Role>) {
       if roles[set] is :closes(_) { echelon.has_pivot(row) }
     }
 
+    invariant sweep.is_of(faces, key_count)
+
     if roles[opening] is not :never_closed { continue }
     var column = copy matrix.columns[opening]
     while not column.is_empty() {
+      invariant are_paired(roles, faces) and only_closes_up_to(roles, faces, key_count + 1)
+      invariant echelon.row_count() == matrix.rows.size and sweep.is_of(faces, key_count)
+      invariant every row, set in matrix.rows {
+        if roles[set] is :closes(_) { echelon.has_pivot(row) }
+      }
+
+      invariant is_column(column, height(matrix.columns[opening]))
+      invariant column.size == 0 or roles[opening] is :never_closed
+      decreases height(column)
+
       if echelon.reduce(edit column) is some(row) { pair(edit roles, opening, matrix.rows[row]) }
       sweep.advance(faces, roles, sweep_share * (echelon.work - head_start * F64(faces.size)))
       if sweep.is_done(faces) { return pair_the_rest(edit roles, sweep.closed) }
@@ -179,6 +191,15 @@ pub spec fn are_paired(roles: [Role], faces: [List<Size>]) -> Bool {
         and roles[closing] is :closes(closed)
         and closed == opening
     }
+  }
+}
+
+// Whether each opening set has `key_count` keys, and its closing set comes later and has one more.
+pub spec fn can_pair(closed: [(Size, Size)], faces: [List<Size>], key_count: Int) -> Bool {
+  every each in closed {
+    each.0 < each.1 < faces.size
+      and key_count_of(faces, each.0) == key_count
+      and key_count_of(faces, each.1) == key_count + 1
   }
 }
 

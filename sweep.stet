@@ -1,7 +1,7 @@
 // Goes through the sets in order, and finds which of them close the features of one dimension. It
 // can stop after any set, and carry on later. As in pairing.stet, a set is its position.
 
-import ./pairing { Role }
+import ./pairing { Role, are_faces, can_pair }
 import ./reduced { Reduced }
 
 pub type Sweep {
@@ -23,7 +23,15 @@ pub fn Sweep.is_done(self, faces: [List<Size>]) -> Bool { @rows.size >= faces.si
 // Carries on until it's done, or has done this much work in all. `roles` has to say which sets
 // close a feature of the dimension below.
 internal fn Sweep.advance(edit self, faces: [List<Size>], roles: [Role], work: F64) {
+  proved require are_faces(faces), roles.size == faces.size, @is_of(faces, @key_count)
+  claim never panics
+  claim terminates
+  claim @is_of(faces, old @key_count)
+
   while not @is_done(faces) and @matrix.work < work {
+    invariant @is_of(faces, old @key_count)
+    decreases faces.size - @rows.size
+
     set = @rows.size
     if faces[set].size == @key_count and roles[set] is not :closes(_) {
       @rows.push(@openings.size)
@@ -38,4 +46,17 @@ internal fn Sweep.advance(edit self, faces: [List<Size>], roles: [Role], work: F
       if @matrix.add(column) is some(row) { @closed.push((@openings[row], set)) }
     }
   }
+}
+
+// Whether all that it holds so far is about these sets.
+pub spec fn Sweep.is_of(self, faces: [List<Size>], key_count: Int) -> Bool {
+  @key_count == key_count >= 1
+    and @openings.size == @matrix.row_count()
+    and every each in @rows {
+      if each is some(row) { row < @openings.size }
+    }
+    and every set in @openings {
+      set < @rows.size and pairing.key_count_of(faces, set) == @key_count
+    }
+    and can_pair(@closed, faces, key_count)
 }
