@@ -48,6 +48,7 @@ pub type SimplexTree<K: Key + Ordered + Copy + Owned, V: Owned> {
   // Every nonempty subset of a stored set is stored, at a level no higher.
   claim @root.is_closed()
   claim @root.is_indexed(@pairs)
+  claim @root.is_known(@crowd, [])
   claim @size == @root.size
   claim @size <= @budget
   claim every method { @budget == old @budget }
@@ -149,6 +150,7 @@ fn SimplexTree.add_subsets(edit self, path: [K], level: Level) {
   proof {
     trie.insert_keeps_closed(old @root, @root, path, level)
     trie.pairs_after_insert(old @root, @root, path, level)
+    crowd.known_after_insert(old @root, @root, path, level, old @crowd, @crowd)
   }
 
   if has_new_pair { @add_crowded_keys(path) }
@@ -158,10 +160,16 @@ fn SimplexTree.add_subsets(edit self, path: [K], level: Level) {
 }
 
 fn SimplexTree.add_crowded_keys(edit self, keys: [K]) {
+  claim identical(@root, old @root) and @size == old @size and @budget == old @budget
+
   for key in keys {
+    invariant @root.is_known(@crowd, [])
+
     if not @crowd.has_key(key) and @pairs.count_below(key) + @root.pairs_from(key) > few_pairs {
       sets = @supersets([key])
+      spec before = self
       @crowd.add_key(key, sets)
+      proof known_after_new_key(before, key, sets, @crowd)
     }
   }
 }
@@ -209,6 +217,7 @@ pub fn SimplexTree.correct_level(edit self, keys: [K], level: F64) -> ignorable 
     proof {
       trie.raise_keeps_closed(old @root, @root, path, checked_level)
       trie.pairs_after_raise(old @root, @root, path, checked_level)
+      trie.stays_known(old @root, @root, @crowd)
     }
 
     prove every set: Keys<K> { @is_correction_of(old self, keys, level, set.list) } by {
@@ -278,6 +287,7 @@ fn SimplexTree.replace_value(edit self, keys: [K], take value: V?) -> V? {
   proof {
     trie.new_value_keeps_closed(old @root, @root, path, old value)
     trie.pairs_after_new_value(old @root, @root, path, old value)
+    trie.stays_known(old @root, @root, @crowd)
   }
 
   prove every set: Keys<K> { @is_new_value_of(old self, keys, old value, set.list) } by {
@@ -327,6 +337,7 @@ fn SimplexTree.remove_supersets(edit self, keys: [K]) -> Size {
   proof {
     trie.prune_keeps_closed(old @root, @root, path)
     trie.pairs_after_prune(old @root, @root, path)
+    trie.stays_known(old @root, @root, @crowd)
   }
 
   if path.size == 1 {
@@ -361,6 +372,7 @@ pub fn SimplexTree.cut_above(edit self, level: F64) -> ignorable Size fails Refu
   checked_level = Level.of(level) else fail :nan_level
   size_before = @size
   @root.cut_above(checked_level)
+  proof trie.stays_known(old @root, @root, @crowd)
   @size = @root.size
   @pairs = @root.pairs()
   @free_memory(size_before - @size)
@@ -382,6 +394,7 @@ fn SimplexTree.free_memory(edit self, removed: Size) {
   }
 
   @root.shrink_to_fit()
+  proof trie.stays_known(old @root, @root, @crowd)
   @pairs = @root.pairs()
   @crowd.rebuild(@root)
   @unfreed = 0

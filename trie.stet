@@ -153,7 +153,7 @@ pub fn Node.remove_supersets(
   crowd: Crowd<K>,
   path: [K],
 ) -> Size {
-  spec is_sound = (old self).is_closed() and (old self).is_indexed(pairs) and is_path(keys)
+  spec is_sound = (old self).is_searchable(pairs, crowd, path) and is_path(keys)
 
   require not keys.is_empty()
   decreases (keys.size, @size)
@@ -183,13 +183,13 @@ pub fn Node.remove_supersets(
     }
 
     prove not branches[..at].has(key)
-    proof if is_sound { child_is_sound(old self, key, pairs) }
+    proof if is_sound { child_is_sound(old self, key, pairs, crowd, path) }
     prove @children[key].size < old @size
     removed += @children[key].remove_supersets(keys, pairs, crowd, path + [key])
   }
 
   prove not branches.has(first)
-  proof if is_sound { child_is_sound(old self, first, pairs) }
+  proof if is_sound { child_is_sound(old self, first, pairs, crowd, path) }
   if keys.size > 1 {
     removed += @children[first].remove_supersets(keys[1..], pairs, crowd, path + [first])
   } else {
@@ -198,7 +198,7 @@ pub fn Node.remove_supersets(
   }
 
   @size -= removed
-  proof if is_sound { prune_step(old self, self, keys, pairs) }
+  proof if is_sound { prune_step(old self, self, keys, branches) }
   removed
 }
 
@@ -212,7 +212,7 @@ pub fn Node.raise_supersets(
   path: [K],
   level: Level,
 ) {
-  spec is_sound = (old self).is_closed() and (old self).is_indexed(pairs) and is_path(keys)
+  spec is_sound = (old self).is_searchable(pairs, crowd, path) and is_path(keys)
 
   decreases (keys.size, @size)
   claim terminates
@@ -242,15 +242,15 @@ pub fn Node.raise_supersets(
     }
 
     prove not branches[..at].has(key)
-    proof if is_sound { child_is_sound(old self, key, pairs) }
+    proof if is_sound { child_is_sound(old self, key, pairs, crowd, path) }
     prove @children[key].size < old @size
     @children[key].raise_supersets(keys, pairs, crowd, path + [key], level)
   }
 
   prove not branches.has(first)
-  proof if is_sound { child_is_sound(old self, first, pairs) }
+  proof if is_sound { child_is_sound(old self, first, pairs, crowd, path) }
   @children[first].raise_supersets(keys[1..], pairs, crowd, path + [first], level)
-  proof if is_sound { raise_step(old self, self, keys, pairs, level) }
+  proof if is_sound { raise_step(old self, self, keys, branches, level) }
 }
 
 // Raises this node and all that are under it to `level`, unless they're that high.
@@ -439,7 +439,7 @@ pub fn Node.list_supersets(
   path: [K],
   edit out: List<Simplex<K>>,
 ) {
-  spec is_sound = @is_closed() and @is_indexed(pairs) and is_path(keys)
+  spec is_sound = @is_searchable(pairs, crowd, path) and is_path(keys)
 
   claim if is_sound {
     every set: Simplex<K> {
@@ -473,8 +473,8 @@ pub fn Node.list_supersets(
 
     prove not branches[..at].has(key)
     proof if is_sound {
-      child_is_sound(self, key, pairs)
-      superset_held_by_child(self, pairs, keys, path, key)
+      child_is_sound(self, key, pairs, crowd, path)
+      superset_held_by_child(self, branches, keys, path, key)
     }
 
     @children[key].list_supersets(keys, pairs, crowd, path + [key], edit out)
@@ -482,8 +482,8 @@ pub fn Node.list_supersets(
 
   prove not branches.has(first)
   proof if is_sound {
-    child_is_sound(self, first, pairs)
-    superset_held_by_child(self, pairs, keys, path, first)
+    child_is_sound(self, first, pairs, crowd, path)
+    superset_held_by_child(self, branches, keys, path, first)
   }
 
   @children[first].list_supersets(keys[1..], pairs, crowd, path + [first], edit out)
@@ -502,6 +502,12 @@ fn Node.list_self(self, path: [K], edit out: List<Simplex<K>>) {
 // Returns the keys of the children that may have all of `keys` somewhere under them.
 fn Node.children_before(self, keys: [K], pairs: Pairs<K>, crowd: Crowd<K>, path: [K]) -> List<K> {
   require not keys.is_empty()
+
+  claim every each in result { @children.has(each) and each < keys[0] }
+  claim result.all_distinct(each => each)
+  claim if @is_searchable(pairs, crowd, path) { @are_branches(result, keys) } by {
+    indexes_have_branches(self, pairs, crowd, path, keys, result)
+  }
 
   if not crowd.tracks(path, keys) { return @children_paired_with(keys, pairs) }
   joiners = crowd.joiners_of(path + keys) else return []
@@ -568,7 +574,9 @@ fn Node.children_among(self, keys: Set<K>) -> List<K> {
 // What the trie holds for one set.
 pub spec data Slot<V: Owned> { level: Level, value: V? }
 
-spec fn Node.slot(self) -> Slot<V> { Slot { level: @level, value: @boxed.map(box => box.value) } }
+spec fn Node.slot(self) -> Slot<V> {
+  Slot { level: @level, value: if @boxed is some(box) { some(box.value) } else { none } }
+}
 
 pub spec fn Node.at(self, path: [K]) -> Slot<V>? {
   if path.size == 0 { return @slot() }
@@ -680,6 +688,26 @@ pub spec fn Node.is_indexed(self, pairs: Pairs<K>) -> Bool {
     every high: K {
       if @has_pair(low, high) { pairs.has(low, high) }
     }
+  }
+}
+
+// Whether `crowd` knows each set under this node, if `path` is the way to it.
+pub spec fn Node.is_known(self, crowd: Crowd<K>, path: [K]) -> Bool {
+  opaque
+  every rest: Keys<K> {
+    if @at(rest.list) is not none { crowd.knows(path + rest.list) }
+  }
+}
+
+pub spec fn Node.is_searchable(self, pairs: Pairs<K>, crowd: Crowd<K>, path: [K]) -> Bool {
+  @is_closed() and @is_indexed(pairs) and @is_known(crowd, path)
+}
+
+// Whether `branches` are all below `keys`, and include each key that can be put in front of them.
+spec fn Node.are_branches(self, branches: [K], keys: [K]) -> Bool {
+  opaque
+  keys.size > 0 and every key in branches { key < keys[0] } and every key: K {
+    if @at([key] + keys) is not none { branches.has(key) }
   }
 }
 

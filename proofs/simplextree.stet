@@ -395,3 +395,28 @@ proof fn formed_is_brought<K: Key + Ordered + Copy + Owned, V: Owned>(
     prove has_all(replaced(source.keys, key, into), set)
   }
 }
+
+proof fn known_after_new_key<K: Key + Ordered + Copy + Owned, V: Owned>(
+  tree: SimplexTree<K, V>,
+  key: K,
+  sets: [Simplex<K>],
+  grown: Crowd<K>,
+) {
+  require tree.lists_sets_with(key, sets), every set in sets { grown.knows(set.keys) }
+  require every set: Keys<K> {
+    if tree.crowd.knows(set.list) and not set.list.has(key) { grown.knows(set.list) }
+  }
+
+  claim tree.root.is_known(grown, [])
+
+  prove every path: Keys<K> {
+    if tree.root.at(path.list) is not none { grown.knows(path.list) }
+  } by {
+    trie.known_at(tree.root, tree.crowd, [], path.list)
+    trie.paths_are_short(tree.root, path.list)
+    path_is_stored(tree, path.list)
+    if path.list.has(key) and tree.root.at(path.list) is some(slot) {
+      prove times(sets, Simplex<K> { keys: path.list, level: slot.level }) == 1
+    }
+  }
+}

@@ -153,9 +153,11 @@ proof fn child_is_sound<K: Key + Ordered + Copy + Owned, V: Owned>(
   node: Node<K, V>,
   key: K,
   pairs: Pairs<K>,
+  crowd: Crowd<K>,
+  path: [K],
 ) {
-  require node.is_closed(), node.is_indexed(pairs), node.children.has(key)
-  claim node.children[key].is_closed() and node.children[key].is_indexed(pairs)
+  require node.is_searchable(pairs, crowd, path), node.children.has(key)
+  claim node.children[key].is_searchable(pairs, crowd, path + [key])
 
   child = node.children[key]
   children_are_closed(node, key, child)
@@ -165,6 +167,84 @@ proof fn child_is_sound<K: Key + Ordered + Copy + Owned, V: Owned>(
     }
   } by {
     closed_at(node, [key, low, high], [low, high])
+  }
+
+  prove every rest: Keys<K> {
+    if child.at(rest.list) is not none { crowd.knows(path + [key] + rest.list) }
+  } by {
+    known_at(node, crowd, path, [key] + rest.list)
+    prove path + ([key] + rest.list) == path + [key] + rest.list
+  }
+}
+
+// Applies `is_known` to one path.
+pub proof fn known_at<K: Key + Ordered + Copy + Owned, V: Owned>(
+  node: Node<K, V>,
+  crowd: Crowd<K>,
+  path: [K],
+  rest: [K],
+) {
+  require node.is_known(crowd, path)
+  claim if node.at(rest) is not none { crowd.knows(path + rest) }
+}
+
+// A change that adds no set needs nothing of the index of crowded sets.
+pub proof fn stays_known<K: Key + Ordered + Copy + Owned, V: Owned>(
+  before: Node<K, V>,
+  after: Node<K, V>,
+  crowd: Crowd<K>,
+) {
+  require before.is_known(crowd, [])
+  require every path: Keys<K> {
+    if after.at(path.list) is not none { before.at(path.list) is not none }
+  }
+
+  claim after.is_known(crowd, [])
+}
+
+// Both indexes have each key that can be put in front of `keys`.
+proof fn branch_is_indexed<K: Key + Ordered + Copy + Owned, V: Owned>(
+  node: Node<K, V>,
+  pairs: Pairs<K>,
+  crowd: Crowd<K>,
+  path: [K],
+  keys: [K],
+  key: K,
+) {
+  require node.is_searchable(pairs, crowd, path), keys.size > 0, node.at([key] + keys) is not none
+  claim node.children.has(key) and key < keys[0] and pairs.has_each(key, keys)
+  claim if crowd.is_tracked(path + keys) { crowd.has_joiner(path + keys, key) }
+
+  rest = [key] + keys
+  prove every high in keys { pairs.has(key, high) } by { closed_at(node, rest, [key, high]) }
+  known_at(node, crowd, path, rest)
+  prove crowd.knows_gap(path + rest, path.size)
+  prove (path + rest).without(path.size) == path + keys
+}
+
+proof fn indexes_have_branches<K: Key + Ordered + Copy + Owned, V: Owned>(
+  node: Node<K, V>,
+  pairs: Pairs<K>,
+  crowd: Crowd<K>,
+  path: [K],
+  keys: [K],
+  found: [K],
+) {
+  require node.is_searchable(pairs, crowd, path),
+    keys.size > 0,
+    every key in found { key < keys[0] }
+  require every key: K {
+    if node.children.has(key) and pairs.has_each(key, keys) {
+      found.has(key) or (crowd.is_tracked(path + keys) and not crowd.has_joiner(path + keys, key))
+    }
+  }
+
+  claim node.are_branches(found, keys)
+
+  prove every key: K {
+    if node.at([key] + keys) is not none { found.has(key) }
+  } by {
+    if node.at([key] + keys) is not none { branch_is_indexed(node, pairs, crowd, path, keys, key) }
   }
 }
 
@@ -176,22 +256,28 @@ proof fn already_pruned<K: Key + Ordered + Copy + Owned, V: Owned>(node: Node<K,
 // A stored superset of `keys` starts with their first key, or with one that's paired below each.
 proof fn split_superset<K: Key + Ordered + Copy + Owned, V: Owned>(
   node: Node<K, V>,
-  pairs: Pairs<K>,
+  branches: [K],
   keys: [K],
   path: [K],
 ) {
-  require node.is_closed(), node.is_indexed(pairs), is_path(keys), keys.size > 0, path.size > 0
+  require node.is_closed(),
+    node.are_branches(branches, keys),
+    is_path(keys),
+    keys.size > 0,
+    path.size > 0
   claim if path[0] == keys[0] { has_all(path, keys) == has_all(path[1..], keys[1..]) }
-  claim if pairs.has_each(path[0], keys) {
+  claim if branches.has(path[0]) {
     path[0] != keys[0] and has_all(path, keys) == has_all(path[1..], keys)
   }
 
   claim if node.at(path) is not none and has_all(path, keys) {
-    path[0] == keys[0] or pairs.has_each(path[0], keys)
+    path[0] == keys[0] or branches.has(path[0])
   }
 
   if node.at(path) is not none and has_all(path, keys) and path[0] != keys[0] {
-    prove every key in keys { pairs.has(path[0], key) } by { closed_at(node, path, [path[0], key]) }
+    closed_at(node, path, [path[0]] + keys)
+    prove path[0] < keys[0]
+    prove is_part([path[0]] + keys, path)
   }
 }
 
@@ -199,9 +285,9 @@ proof fn prune_step<K: Key + Ordered + Copy + Owned, V: Owned>(
   before: Node<K, V>,
   after: Node<K, V>,
   keys: [K],
-  pairs: Pairs<K>,
+  branches: [K],
 ) {
-  require before.is_closed(), before.is_indexed(pairs), is_path(keys), keys.size > 0
+  require before.is_closed(), before.are_branches(branches, keys), is_path(keys), keys.size > 0
   require identical(after.slot(), before.slot()), before.children.has(keys[0])
   require if keys.size == 1 {
     not after.children.has(keys[0])
@@ -211,7 +297,7 @@ proof fn prune_step<K: Key + Ordered + Copy + Owned, V: Owned>(
   }
 
   require every key: K {
-    if before.children.has(key) and pairs.has_each(key, keys) {
+    if before.children.has(key) and branches.has(key) {
       after.children.get(key) is some(child) and is_pruned(before.children[key], child, keys)
     } else {
       key == keys[0] or identical(after.children.get(key), before.children.get(key))
@@ -226,7 +312,7 @@ proof fn prune_step<K: Key + Ordered + Copy + Owned, V: Owned>(
       if has_all(path.list, keys) { none } else { before.at(path.list) },
     )
   } by {
-    if path.list.size > 0 { split_superset(before, pairs, keys, path.list) }
+    if path.list.size > 0 { split_superset(before, branches, keys, path.list) }
   }
 }
 
@@ -296,16 +382,16 @@ proof fn raise_step<K: Key + Ordered + Copy + Owned, V: Owned>(
   before: Node<K, V>,
   after: Node<K, V>,
   keys: [K],
-  pairs: Pairs<K>,
+  branches: [K],
   level: Level,
 ) {
-  require before.is_closed(), before.is_indexed(pairs), is_path(keys), keys.size > 0
+  require before.is_closed(), before.are_branches(branches, keys), is_path(keys), keys.size > 0
   require identical(after.slot(), before.slot()), before.children.has(keys[0])
   require after.children.get(keys[0]) is some(child)
     and is_raised(before.children[keys[0]], child, keys[1..], level)
 
   require every key: K {
-    if before.children.has(key) and pairs.has_each(key, keys) {
+    if before.children.has(key) and branches.has(key) {
       after.children.get(key) is some(child) and is_raised(before.children[key], child, keys, level)
     } else {
       key == keys[0] or identical(after.children.get(key), before.children.get(key))
@@ -324,7 +410,7 @@ proof fn raise_step<K: Key + Ordered + Copy + Owned, V: Owned>(
       },
     )
   } by {
-    if path.list.size > 0 { split_superset(before, pairs, keys, path.list) }
+    if path.list.size > 0 { split_superset(before, branches, keys, path.list) }
   }
 }
 
@@ -515,17 +601,17 @@ proof fn held_by_child<K: Key + Ordered + Copy + Owned, V: Owned>(
 
 proof fn superset_held_by_child<K: Key + Ordered + Copy + Owned, V: Owned>(
   node: Node<K, V>,
-  pairs: Pairs<K>,
+  branches: [K],
   keys: [K],
   path: [K],
   key: K,
 ) {
   require node.is_closed(),
-    node.is_indexed(pairs),
+    node.are_branches(branches, keys),
     is_path(keys),
     keys.size > 0,
     node.children.has(key)
-  require key == keys[0] or pairs.has_each(key, keys)
+  require key == keys[0] or branches.has(key)
   claim every set: Simplex<K> {
     node.children[key].holds_superset(
       path + [key],
@@ -536,14 +622,14 @@ proof fn superset_held_by_child<K: Key + Ordered + Copy + Owned, V: Owned>(
         and set.keys.size > path.size
         and set.keys[path.size] == key)
   } by {
-    if set.keys.size > path.size { split_superset(node, pairs, keys, set.keys[path.size..]) }
+    if set.keys.size > path.size { split_superset(node, branches, keys, set.keys[path.size..]) }
   }
 
   claim every set: Simplex<K> {
     if node.holds_superset(path, set, keys) {
       set.keys.size > path.size
         and node.children.has(set.keys[path.size])
-        and (set.keys[path.size] == keys[0] or pairs.has_each(set.keys[path.size], keys))
+        and (set.keys[path.size] == keys[0] or branches.has(set.keys[path.size]))
     }
   }
 }
