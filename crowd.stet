@@ -1,12 +1,14 @@
-// An index of the sets whose keys are all crowded, which means that each is in many pairs.
+// An index of the triples around each pair of crowded keys, which are keys with many neighbors.
 //
 // To extend a set by a smaller key than its last, a search can try each neighbor of the key that
-// has the fewest. That's only slow if every key is crowded. So for those sets, this lists the keys
-// that work, and a tree with no such sets spends no memory on it.
+// has the fewest. That's only slow if every key is crowded, and then it can try just the keys that
+// make a triple with one of the set's pairs. A tree with no such pairs spends no memory on this.
+//
+// Larger sets aren't indexed, since that would make a large group many times as costly to insert.
 
 part proofs/crowd
 
-import ./paths { Keys, has_all, is_part, is_path }
+import ./paths { Keys, is_part, is_path }
 import ./trie { Node, Simplex }
 
 // A key is crowded once it has been in more pairs than this.
@@ -14,127 +16,120 @@ pub const few_pairs = 64
 
 pub type Crowd<K: Key + Ordered + Copy + Owned> {
   keys: Set<K>,
-  // For each set that it tracks, the keys below its last that make a stored set with it. It may
-  // also have keys that made a set which has since been removed.
-  joiners: Map<List<K>, Set<K>>,
+  // For each pair of those keys, the keys below the larger that make a stored triple with it. It
+  // may also have those of triples that have since been removed.
+  thirds: Map<(K, K), Set<K>>,
 }
 
 pub fn Crowd.new() -> Crowd<K> {
   claim every set: Keys<K> { result.knows(set.list) }
 
-  Crowd { keys: Set(), joiners: Map() }
+  Crowd { keys: Set(), thirds: Map() }
 }
 
 pub fn Crowd.has_key(self, key: K) -> Bool { @keys.has(key) }
 
-// Whether it tracks the set `start + end`. The index of pairs already serves single keys.
+// Whether it can help with the set `start + end`.
 pub fn Crowd.tracks(self, start: [K], end: [K]) -> Bool {
   claim result == @is_tracked(start + end)
 
   start.size + end.size > 1 and start.all(key => @keys.has(key)) and end.all(key => @keys.has(key))
 }
 
-// Returns the keys that may join a tracked set below its last key, or none if there are none.
-pub fn Crowd.joiners_of(self, set: [K]) -> read Set<K>? {
+// Returns some keys that include all that can go into a tracked set at position `gap`, or none if
+// no key can.
+pub fn Crowd.candidates(self, set: [K], gap: Size) -> read Set<K>? {
   from self
 
-  @joiners.get(set)
+  require set.size > 1, gap < set.size
+
+  claim every key: K {
+    if @allows(set, gap, key) { result is some(found) and found.has(key) }
+  }
+
+  // Any of the pairs may be in many triples, so this finds the one that's in the fewest.
+  var fewest: read Set<K> = try @thirds.get((set[set.size - 2], set[set.size - 1]))
+  for high in gap..set.size {
+    for low in 0..min(high, set.size - 2) {
+      invariant every key: K {
+        if @allows(set, gap, key) { fewest.has(key) }
+      }
+
+      thirds = try @thirds.get((set[low], set[high]))
+      if thirds.size < fewest.size { fewest = thirds }
+    }
+  }
+
+  fewest
+}
+
+// Adds every triple of these keys, which are in ascending order.
+pub fn Crowd.add_all(edit self, set: [K]) {
+  claim @knows_all_of(old self) and @knows(set)
+
+  for high in 2..set.size {
+    invariant @has_grown_from(old self)
+    invariant every done in 0..high {
+      every low in 0..done { @knows_pair(set, low, done) }
+    }
+
+    if not @keys.has(set[high]) { continue }
+    spec before = self
+    for low in 0..high {
+      invariant @has_grown_from(before)
+      invariant every done in 0..low { @knows_pair(set, done, high) }
+
+      if @keys.has(set[low]) { @add_thirds(set, low, high) }
+    }
+  }
+}
+
+fn Crowd.add_thirds(edit self, set: [K], low: Size, high: Size) {
+  require low < high < set.size
+
+  claim @has_grown_from(old self) and @knows_pair(set, low, high)
+
+  edit thirds = @thirds.get_or_insert((set[low], set[high]), Set())
+  thirds.extend(set[..low])
+  thirds.extend(set[low + 1..high])
 }
 
 // Adds a key that has become crowded. `sets` has to be all that have it.
 pub fn Crowd.add_key(edit self, key: K, sets: [Simplex<K>]) {
-  claim every set in sets { @knows(set.keys) }
+  claim @knows_triples_of(sets)
   claim every set: Keys<K> {
     if (old self).knows(set.list) and not set.list.has(key) { @knows(set.list) }
   }
 
   @keys.add(key)
   proof other_sets_stay_known(old self, self, [key])
-  @add_sets(sets)
+  @add_triples(sets)
 }
 
-// Adds the subsets of `set` that `root` is about to gain, and that have its first `fixed` keys.
-// allow(deep-input): it goes no deeper than a set that fits a budget.
-pub fn Crowd.add_missing<K, V: Owned>(edit self, root: Node<K, V>, set: [K], fixed: Size = 0) {
-  spec is_sound = root.is_closed() and is_path(set)
-
-  require fixed <= set.size
-  decreases set.size
-  claim terminates
-  claim never panics except ["deep recursion"]
-  claim @knows_all_of(old self)
-  claim if is_sound {
-    every part: Keys<K> {
-      if is_gained(part.list, root, set, fixed) { @knows(part.list) }
-    }
-  }
-
-  if set.size < 3 or not set.any(key => @keys.has(key)) or root.find(set) is not none {
-    proof if is_sound { nothing_to_add(self, root, set, fixed) }
-    return
-  }
-
-  @add_set(set)
-  for gap in fixed..set.size {
-    invariant @knows_all_of(old self) and @knows(set)
-    invariant if is_sound {
-      every part: Keys<K> {
-        if is_gained(part.list, root, set, fixed) {
-          @knows(part.list) or is_gained(part.list, root, set, gap)
-        }
-      }
-    }
-
-    proof if is_sound { gained_with_or_without(root, set, gap) }
-    if set.size > 3 { @add_missing(root, set[..gap] + set[gap + 1..], gap) }
-  }
-
-  proof if is_sound { gained_with_every_key(root, set) }
-}
-
-fn Crowd.add_sets(edit self, sets: [Simplex<K>]) {
-  claim @knows_all_of(old self) and every set in sets { @knows(set.keys) }
+fn Crowd.add_triples(edit self, sets: [Simplex<K>]) {
+  claim @knows_all_of(old self) and @knows_triples_of(sets)
 
   for at, set in sets {
-    invariant @knows_all_of(old self) and every done in sets[..at] { @knows(done.keys) }
+    invariant @knows_all_of(old self) and @knows_triples_of(sets[..at])
 
-    @add_set(set.keys)
+    if set.keys.size == 3 { @add_all(set.keys) }
   }
 }
 
-fn Crowd.add_set(edit self, set: [K]) {
-  claim @knows_all_of(old self) and @knows(set)
-
-  for gap in 0..set.size - 1 {
-    invariant identical(@keys, old @keys)
-    invariant every other: Keys<K> {
-      every key: K {
-        if (old self).has_joiner(other.list, key) { @has_joiner(other.list, key) }
-      }
-    }
-
-    invariant every done in 0..gap { @knows_gap(set, done) }
-
-    if @tracks(set[..gap], set[gap + 1..]) {
-      @joiners.get_or_insert(set[..gap] + set[gap + 1..], Set()).add(set[gap])
-    }
-  }
-}
-
-// Forgets the sets that `root` has lost, and the keys too.
+// Forgets the triples that `root` has lost, and the keys too.
 pub fn Crowd.rebuild<K, V: Owned>(edit self, root: Node<K, V>) {
   claim if root.is_closed() and root.is_known(old self, []) { root.is_known(self, []) }
 
   @keys.retain(key => root.find([key]) is not none)
   @keys.shrink_to_fit()
   proof other_sets_stay_known(old self, self, [])
-  if @joiners.is_empty() { return }
+  if @thirds.is_empty() { return }
 
-  @joiners = Map()
+  @thirds = Map()
   var sets = List<Simplex<K>>()
   root.list_all([], edit sets)
-  @add_sets(sets)
-  proof listed_are_known(self, root, sets)
+  @add_triples(sets)
+  proof if root.is_closed() { listed_are_known(self, root, sets) }
 }
 
 // The claims above are written in terms of these definitions.
@@ -143,23 +138,33 @@ pub spec fn Crowd.is_tracked(self, set: [K]) -> Bool {
   set.size > 1 and every key in set { @keys.has(key) }
 }
 
-pub spec fn Crowd.has_joiner(self, set: [K], key: K) -> Bool {
-  @joiners.get(set) is some(keys) and keys.has(key)
+pub spec fn Crowd.has_third(self, low: K, high: K, key: K) -> Bool {
+  @thirds.get((low, high)) is some(keys) and keys.has(key)
 }
 
-// Whether a search can reach a set from each tracked one that lacks one key, other than its last.
+// Whether `key` makes a triple with each of a set's pairs that ends at position `gap` or later.
+pub spec fn Crowd.allows(self, set: [K], gap: Int, key: K) -> Bool {
+  every high in 0..set.size {
+    every low in 0..high { high < gap or @has_third(set[low], set[high], key) }
+  }
+}
+
+// Whether it has all that it should of a set's triples.
 pub spec fn Crowd.knows(self, set: [K]) -> Bool {
   opaque
-
-  claim if set.size < 3 { result }
-
-  every gap in 0..set.size - 1 { @knows_gap(set, gap) }
+  every high in 0..set.size {
+    every low in 0..high { @knows_pair(set, low, high) }
+  }
 }
 
-pub spec fn Crowd.knows_gap(self, set: [K], gap: Int) -> Bool {
-  if 0 <= gap < set.size and @is_tracked(set.without(gap)) {
-    @has_joiner(set.without(gap), set[gap])
+pub spec fn Crowd.knows_pair(self, set: [K], low: Int, high: Int) -> Bool {
+  if 0 <= low < high < set.size and @keys.has(set[low]) and @keys.has(set[high]) {
+    every at in 0..high { at == low or @has_third(set[low], set[high], set[at]) }
   }
+}
+
+pub spec fn Crowd.knows_triples_of(self, sets: [Simplex<K>]) -> Bool {
+  every set in sets { set.keys.size != 3 or @knows(set.keys) }
 }
 
 pub spec fn Crowd.knows_all_of(self, before: Crowd<K>) -> Bool {
@@ -168,18 +173,12 @@ pub spec fn Crowd.knows_all_of(self, before: Crowd<K>) -> Bool {
   }
 }
 
-// Whether `part` is a subset of `set` that `root` lacks, and has its first `fixed` keys.
-pub spec fn is_gained<K: Key + Ordered + Copy + Owned, V: Owned>(
-  part: [K],
-  root: Node<K, V>,
-  set: [K],
-  fixed: Int,
-) -> Bool {
-  opaque
-
-  claim if result and is_path(set) { part.size <= set.size } by { paths.part_is_shorter(part, set) }
-
-  is_part(part, set)
-    and root.at(part) is none
-    and every at, key in set { at >= fixed or part.has(key) }
+spec fn Crowd.has_grown_from(self, before: Crowd<K>) -> Bool {
+  identical(@keys, before.keys) and every low: K {
+    every high: K {
+      every key: K {
+        if before.has_third(low, high, key) { @has_third(low, high, key) }
+      }
+    }
+  }
 }

@@ -143,9 +143,9 @@ fn SimplexTree.add_subsets(edit self, path: [K], level: Level) {
   claim @size == old @size + (old @root).missing(path) and @budget == old @budget
   claim every set: Keys<K> { @is_insert_of(old self, path, level, set.list) }
 
-  @crowd.add_missing(@root, path)
   @root.add_subsets(path, level)
   has_new_pair = @pairs.add_all(path)
+  @crowd.add_all(path)
   @size = @root.size
   proof {
     trie.insert_keeps_closed(old @root, @root, path, level)

@@ -10,7 +10,7 @@
 
 part proofs/trie, proofs/counting
 
-import ./crowd { Crowd }
+import ./crowd { Crowd, known_is_allowed }
 import ./pairs { Pairs }
 import ./paths { Keys, has_all, is_part, is_path }
 
@@ -509,15 +509,19 @@ fn Node.children_before(self, keys: [K], pairs: Pairs<K>, crowd: Crowd<K>, path:
     indexes_have_branches(self, pairs, crowd, path, keys, result)
   }
 
-  if not crowd.tracks(path, keys) { return @children_paired_with(keys, pairs) }
-  joiners = crowd.joiners_of(path + keys) else return []
-
-  // After many removals, a key may have fewer pairs left than the set has joiners on record.
-  if keys.any(key => pairs.count_below(key) < joiners.size) {
+  // Trying so few children is quicker than looking up the set's pairs.
+  if @children.size <= path.size + keys.size or not crowd.tracks(path, keys) {
     return @children_paired_with(keys, pairs)
   }
 
-  var found = @children_among(joiners)
+  candidates = crowd.candidates(path + keys, path.size) else return []
+
+  // After many removals, a key may have fewer pairs left than there are triples on record.
+  if keys.any(key => pairs.count_below(key) < candidates.size) {
+    return @children_paired_with(keys, pairs)
+  }
+
+  var found = @children_among(candidates)
   found.retain(each => each < keys[0])
   found
 }

@@ -1,13 +1,13 @@
 // The lemmas behind the claims about the index of crowded sets.
 part of crowd
 
-// Only a set with a newly crowded key can need more joiners.
+// Only a set with a newly crowded key can need more in the index.
 proof fn other_sets_stay_known<K: Key + Ordered + Copy + Owned>(
   before: Crowd<K>,
   after: Crowd<K>,
   added: [K],
 ) {
-  require identical(after.joiners, before.joiners)
+  require identical(after.thirds, before.thirds)
   require every key: K {
     if after.keys.has(key) { before.keys.has(key) or added.has(key) }
   }
@@ -19,48 +19,42 @@ proof fn other_sets_stay_known<K: Key + Ordered + Copy + Owned>(
   }
 }
 
-proof fn nothing_to_add<K: Key + Ordered + Copy + Owned, V: Owned>(
+// In a closed trie, each triple of a stored set is stored.
+pub proof fn known_by_triples<K: Key + Ordered + Copy + Owned, V: Owned>(
   crowd: Crowd<K>,
   root: Node<K, V>,
-  set: [K],
-  fixed: Int,
 ) {
-  require root.is_closed(), is_path(set)
-  require set.size < 3 or root.at(set) is not none or every key in set { not crowd.keys.has(key) }
-  claim every part: Keys<K> {
-    if is_gained(part.list, root, set, fixed) { crowd.knows(part.list) }
-  } by {
-    trie.closed_at(root, set, part.list)
+  require root.is_closed()
+  require every path: Keys<K> {
+    if path.list.size == 3 and root.at(path.list) is not none { crowd.knows(path.list) }
   }
-}
 
-proof fn gained_with_or_without<K: Key + Ordered + Copy + Owned, V: Owned>(
-  root: Node<K, V>,
-  set: [K],
-  gap: Int,
-) {
-  require is_path(set), 0 <= gap < set.size
-  claim is_path(set.without(gap))
-  claim every part: Keys<K> {
-    if is_gained(part.list, root, set, gap) {
-      is_gained(part.list, root, set, gap + 1) or is_gained(part.list, root, set.without(gap), gap)
+  claim root.is_known(crowd, [])
+
+  prove every path: Keys<K> {
+    if root.at(path.list) is not none { crowd.knows(path.list) }
+  } by {
+    set = path.list
+    if root.at(set) is not none {
+      trie.paths_are_short(root, set)
+      prove every high in 0..set.size {
+        every middle in 0..high {
+          every low in 0..middle { crowd.knows_triple(set[low], set[middle], set[high]) }
+        }
+      } by {
+        triple = Keys<K> { list: [set[low], set[middle], set[high]] }
+        trie.closed_at(root, set, triple.list)
+        prove crowd.knows(triple.list)
+        prove crowd.knows_pair(triple.list, 0, 2) and crowd.knows_pair(triple.list, 1, 2)
+      }
     }
-  } by {
-    cases part.list.has(set[gap])
   }
-
-  paths.path_without(set, gap)
 }
 
-proof fn gained_with_every_key<K: Key + Ordered + Copy + Owned, V: Owned>(
-  root: Node<K, V>,
-  set: [K],
-) {
-  require is_path(set)
-  claim every part: Keys<K> {
-    if is_gained(part.list, root, set, set.size) { part.list == set }
-  } by {
-    if is_path(part.list) { paths.same_path(part.list, set) }
+spec fn Crowd.knows_triple(self, low: K, middle: K, high: K) -> Bool {
+  if @keys.has(high) {
+    (not @keys.has(low) or @has_third(low, high, middle))
+      and (not @keys.has(middle) or @has_third(middle, high, low))
   }
 }
 
@@ -70,19 +64,23 @@ proof fn listed_are_known<K: Key + Ordered + Copy + Owned, V: Owned>(
   sets: [Simplex<K>],
 ) {
   require every set: Simplex<K> { trie.times(sets, set) == Int(root.holds([], set)) }
-  require every set in sets { crowd.knows(set.keys) }
-  claim if root.is_closed() { root.is_known(crowd, []) }
+  require root.is_closed(), crowd.knows_triples_of(sets)
+  claim root.is_known(crowd, [])
 
-  if root.is_closed() {
-    prove every path: Keys<K> {
-      if root.at(path.list) is not none { crowd.knows(path.list) }
-    } by {
-      trie.paths_are_short(root, path.list)
-      if path.list.size > 0 and root.at(path.list) is some(slot) {
-        prove trie.times(sets, Simplex<K> { keys: path.list, level: slot.level }) == 1
-      }
+  prove every path: Keys<K> {
+    if path.list.size == 3 and root.at(path.list) is not none { crowd.knows(path.list) }
+  } by {
+    if path.list.size == 3 and root.at(path.list) is some(slot) {
+      prove trie.times(sets, Simplex<K> { keys: path.list, level: slot.level }) == 1
     }
   }
+
+  known_by_triples(crowd, root)
+}
+
+proof fn part_is_known<K: Key + Ordered + Copy + Owned>(crowd: Crowd<K>, part: [K], set: [K]) {
+  require is_path(set), is_part(part, set), crowd.knows(set)
+  claim crowd.knows(part)
 }
 
 pub proof fn known_after_insert<K: Key + Ordered + Copy + Owned, V: Owned>(
@@ -93,12 +91,8 @@ pub proof fn known_after_insert<K: Key + Ordered + Copy + Owned, V: Owned>(
   earlier: Crowd<K>,
   crowd: Crowd<K>,
 ) {
-  require trie.is_inserted(before, after, set, level)
-  require before.is_known(earlier, []), crowd.knows_all_of(earlier)
-  require every part: Keys<K> {
-    if is_gained(part.list, before, set, 0) { crowd.knows(part.list) }
-  }
-
+  require is_path(set), trie.is_inserted(before, after, set, level)
+  require before.is_known(earlier, []), crowd.knows_all_of(earlier), crowd.knows(set)
   claim after.is_known(crowd, [])
 
   prove every path: Keys<K> {
@@ -106,5 +100,28 @@ pub proof fn known_after_insert<K: Key + Ordered + Copy + Owned, V: Owned>(
   } by {
     trie.inserted_at(before, after, set, level, path.list)
     trie.known_at(before, earlier, [], path.list)
+    if is_part(path.list, set) { part_is_known(crowd, path.list, set) }
+  }
+}
+
+pub proof fn known_is_allowed<K: Key + Ordered + Copy + Owned>(
+  crowd: Crowd<K>,
+  set: [K],
+  gap: Int,
+  whole: [K],
+) {
+  require 0 <= gap < whole.size == set.size + 1, crowd.knows(whole)
+  require every at in 0..set.size {
+    set[at] == whole[if at < gap { at } else { at + 1 }]
+  }
+
+  claim if crowd.is_tracked(set) { crowd.allows(set, gap, whole[gap]) }
+
+  if crowd.is_tracked(set) {
+    prove every high in gap..set.size {
+      every low in 0..high { crowd.has_third(set[low], set[high], whole[gap]) }
+    } by {
+      prove crowd.knows_pair(whole, if low < gap { low } else { low + 1 }, high + 1)
+    }
   }
 }

@@ -402,7 +402,7 @@ proof fn known_after_new_key<K: Key + Ordered + Copy + Owned, V: Owned>(
   sets: [Simplex<K>],
   grown: Crowd<K>,
 ) {
-  require tree.lists_sets_with(key, sets), every set in sets { grown.knows(set.keys) }
+  require tree.lists_sets_with(key, sets), grown.knows_triples_of(sets)
   require every set: Keys<K> {
     if tree.crowd.knows(set.list) and not set.list.has(key) { grown.knows(set.list) }
   }
@@ -410,7 +410,7 @@ proof fn known_after_new_key<K: Key + Ordered + Copy + Owned, V: Owned>(
   claim tree.root.is_known(grown, [])
 
   prove every path: Keys<K> {
-    if tree.root.at(path.list) is not none { grown.knows(path.list) }
+    if path.list.size == 3 and tree.root.at(path.list) is not none { grown.knows(path.list) }
   } by {
     trie.known_at(tree.root, tree.crowd, [], path.list)
     trie.paths_are_short(tree.root, path.list)
@@ -419,4 +419,6 @@ proof fn known_after_new_key<K: Key + Ordered + Copy + Owned, V: Owned>(
       prove times(sets, Simplex<K> { keys: path.list, level: slot.level }) == 1
     }
   }
+
+  crowd.known_by_triples(grown, tree.root)
 }

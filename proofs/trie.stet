@@ -213,13 +213,12 @@ proof fn branch_is_indexed<K: Key + Ordered + Copy + Owned, V: Owned>(
 ) {
   require node.is_searchable(pairs, crowd, path), keys.size > 0, node.at([key] + keys) is not none
   claim node.children.has(key) and key < keys[0] and pairs.has_each(key, keys)
-  claim if crowd.is_tracked(path + keys) { crowd.has_joiner(path + keys, key) }
+  claim if crowd.is_tracked(path + keys) { crowd.allows(path + keys, path.size, key) }
 
   rest = [key] + keys
   prove every high in keys { pairs.has(key, high) } by { closed_at(node, rest, [key, high]) }
   known_at(node, crowd, path, rest)
-  prove crowd.knows_gap(path + rest, path.size)
-  prove (path + rest).without(path.size) == path + keys
+  known_is_allowed(crowd, path + keys, path.size, path + rest)
 }
 
 proof fn indexes_have_branches<K: Key + Ordered + Copy + Owned, V: Owned>(
@@ -235,7 +234,8 @@ proof fn indexes_have_branches<K: Key + Ordered + Copy + Owned, V: Owned>(
     every key in found { key < keys[0] }
   require every key: K {
     if node.children.has(key) and pairs.has_each(key, keys) {
-      found.has(key) or (crowd.is_tracked(path + keys) and not crowd.has_joiner(path + keys, key))
+      found.has(key)
+        or (crowd.is_tracked(path + keys) and not crowd.allows(path + keys, path.size, key))
     }
   }
 
