@@ -213,7 +213,8 @@ pub fn SimplexTree.correct_level(edit self, keys: [K], level: F64) -> ignorable 
       lowering_corrects(old self, self, keys, level, set.list)
     }
   } else {
-    @root.raise_supersets(path, @pairs, @crowd, [], checked_level)
+    var way = List<K>()
+    @root.raise_supersets(path, @pairs, @crowd, edit way, checked_level)
     proof {
       trie.raise_keeps_closed(old @root, @root, path, checked_level)
       trie.pairs_after_raise(old @root, @root, path, checked_level)
@@ -332,7 +333,8 @@ fn SimplexTree.remove_supersets(edit self, keys: [K]) -> Size {
     []
   }
 
-  removed = @root.remove_supersets(path, @pairs, @crowd, [])
+  var way = List<K>()
+  removed = @root.remove_supersets(path, @pairs, @crowd, edit way)
   @size -= removed
   proof {
     trie.prune_keeps_closed(old @root, @root, path)

@@ -144,6 +144,8 @@ internal fn Node.replace_value(edit self, path: [K], take value: V?) -> V? {
 
 fn unboxed<V: Owned>(take box: Box<V>) -> V { box.value }
 
+// In the searches for supersets, `path` is the way from the root to this node.
+
 // Removes the nodes whose paths from here have all of `keys`, and returns how many there were.
 // allow(deep-input): it goes no deeper than the trie, or than a set that fits a budget.
 pub fn Node.remove_supersets(
@@ -151,15 +153,16 @@ pub fn Node.remove_supersets(
   keys: [K],
   pairs: Pairs<K>,
   crowd: Crowd<K>,
-  path: [K],
+  edit path: List<K>,
 ) -> Size {
-  spec is_sound = (old self).is_searchable(pairs, crowd, path) and is_path(keys)
+  spec is_sound = (old self).is_searchable(pairs, crowd, old path) and is_path(keys)
 
   require not keys.is_empty()
   decreases (keys.size, @size)
   claim terminates
   claim never panics except ["deep recursion"]
   claim result == old @size - @size
+  claim path == old path
   claim if is_sound { is_pruned(old self, self, keys) }
 
   // A set that isn't stored has no stored supersets.
@@ -173,6 +176,7 @@ pub fn Node.remove_supersets(
   var removed = 0
   for at, key in branches {
     invariant total_size(@children) == @size - removed and 0 <= removed <= @size
+    invariant path == old path
     invariant every each: K {
       if branches[..at].has(each) {
         @children.get(each) is some(child)
@@ -185,13 +189,17 @@ pub fn Node.remove_supersets(
     prove not branches[..at].has(key)
     proof if is_sound { child_is_sound(old self, key, pairs, crowd, path) }
     prove @children[key].size < old @size
-    removed += @children[key].remove_supersets(keys, pairs, crowd, path + [key])
+    path.push(key)
+    removed += @children[key].remove_supersets(keys, pairs, crowd, edit path)
+    _ = path.pop()
   }
 
   prove not branches.has(first)
   proof if is_sound { child_is_sound(old self, first, pairs, crowd, path) }
   if keys.size > 1 {
-    removed += @children[first].remove_supersets(keys[1..], pairs, crowd, path + [first])
+    path.push(first)
+    removed += @children[first].remove_supersets(keys[1..], pairs, crowd, edit path)
+    _ = path.pop()
   } else {
     removed += 1 + @children[first].size
     _ = @children.swap_remove(first)
@@ -209,15 +217,16 @@ pub fn Node.raise_supersets(
   keys: [K],
   pairs: Pairs<K>,
   crowd: Crowd<K>,
-  path: [K],
+  edit path: List<K>,
   level: Level,
 ) {
-  spec is_sound = (old self).is_searchable(pairs, crowd, path) and is_path(keys)
+  spec is_sound = (old self).is_searchable(pairs, crowd, old path) and is_path(keys)
 
   decreases (keys.size, @size)
   claim terminates
   claim never panics except ["deep recursion"]
   claim @size == old @size
+  claim path == old path
   claim if is_sound { is_raised(old self, self, keys, level) }
 
   if keys.is_empty() { return @raise_all(level) }
@@ -232,6 +241,7 @@ pub fn Node.raise_supersets(
   branches = @children_before(keys, pairs, crowd, path)
   for at, key in branches {
     invariant total_size(@children) == @size
+    invariant path == old path
     invariant every each: K {
       if branches[..at].has(each) {
         @children.get(each) is some(child)
@@ -244,12 +254,16 @@ pub fn Node.raise_supersets(
     prove not branches[..at].has(key)
     proof if is_sound { child_is_sound(old self, key, pairs, crowd, path) }
     prove @children[key].size < old @size
-    @children[key].raise_supersets(keys, pairs, crowd, path + [key], level)
+    path.push(key)
+    @children[key].raise_supersets(keys, pairs, crowd, edit path, level)
+    _ = path.pop()
   }
 
   prove not branches.has(first)
   proof if is_sound { child_is_sound(old self, first, pairs, crowd, path) }
-  @children[first].raise_supersets(keys[1..], pairs, crowd, path + [first], level)
+  path.push(first)
+  @children[first].raise_supersets(keys[1..], pairs, crowd, edit path, level)
+  _ = path.pop()
   proof if is_sound { raise_step(old self, self, keys, branches, level) }
 }
 
@@ -499,8 +513,23 @@ fn Node.list_self(self, path: [K], edit out: List<Simplex<K>>) {
   if not path.is_empty() { out.push(Simplex { keys: path, level: @level }) }
 }
 
-// Returns the keys of the children that may have all of `keys` somewhere under them.
+// Returns the keys of the children that have all of `keys` somewhere under them.
 fn Node.children_before(self, keys: [K], pairs: Pairs<K>, crowd: Crowd<K>, path: [K]) -> List<K> {
+  require not keys.is_empty()
+
+  claim every each in result { @children.has(each) and each < keys[0] }
+  claim result.all_distinct(each => each)
+  claim if @is_searchable(pairs, crowd, path) { @are_branches(result, keys) }
+
+  // The search would turn back from the other candidates anyway. But in one tight loop, their waits
+  // for memory overlap.
+  var found = @candidates(keys, pairs, crowd, path)
+  found.retain(each => @children.get(each)?.find(keys) is not none)
+  found
+}
+
+// Returns the keys of the children that the indexes can't rule out.
+fn Node.candidates(self, keys: [K], pairs: Pairs<K>, crowd: Crowd<K>, path: [K]) -> List<K> {
   require not keys.is_empty()
 
   claim every each in result { @children.has(each) and each < keys[0] }
@@ -516,8 +545,9 @@ fn Node.children_before(self, keys: [K], pairs: Pairs<K>, crowd: Crowd<K>, path:
 
   candidates = crowd.candidates(path + keys, path.size) else return []
 
-  // After many removals, a key may have fewer pairs left than there are triples on record.
-  if keys.any(key => pairs.count_below(key) < candidates.size) {
+  // A key's neighbors are used more often, so they're quicker to go through unless they're many
+  // more. After many removals, they may even be fewer.
+  if keys.any(key => pairs.count_below(key) < 2 * candidates.size) {
     return @children_paired_with(keys, pairs)
   }
 
