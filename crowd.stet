@@ -68,11 +68,6 @@ pub fn Crowd.add_all(edit self, set: [K]) {
   claim @knows_all_of(old self) and @knows(set)
 
   for high in 2..set.size {
-    invariant @has_grown_from(old self)
-    invariant every done in 0..high {
-      every low in 0..done { @knows_pair(set, low, done) }
-    }
-
     if not @keys.has(set[high]) { continue }
     spec before = self
     for low in 0..high {
@@ -102,16 +97,13 @@ pub fn Crowd.add_key(edit self, key: K, sets: [Simplex<K>]) {
   }
 
   @keys.add(key)
-  proof other_sets_stay_known(old self, self, [key])
   @add_triples(sets)
 }
 
 fn Crowd.add_triples(edit self, sets: [Simplex<K>]) {
   claim @knows_all_of(old self) and @knows_triples_of(sets)
 
-  for at, set in sets {
-    invariant @knows_all_of(old self) and @knows_triples_of(sets[..at])
-
+  for set in sets {
     if set.keys.size == 3 { @add_all(set.keys) }
   }
 }

@@ -88,7 +88,6 @@ fn close_holes(faces: [List<Size>], key_count: Size, edit roles: List<Role>) {
   var echelon = Echelon.new(matrix.rows.size), sweep = Sweep.new(key_count)
   for opening in reverse 0..faces.size {
     invariant are_paired(roles, faces) and only_closes_up_to(roles, faces, key_count + 1)
-    invariant echelon.row_count() == matrix.rows.size
     invariant every row, set in matrix.rows {
       if roles[set] is :closes(_) { echelon.has_pivot(row) }
     }
@@ -99,7 +98,6 @@ fn close_holes(faces: [List<Size>], key_count: Size, edit roles: List<Role>) {
     var column = copy matrix.columns[opening]
     while not column.is_empty() {
       invariant are_paired(roles, faces) and only_closes_up_to(roles, faces, key_count + 1)
-      invariant echelon.row_count() == matrix.rows.size and sweep.is_of(faces, key_count)
       invariant every row, set in matrix.rows {
         if roles[set] is :closes(_) { echelon.has_pivot(row) }
       }

@@ -83,8 +83,6 @@ fn Reduced.clear_tails(edit self, column: [Block]) {
 
   var tasks = @pivots_in(column).map(row => Task.visit(row))
   while tasks.pop() is some(task) {
-    invariant @row_count() == (old self).row_count() and @latest == old @latest
-    invariant @pivots.size == old @pivots.size
     invariant every each in tasks { each.row() < @row_count() }
     decreases (@cleared_at.count(pivot => pivot != @latest), tasks.size)
 
@@ -141,7 +139,6 @@ fn Reduced.pivots_in(self, column: [Block]) -> List<Size> {
   for block in column {
     var bits = block.bits & @pivots[block.at]
     while bits != 0 {
-      invariant bits <= block.bits
       decreases bits
 
       rows.push(64 * block.at + bits.trailing_zeros())
@@ -169,8 +166,6 @@ fn Sum.add(edit self, column: [Block]) {
   claim never panics
 
   for block in column {
-    invariant every at, bits in @words { fits(at, bits, @row_count) }
-
     proof sum_is_no_wider(@words[block.at], block.bits)
     if @words[block.at] == 0 { @touched.push(block.at) }
     @words[block.at] ^= block.bits

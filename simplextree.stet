@@ -163,8 +163,6 @@ fn SimplexTree.add_crowded_keys(edit self, keys: [K]) {
   claim identical(@root, old @root) and @size == old @size and @budget == old @budget
 
   for key in keys {
-    invariant @root.is_known(@crowd, [])
-
     if not @crowd.has_key(key) and @pairs.count_below(key) + @root.pairs_from(key) > few_pairs {
       sets = @supersets([key])
       spec before = self
@@ -288,7 +286,6 @@ fn SimplexTree.replace_value(edit self, keys: [K], take value: V?) -> V? {
   proof {
     trie.new_value_keeps_closed(old @root, @root, path, old value)
     trie.pairs_after_new_value(old @root, @root, path, old value)
-    trie.stays_known(old @root, @root, @crowd)
   }
 
   prove every set: Keys<K> { @is_new_value_of(old self, keys, old value, set.list) } by {
@@ -374,7 +371,6 @@ pub fn SimplexTree.cut_above(edit self, level: F64) -> ignorable Size fails Refu
   checked_level = Level.of(level) else fail :nan_level
   size_before = @size
   @root.cut_above(checked_level)
-  proof trie.stays_known(old @root, @root, @crowd)
   @size = @root.size
   @pairs = @root.pairs()
   @free_memory(size_before - @size)
@@ -396,7 +392,6 @@ fn SimplexTree.free_memory(edit self, removed: Size) {
   }
 
   @root.shrink_to_fit()
-  proof trie.stays_known(old @root, @root, @crowd)
   @pairs = @root.pairs()
   @crowd.rebuild(@root)
   @unfreed = 0

@@ -10,7 +10,7 @@
 
 part proofs/trie, proofs/counting
 
-import ./crowd { Crowd, known_is_allowed }
+import ./crowd { Crowd }
 import ./pairs { Pairs }
 import ./paths { Keys, has_all, is_part, is_path }
 

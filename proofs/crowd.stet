@@ -36,7 +36,6 @@ pub proof fn known_by_triples<K: Key + Ordered + Copy + Owned, V: Owned>(
   } by {
     set = path.list
     if root.at(set) is not none {
-      trie.paths_are_short(root, set)
       prove every high in 0..set.size {
         every middle in 0..high {
           every low in 0..middle { crowd.knows_triple(set[low], set[middle], set[high]) }
@@ -44,7 +43,6 @@ pub proof fn known_by_triples<K: Key + Ordered + Copy + Owned, V: Owned>(
       } by {
         triple = Keys<K> { list: [set[low], set[middle], set[high]] }
         trie.closed_at(root, set, triple.list)
-        prove crowd.knows(triple.list)
         prove crowd.knows_pair(triple.list, 0, 2) and crowd.knows_pair(triple.list, 1, 2)
       }
     }
@@ -98,30 +96,6 @@ pub proof fn known_after_insert<K: Key + Ordered + Copy + Owned, V: Owned>(
   prove every path: Keys<K> {
     if after.at(path.list) is not none { crowd.knows(path.list) }
   } by {
-    trie.inserted_at(before, after, set, level, path.list)
-    trie.known_at(before, earlier, [], path.list)
     if is_part(path.list, set) { part_is_known(crowd, path.list, set) }
-  }
-}
-
-pub proof fn known_is_allowed<K: Key + Ordered + Copy + Owned>(
-  crowd: Crowd<K>,
-  set: [K],
-  gap: Int,
-  whole: [K],
-) {
-  require 0 <= gap < whole.size == set.size + 1, crowd.knows(whole)
-  require every at in 0..set.size {
-    set[at] == whole[if at < gap { at } else { at + 1 }]
-  }
-
-  claim if crowd.is_tracked(set) { crowd.allows(set, gap, whole[gap]) }
-
-  if crowd.is_tracked(set) {
-    prove every high in gap..set.size {
-      every low in 0..high { crowd.has_third(set[low], set[high], whole[gap]) }
-    } by {
-      prove crowd.knows_pair(whole, if low < gap { low } else { low + 1 }, high + 1)
-    }
   }
 }

@@ -412,8 +412,6 @@ proof fn known_after_new_key<K: Key + Ordered + Copy + Owned, V: Owned>(
   prove every path: Keys<K> {
     if path.list.size == 3 and tree.root.at(path.list) is not none { grown.knows(path.list) }
   } by {
-    trie.known_at(tree.root, tree.crowd, [], path.list)
-    trie.paths_are_short(tree.root, path.list)
     path_is_stored(tree, path.list)
     if path.list.has(key) and tree.root.at(path.list) is some(slot) {
       prove times(sets, Simplex<K> { keys: path.list, level: slot.level }) == 1

@@ -173,7 +173,6 @@ proof fn child_is_sound<K: Key + Ordered + Copy + Owned, V: Owned>(
     if child.at(rest.list) is not none { crowd.knows(path + [key] + rest.list) }
   } by {
     known_at(node, crowd, path, [key] + rest.list)
-    prove path + ([key] + rest.list) == path + [key] + rest.list
   }
 }
 
@@ -218,7 +217,6 @@ proof fn branch_is_indexed<K: Key + Ordered + Copy + Owned, V: Owned>(
   rest = [key] + keys
   prove every high in keys { pairs.has(key, high) } by { closed_at(node, rest, [key, high]) }
   known_at(node, crowd, path, rest)
-  known_is_allowed(crowd, path + keys, path.size, path + rest)
 }
 
 proof fn indexes_have_branches<K: Key + Ordered + Copy + Owned, V: Owned>(
@@ -276,8 +274,6 @@ proof fn split_superset<K: Key + Ordered + Copy + Owned, V: Owned>(
 
   if node.at(path) is not none and has_all(path, keys) and path[0] != keys[0] {
     closed_at(node, path, [path[0]] + keys)
-    prove path[0] < keys[0]
-    prove is_part([path[0]] + keys, path)
   }
 }
 
