@@ -1,7 +1,7 @@
 # Notes
 
 ## Open questions
-- **Should a correction move the sets that are in its way?** The ticket doesn't say what happens when a set is raised above a superset, or lowered below a subset, and rule 1 forbids leaving them so. Today they move to the new level too (rule 14), since the ticket lets any stored set take any level. But their old levels are lost, so correcting the set back doesn't restore them. The other choice is a fourth refusal, which would turn down most raises of a pair whose triples are at their longest pair's level.
+None.
 
 ## Rules that must always hold
 1. If a set is stored, so is every nonempty subset of it, at a level no higher.
@@ -13,7 +13,7 @@
 7. A listing has every set that was asked for, once, and no other. Each set comes after its subsets.
 8. A merge loses no value and repeats none: each is on its renamed set afterward, or is returned. It never makes the tree larger.
 9. No input makes a call panic or run forever.
-10. The tree's memory stays in proportion to the sets that it holds, however many have been removed.
+10. The tree's memory stays in proportion to the sets and the values that it holds, however many have been removed. A set with no value has no room for one.
 11. Asking about the shape changes nothing in the tree.
 12. The counts at a level match the features listed with threshold 0 that are open there, and also those that never close once the tree is cut at that level.
 13. No set opens or closes more than one feature, and a listed feature's closing set has one more key and a higher level than its opening set.

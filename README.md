@@ -118,15 +118,17 @@ fn main() {
 - **`max_dimension`** is any Int from 0 up. It only selects, so asking for rings still shows the triples that close them.
 
 ## Costs
-A set of n keys has 2^n - 1 nonempty subsets, and each counts toward the budget, so choose one that your memory can hold. Ten million sets of up to four Int keys took 3 seconds to insert, and 1.3 GB. Each set holds its own copy of one key, so long keys cost more: with texts of 1,000 bytes, a set took 1.1 KB.
+A set of n keys has 2^n - 1 nonempty subsets, and each counts toward the budget, so choose one that your memory can hold. Ten million sets of up to four Int keys took 3 seconds to insert, and 1.3 GB. Each set holds its own copy of one key, so long keys cost more: with texts of 1,000 bytes, a set took 1.1 KB. A value only takes memory on the set that has it, so 480,007 sets with few values took 70 MB, even with `[F32; 768]` as their type.
 
 - `sets`, `maximal`, `largest`, `cut_above`, `features` and `count_features` visit the whole tree.
-- `supersets`, `remove` and `merge` visit the sets that they find. For each, they may also try every neighbor of the given key that has the fewest. That's slow where keys have many neighbors that aren't paired with each other. With 1,000 people each paired with 1,000 events, listing every event's supersets took 6 to 8 seconds, and every person's 0.03, when the people's keys sorted first.
-- `correct_level` visits at most the set's subsets to lower it. To raise it, it searches as `supersets` does, but skips the branches that are high enough. In the torus below, a thousand corrections took 0.1 seconds when each raised a single key and all of its supersets, and less for larger sets.
+- `supersets`, `remove` and `merge` visit the sets that they find. For each, they may also try some keys that lead nowhere. Those are the neighbors of one of its keys, if that has up to 64. Otherwise they're about as many as the triples around one of its pairs, counting removed ones whose memory isn't freed yet.
+- `correct_level` visits at most the set's subsets to lower it. To raise it, it searches as `supersets` does, but skips the branches that are high enough. Raising a key may look at each of its pairs, even if none moves. In the torus below, a thousand corrections took 0.1 seconds when each raised a single key and all of its supersets, and less for larger sets.
+- A key that has had over 64 neighbors is *crowded*, and the tree indexes the triples around each pair of crowded keys. With all triples of 150 keys, that doubles the time to insert them, to 0.8 seconds, and takes 56 of their 142 MB. The insertion that makes a key crowded also lists its supersets once, which added about a second to a million sets in groups of ten.
 - The memory of removed sets is freed once they outnumber the stored ones. The call that frees it visits the whole tree.
 - The other calls only visit the sets around their keys.
 - An insertion is refused as soon as the missing subsets that it has counted won't fit. That takes microseconds in a full tree, and took 0.05 seconds for a set that just missed fitting in room for a million.
 
+### Thin shapes
 These are the times to read two shapes with Int keys, and the program's peak memory, which includes the tree. The torus has 2,000 points and 24,655 close pairs, with all their triples and quadruples. The grid of triples has 200,704 keys, with its keys and levels shuffled, which was its slowest order.
 
 | | Torus, 544,817 sets | Grid, 1,200,643 sets |
@@ -139,7 +141,29 @@ These are the times to read two shapes with Int keys, and the program's peak mem
 - Rings and stars of 200,000 keys, made of pairs or of triples, took from 0.1 to 1.4 seconds. Ten million sets in a strip took 5 seconds and 3 GB.
 - Where a tree is mostly keys and pairs, the pieces take up to three times as long as `sets`.
 - Each call starts afresh. To count at many levels, list the features once with threshold 0, and count those.
-- No bound on the time is proved, and some shapes take more than linear time. The slowest that we built from 200,000 keys took 5 seconds. It had 100,000 triples around one pair, each with another triple attached.
+
+### Crowded trees
+These times include building the tree. A *table* has every pair of its points, at random levels.
+
+| Tree | Job | Time |
+|-|-|-|
+| All triples of 150 keys, at random levels, 562,625 sets | Listing the rings | 2 s, in 340 MB |
+| 45,000 random triples of 300 keys, at one level | Listing the rings | 1.5 s |
+| 80,000 of 400 keys | Listing the rings | 7 s, in 180 MB |
+| Each set of up to four close bit strings among 2,500, 3,649,610 sets | Listing up to voids | 19 s, in 1.9 GB |
+| A table of 2,000 points, 2,001,000 sets | Raising every pair | 5 s |
+| The same | Raising 1,000 keys | 3 s |
+| A table of 1,000 points | Listing every set's supersets | 2 s |
+| The same | Removing every key | 1 s |
+| 1,000 people, each paired with 1,000 events | Listing every event's supersets, or raising every event | 1 s |
+| The same | Renaming every event | 3 s |
+
+### What's still slow
+No bound on the time is proved, and these shapes take more than linear time.
+
+- **Reading many groups that overlap at random,** so that thousands of features are open at once. Twice the sets can take ten times as long. 180,000 random triples of 600 keys took 78 seconds, and the 80,000 above took 24 at random levels. Reading up to voids took 12 seconds for all quadruples of 60 keys at random levels, and 7 for the torus at random levels.
+- **Counting in such a shape** takes as long as listing, unless the level is below every set. To count at a low level, cut a copy of the tree there first.
+- **A search for each set, where each has many keys to try.** Raising every triple of 150 keys, one at a time, took 13 seconds. Tables whose keys just miss being crowded are slow too. Raising a million pairs took 8 seconds in tables of 65 points, and under 2 in tables of 66.
 
 ## What's proved
 - Every nonempty subset of a stored set is stored, at a level no higher.
@@ -161,17 +185,17 @@ These are the times to read two shapes with Int keys, and the program's peak mem
 
 ### Where the proofs stop
 - **Features.** The proofs say that the listed features are well formed and agree with the counts. That they're the shape's real features, with none left out, is only tested.
-- **Time.** A call is proved to end, but not to end soon. Reading the shape of many overlapping groups can be slow. With every triple of 150 keys at random levels, listing the rings took 11 minutes (REVIEWS.md).
+- **Time.** A call is proved to end, but not to end soon. See "What's still slow", above.
 - **Types.** A proof is about particular types. All of the above is proved with Text values and keys of `Int`, `u32`, `Text`, `(Int, Int)`, `List<u8>`, `List<Text>` and a record, and with Int keys and no values (proved.stet). If a claim of yours relies on one of these, your release proves it again for the types that you use, even those above. That takes time and may not succeed. Otherwise your release has none of these to prove.
 - **Memory.** The budget counts sets, and not bytes.
 - **Stack.** The trie is recursive, and the prover can't rule out that any recursion runs out of stack. It does prove that no stored set has more than 56 keys, so the trie is at most that deep. Even so, a program that says `must not panic` can't use the tree, since even a lookup is recursive. One that says `must only panic explicitly` is fine.
-- **Guards.** `stet add` reports about 50 unproved guards, one `panic` and four loops that may not end, since it doesn't run these proofs. Thirteen of the guards are the checks on the stack. The rest stay in the built code, but for the types above, it's proved that they never fail and that the loops end.
+- **Guards.** `stet add` reports about 70 unproved guards, one `panic` and five loops that may not end, since it doesn't run these proofs. Thirteen of the guards are the checks on the stack. The rest stay in the built code, but for the types above, it's proved that they never fail and that the loops end.
 
 ### What's only tested
-- That the features are the right ones, that ties are in the order of their opening sets, and that the counts match what never closes after a cut. tests/shape_model.tests compares them with the textbook method, on random trees and after random changes.
-- Speed. test/large.stet runs trees of up to 400,000 sets, and test/large_shapes.stet reads shapes of up to 1.2 million and corrects the torus. Each fails if a job is slow.
-- That removed sets give their memory back (test/memory.stet).
+- That the features are the right ones, that ties are in the order of their opening sets, and that the counts match what never closes after a cut. tests/shape_model.tests compares them with the textbook method, on random trees and after random changes. Crowded shapes are read by a second method, which pairing.tests compares with the first, and test/drawn_shapes.stet with the textbook's.
+- Speed. test/large.stet runs trees of up to 400,000 sets, and test/large_shapes.stet reads shapes of up to 1.2 million and corrects the torus. test/crowded_shapes.stet and test/crowded_searches.stet run the crowded trees above, and test/drawn_shapes.stet and test/drawn_searches.stet run random ones. Each fails if a job is slow.
+- That removed sets give their memory back (test/memory.stet), and that sets with no value have no room for one (test/large_values.stet).
 - That the tree's index of pairs forgets those that are removed. A stale one would waste time and memory, but change no answer.
 - That a program can import the package without proving it again (test/importer.sh).
 
-Beside the proofs, tests/model.tests compares random calls with a plain model of every set of six keys. Its keys are small Ints, extreme Ints, texts and lists of text.
+Beside the proofs, tests/model.tests compares random calls with a plain model of every set of six keys. Its keys are small Ints, extreme Ints, texts and lists of text. tests/crowded.tests checks the searches as keys become crowded.
