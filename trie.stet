@@ -126,6 +126,9 @@ internal fn Node.add_subsets(edit self, keys: [K], level: Level) {
   // For some types of key, the prover needs this to see that the new size fits.
   prove @size + child.size - size_before == old @size + (old self).missing(keys) <= 1 << 56
   @size += child.size - size_before
+
+  // Without this, some types of key need the prover's longer search.
+  prove @size == total_size(@children)
   proof insert_step(old self, middle, lowered_child, self, keys, level)
 }
 
