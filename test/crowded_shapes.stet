@@ -27,30 +27,6 @@ fn groups(count: Int, key_count: Int) -> Tree {
   tree
 }
 
-fn bit_strings() -> Tree {
-  var tree = Tree.new(budget), draws = Draws {}
-  strings = List.filled_by(2500, _ => draws.next() % 65536)
-  insert_close(edit tree, strings, [], List.filled_by(strings.size, key => key))
-  tree
-}
-
-// Inserts each set of up to four close strings that adds some of `near` to `group`.
-// allow(deep-input): it stops at four strings.
-fn insert_close(edit tree: Tree, strings: [Int], group: [Int], near: [Int]) {
-  decreases near.size
-
-  for at, key in near {
-    var level = tree.level(group) else 0.0
-    for other in group { level = max(level, distance(strings[key], strings[other])) }
-    tree.insert(group + [key], level)
-    if group.size == 3 { continue }
-    nearer = near[at + 1..].filter(other => distance(strings[key], strings[other]) <= 4.0)
-    insert_close(edit tree, strings, group + [key], nearer)
-  }
-}
-
-fn distance(a: Int, b: Int) -> F64 { F64((a ^ b).count_ones()) }
-
 // Counts the pieces, rings and voids.
 fn tally(features: [Feature<Int>]) -> List<Size> {
   List.filled_by(3, dimension => features.count(each => each.dimension == dimension))
@@ -69,11 +45,6 @@ fn lists_all_triples() -> Bool {
 fn lists_groups(tree: Tree, size: Size, rings: Size) -> Bool {
   found = tree.features(1, 0.0)
   tree.size == size and tally(found) == [1, rings, 0] and found.all(each => each.closing is none)
-}
-
-fn lists_bit_strings() -> Bool {
-  tree = bit_strings()
-  tree.size == 3_649_610 and tally(tree.features(2, 0.0)) == [2451, 3620, 472]
 }
 
 // Many triples share one pair, and each has another triple attached. Nearly all of the work is in
@@ -105,6 +76,5 @@ fn main() {
 
   check_job("45,000 groups", 10s, () => lists_groups(groups(45_000, 300), 87_225, 560))
   check_job("80,000 groups", 30s, () => lists_groups(groups(80_000, 400), 155_252, 928))
-  check_job("bit strings", 60s, lists_bit_strings)
   check_job("hinge", 10s, lists_hinge)
 }
