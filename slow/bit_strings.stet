@@ -1,5 +1,5 @@
-// Reads the largest crowded shape, which would take test/crowded_shapes.stet over a minute. The
-// answers and the time limit are the owner's. Run what `stet build` makes of this file.
+// Reads the largest crowded shape, which would take test/crowded_shapes.sh over a minute. The
+// answers and the time limit are the owner's. Run it with test/support/run_optimized.sh.
 import simplextree { SimplexTree }
 import ../test/support/jobs { Draws, check_job }
 

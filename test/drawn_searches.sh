@@ -1,0 +1,2 @@
+#!/bin/sh
+exec test/support/run_optimized.sh test/timed/drawn_searches.stet
