@@ -143,7 +143,7 @@ These are the times to read two shapes with Int keys, and the program's peak mem
 - Each call starts afresh. To count at many levels, list the features once with threshold 0, and count those.
 
 ### Crowded trees
-These times include building the tree. A *table* has every pair of its points, at random levels.
+These times are for an optimized build, and include building the tree. On a busy machine, they were up to about 60% longer. A *table* has every pair of its points, at random levels.
 
 | Tree | Job | Time |
 |-|-|-|
