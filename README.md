@@ -192,8 +192,8 @@ No bound on the time is proved, and these shapes take more than linear time.
 - **Guards.** `stet add` reports about 70 unproved guards, one `panic` and five loops that may not end, since it doesn't run these proofs. Thirteen of the guards are the checks on the stack. The rest stay in the built code, but for the types above, it's proved that they never fail and that the loops end.
 
 ### What's only tested
-- That the features are the right ones, that ties are in the order of their opening sets, and that the counts match what never closes after a cut. tests/shape_model.tests compares them with the textbook method, on random trees and after random changes. Crowded shapes are read by a second method, which pairing.tests compares with the first, and test/timed/drawn_shapes.stet with the textbook's.
-- Speed. test/large.stet runs trees of up to 400,000 sets, and test/large_shapes.stet reads shapes of up to 1.2 million and corrects the torus. The programs in test/timed/ run the crowded trees above and random ones, on an optimized build. The largest, slow/bit_strings.stet, is run by hand. Each fails if a job is slow.
+- That the features are the right ones, that ties are in the order of their opening sets, and that the counts match what never closes after a cut. tests/shape_model.tests compares them with the textbook method, on random trees and after random changes. Crowded shapes are read by a second method, which pairing.tests compares with the first, and timed/drawn_shapes.stet with the textbook's.
+- Speed. test/large.stet runs trees of up to 400,000 sets, and test/large_shapes.stet reads shapes of up to 1.2 million and corrects the torus. The programs in timed/ run the crowded trees above and random ones, and each has a script in test/ that runs its optimized build. The largest, slow/bit_strings.stet, is run by hand. Each fails if a job is slow.
 - That removed sets give their memory back (test/memory.stet), and that sets with no value have no room for one (test/large_values.stet).
 - That the tree's index of pairs forgets those that are removed. A stale one would waste time and memory, but change no answer.
 - That a program can import the package without proving it again (test/importer.sh).

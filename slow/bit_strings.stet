@@ -1,7 +1,7 @@
 // Reads the largest crowded shape, which would take test/crowded_shapes.sh over a minute. The
-// answers and the time limit are the owner's. Run it with test/support/run_optimized.sh.
+// answers and the time limit are the owner's. Run it with timed/run.sh.
 import simplextree { SimplexTree }
-import ../test/support/jobs { Draws, check_job }
+import ../timed/jobs { Draws, check_job }
 
 type Tree = SimplexTree<Int, ()>
 

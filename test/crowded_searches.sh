@@ -1,2 +1,2 @@
 #!/bin/sh
-exec test/support/run_optimized.sh test/timed/crowded_searches.stet
+exec timed/run.sh timed/crowded_searches.stet

@@ -1,2 +1,2 @@
 #!/bin/sh
-exec test/support/run_optimized.sh test/timed/drawn_shapes.stet
+exec timed/run.sh timed/drawn_shapes.stet

@@ -1,7 +1,7 @@
 // Raises, lists, removes and renames sets whose keys have many neighbors. The answers and the time
 // limits are the owner's, and each limit includes building the tree.
 import simplextree { SimplexTree }
-import ../support/jobs { Draws, check_job }
+import ./jobs { Draws, check_job }
 
 type Tree = SimplexTree<Int, ()>
 

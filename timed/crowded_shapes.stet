@@ -1,7 +1,7 @@
 // Reads the shapes of many overlapping groups. Except for the hinge's, the answers and the time
 // limits are the owner's. Each limit includes building the tree.
 import simplextree { Feature, Simplex, SimplexTree }
-import ../support/jobs { Draws, check_job }
+import ./jobs { Draws, check_job }
 
 type Tree = SimplexTree<Int, ()>
 

@@ -3,7 +3,7 @@
 import bitset { BitSet }
 import random
 import simplextree { Simplex, SimplexTree }
-import ../support/jobs { check_job }
+import ./jobs { check_job }
 
 type Tree = SimplexTree<Int, ()>
 

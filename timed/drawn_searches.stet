@@ -3,7 +3,7 @@
 // set's supersets does. So that gives the answer and the time limit.
 import random
 import simplextree { Simplex, SimplexTree }
-import ../support/jobs { check_job }
+import ./jobs { check_job }
 
 type Tree = SimplexTree<Int, ()>
 
