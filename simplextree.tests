@@ -285,3 +285,22 @@ test "keys can be text" {
   _ = tree.merge("ann", into: "cy")
   expect tree.maximal() == [Simplex<Text> { keys: ["bo", "cy"], level: 1.0 }]
 }
+
+test "a refusal reads as a sentence" {
+  var tree = new_tree()
+  expect tree.insert([], 0.0) fails Refusal(empty) and "{empty}" == "a set needs at least one key"
+  expect tree.insert([1], nan) fails Refusal(level) and "{level}" == "a level can't be NaN"
+  expect tree.correct_level([1], 0.0) fails Refusal(absent) and "{absent}" == "the set isn't stored"
+}
+
+test "a copy has its own values" {
+  var tree = new_tree()
+  tree.insert([1, 2], 1.0)
+  tree.set_value([1, 2], "ferry")
+  var other = copy tree
+  expect other.set_value([1, 2], "bridge") == "ferry"
+  other.correct_level([1], 4.0)
+  expect other.merge(2, into: 3).is_empty()
+  expect other.level([1, 3]) == 4.0 and other.value([1, 3]) == "bridge"
+  expect tree.level([1, 2]) == 1.0 and tree.value([1, 2]) == "ferry" and not tree.has([3])
+}

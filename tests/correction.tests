@@ -114,3 +114,19 @@ test "correcting zero to negative zero moves nothing" {
   expect tree.correct_level([4], -0.0) == 0.0
   expect tree.level([4]) == -0.0 and tree.sets() == square().sets()
 }
+
+test "the later of two corrections wins" {
+  var tree = Tree.new(7)
+  tree.insert([1, 2, 3], 2.0)
+  if each(true, false) {
+    expect tree.correct_level([1, 2], 5.0) == 2.0
+    expect tree.correct_level([1, 2, 3], 3.0) == 5.0
+    expect tree.level([1, 2]) == 3.0 and tree.level([1, 2, 3]) == 3.0
+  } else {
+    expect tree.correct_level([1, 2, 3], 3.0) == 2.0
+    expect tree.correct_level([1, 2], 5.0) == 2.0
+    expect tree.level([1, 2]) == 5.0 and tree.level([1, 2, 3]) == 5.0
+  }
+
+  expect tree.sets().count(set => set.level == 2.0) == 5
+}

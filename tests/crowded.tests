@@ -1,9 +1,9 @@
 // The model's six keys have too few pairs to be crowded. Here they become crowded one by one, among
 // other changes, and each search is compared with a pass over all of the sets.
 import random
-import simplextree { Simplex, SimplexTree }
+import simplextree { Displaced, Simplex, SimplexTree }
 
-type Tree = SimplexTree<Int, ()>
+type Tree = SimplexTree<Int, Int>
 
 const key_count = 6
 
@@ -47,4 +47,60 @@ test "searches find every superset, whichever keys are crowded" (seed: u64) {
       expect tree.supersets(keys) == sets.filter(set => has_all(set, keys))
     }
   }
+}
+
+fn supersets_of(tree: Tree, keys: [Int]) -> List<List<Int>> {
+  tree.supersets(keys).map(set => set.keys)
+}
+
+test "no answer changes when a key gets its 65th neighbor" {
+  var tree = Tree.new(3000)
+  for high in 0..=64 {
+    for low in 0..high { tree.insert([low, high], 1.0) }
+  }
+
+  tree.insert([0, 63, 64], 2.0)
+  tree.insert([1, 63, 64], 3.0)
+  expect tree.size == 2147
+  expect supersets_of(tree, [63, 64]) == [[63, 64], [0, 63, 64], [1, 63, 64]]
+  for key in [63, 64] {
+    tree.insert([key, 65], 1.0)
+    expect supersets_of(tree, [63, 64]) == [[63, 64], [0, 63, 64], [1, 63, 64]]
+  }
+
+  expect tree.remove([0, 63]) == 2
+  expect supersets_of(tree, [63, 64]) == [[63, 64], [1, 63, 64]]
+  expect tree.insert([0, 63, 64], 4.0) == 2
+  expect supersets_of(tree, [63, 64]) == [[63, 64], [1, 63, 64], [0, 63, 64]]
+}
+
+fn three_hubs() -> Tree {
+  var tree = Tree.new(1000)
+  for spoke in 0..70 {
+    tree.insert([spoke, 100, 102], 2.0)
+    tree.insert([spoke, 101, 102], 1.0)
+  }
+
+  tree
+}
+
+test "crowded keys can be merged" {
+  var tree = three_hubs()
+  expect tree.size == 425
+  tree.set_value([7, 100], 1)
+  tree.set_value([7, 101], 2)
+  tree.set_value([8, 101, 102], 3)
+  expect tree.merge(101, into: 100) == [Displaced { keys: [7, 100], value: 2 }]
+  expect tree.size == 283 and tree.value([7, 100]) == 1 and tree.value([8, 100, 102]) == 3
+  expect tree.supersets([100, 102]).size == 71
+  expect tree.cut_above(1.0) == 0
+}
+
+test "a crowded key can go and come back" {
+  var tree = three_hubs()
+  expect tree.remove([102]) == 213
+  expect tree.insert([5, 100, 102], 3.0) == 4
+  expect supersets_of(tree, [102]) == [[102], [5, 102], [100, 102], [5, 100, 102]]
+  expect tree.supersets([102]).all(set => set.level == 3.0)
+  expect tree.count_features(2, 3.0) == [1, 69, 0]
 }

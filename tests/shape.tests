@@ -157,3 +157,22 @@ test "a NaN is refused" {
   expect tree.features(2, nan) fails Refusal.nan_level
   expect tree.count_features(2, nan) fails Refusal.nan_level
 }
+
+test "a length is rounded" {
+  var tree = Tree.new(3)
+  tree.insert([1], 0.0)
+  tree.insert([2], 0.1)
+  tree.insert([1, 2], 0.4)
+  expect tree.features(0, 0.3) == [lasting(0, [1], 0.0), closed(0, [2], 0.1, [1, 2], 0.4)]
+  expect tree.features(0, 0.30000000000000004) == [lasting(0, [1], 0.0)]
+}
+
+test "five quadruples enclose a feature of dimension 3" {
+  var tree = Tree.new(31)
+  keys = [1, 2, 3, 4, 5]
+  for left_out in keys { tree.insert(keys.filter(key => key != left_out), 1.0) }
+  tree.insert(keys, 2.0)
+  expect tree.features(3, 0.0) == [lasting(0, [1], 1.0), closed(3, [2, 3, 4, 5], 1.0, keys, 2.0)]
+  expect tree.count_features(4, 1.0) == [1, 0, 0, 1]
+  expect tree.count_features(4, 2.0) == [1, 0, 0, 0, 0]
+}
