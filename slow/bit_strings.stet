@@ -1,7 +1,8 @@
 // Reads the largest crowded shape, which would take test/crowded_shapes.sh over a minute. The
 // answers and the time limit are the owner's. Run it with timed/run.sh.
 import simplextree { SimplexTree }
-import ../timed/jobs { Draws, check_job }
+import ../test/helpers/jobs { check_job }
+import ../test/helpers/trees { Draws }
 
 type Tree = SimplexTree<Int, ()>
 
@@ -38,4 +39,4 @@ fn lists_bit_strings() -> Bool {
   tree.size == 3_649_610 and counts == [2451, 3620, 472]
 }
 
-fn main() { check_job("bit strings", 60s, lists_bit_strings) }
+fn main() { check_job("bit strings", :time(60s), lists_bit_strings) }

@@ -1,65 +1,73 @@
 // Runs each call on large trees of several shapes, and prints how long it took. A call that slips
 // into quadratic time fails here. An argument doubles the sizes that many times, with no time
 // limit.
-import simplextree { SimplexTree }
+import simplextree { Refusal, SimplexTree }
+import ./helpers/jobs { Limit, check_change, check_job }
 
 type Tree = SimplexTree<Int, Int>
 
-// The slowest job takes about a seventh of a second, so this leaves room for a slow machine.
-const time_limit = 10s
-
-fn timed(name: Str, expected: Int, work: fn() -> Int fails simplextree.Refusal) {
-  start = Clock.monotonic()
-  found = work()
-  elapsed = Clock.monotonic() - start
-  Console.print("{name}: {found} in {elapsed}")
-  if found != expected { panic("{name} should have been {expected}") }
-  if elapsed > time_limit and Env.args().is_empty() { panic("{name} took over {time_limit}") }
+// The slowest job takes well under a second, so this leaves room for a slow machine.
+fn limit() -> Limit {
+  :time(if Env.args().is_empty() { 10s } else { forever })
 }
 
 // Each run of four keys is a set.
 fn strip(length: Int) {
   var tree = Tree.new(8 * length + 7)
-  timed(
-    "strip, insert",
-    tree.budget,
-    () => total(length, at => tree.insert([at, at + 1, at + 2, at + 3], F64(at))),
-  )
-  timed("strip, sets", tree.size, () => tree.sets().size)
-  timed(
-    "strip, subsets",
-    tree.size,
-    () => tree.subsets(List.filled_by(length + 3, key => key)).size,
-  )
-  timed(
-    "strip, supersets",
-    20 * (length - 3),
-    () => total(length - 3, at => tree.supersets([at + 3]).size),
-  )
-  timed("strip, maximal", length, () => tree.maximal().size)
-  timed("strip, largest", length, () => tree.largest().size)
-  timed("strip, cut", 8 * (length / 2), () => tree.cut_above(F64(length / 2 - 1)))
-  timed("strip, merge", 1, () => {
-    for key in 1..length { _ = tree.merge(key, into: 0) }
-    tree.size
+  check_change("strip, insert", limit(), edit tree, (edit own) => {
+    total(length, at => own.insert([at, at + 1, at + 2, at + 3], F64(at))) == own.budget
+  })
+
+  check_job("strip, sets", limit(), () => tree.sets().size == tree.size)
+  check_job("strip, subsets", limit(), () => {
+    tree.subsets(List.filled_by(length + 3, key => key)).size == tree.size
+  })
+
+  check_job("strip, supersets", limit(), () => {
+    total(length - 3, at => tree.supersets([at + 3]).size) == 20 * (length - 3)
+  })
+
+  check_job("strip, maximal", limit(), () => tree.maximal().size == length)
+  check_job("strip, largest", limit(), () => tree.largest().size == length)
+  check_change("strip, cut", limit(), edit tree, (edit own) => {
+    own.cut_above(F64(length / 2 - 1)) == 8 * (length / 2)
+  })
+
+  check_change("strip, merge", limit(), edit tree, (edit own) => {
+    for key in 1..length { _ = own.merge(key, into: 0) }
+    own.size == 1
   })
 }
 
 // One key is paired with every other.
 fn star(spokes: Int, hub: Int) {
   var tree = Tree.new(2 * spokes + 1)
-  timed("star, insert", tree.budget, () => total(spokes, key => tree.insert([key, hub], 1.0)))
-  timed("star, supersets", 2 * spokes, () => total(spokes, key => tree.supersets([key]).size))
-  timed("star, maximal", spokes, () => tree.maximal().size)
-  timed("star, correct", spokes, () => total(spokes, key => raise(edit tree, [key], 2.0)))
-  timed("star, correct the hub", 1, () => raise(edit tree, [hub], 3.0))
-  timed("star, merge", tree.budget, () => {
-    _ = tree.merge(hub, into: -5)
-    _ = tree.merge(-5, into: hub)
-    tree.size
+  check_change("star, insert", limit(), edit tree, (edit own) => {
+    total(spokes, key => own.insert([key, hub], 1.0)) == own.budget
   })
 
-  timed("star, remove", 2 * spokes, () => total(spokes, key => tree.remove([key])))
+  check_job("star, supersets", limit(), () => {
+    total(spokes, key => tree.supersets([key]).size) == 2 * spokes
+  })
+
+  check_job("star, maximal", limit(), () => tree.maximal().size == spokes)
+  check_change("star, correct", limit(), edit tree, (edit own) => {
+    total(spokes, key => raise(edit own, [key], 2.0)) == spokes
+  })
+
+  check_change("star, correct the hub", limit(), edit tree, (edit own) => {
+    raise(edit own, [hub], 3.0) == 1
+  })
+
+  check_change("star, merge", limit(), edit tree, (edit own) => {
+    _ = own.merge(hub, into: -5)
+    _ = own.merge(-5, into: hub)
+    own.size == own.budget
+  })
+
+  check_change("star, remove", limit(), edit tree, (edit own) => {
+    total(spokes, key => own.remove([key])) == 2 * spokes
+  })
 }
 
 // A hub's key is in the middle of its spokes' keys.
@@ -67,11 +75,9 @@ fn middle_star(spokes: Int) {
   hub = spokes | 1
   var tree = Tree.new(2 * spokes + 1)
   for at in 0..spokes { tree.insert([2 * at, hub], 1.0) }
-  timed(
-    "middle star, supersets",
-    spokes,
-    () => total(spokes, at => tree.supersets([2 * at, hub]).size),
-  )
+  check_job("middle star, supersets", limit(), () => {
+    total(spokes, at => tree.supersets([2 * at, hub]).size) == spokes
+  })
 }
 
 // Two hubs make a triple with every page. A call about a page should only cost what that page's few
@@ -84,29 +90,27 @@ fn book(pages: Int, hubs: [Int; 2]) {
     name = "book of {hubs}, each page with {named}"
     above = pages * (4 >> named.size)
     below = pages * ((2 << named.size) - 1)
-    timed(
-      "{name}, subsets",
-      below,
-      () => total(pages, at => tree.subsets(page_with(at, named)).size),
-    )
-    timed(
-      "{name}, supersets",
-      above,
-      () => total(pages, at => tree.supersets(page_with(at, named)).size),
-    )
+    check_job("{name}, subsets", limit(), () => {
+      total(pages, at => tree.subsets(page_with(at, named)).size) == below
+    })
+
+    check_job("{name}, supersets", limit(), () => {
+      total(pages, at => tree.supersets(page_with(at, named)).size) == above
+    })
 
     var rest = copy tree
-    timed(
-      "{name}, correct",
-      pages,
-      () => total(pages, at => raise(edit rest, page_with(at, named), 2.0)),
-    )
-    timed("{name}, remove", above, () => total(pages, at => rest.remove(page_with(at, named))))
+    check_change("{name}, correct", limit(), edit rest, (edit own) => {
+      total(pages, at => raise(edit own, page_with(at, named), 2.0)) == pages
+    })
+
+    check_change("{name}, remove", limit(), edit rest, (edit own) => {
+      total(pages, at => own.remove(page_with(at, named))) == above
+    })
   }
 
-  timed("book of {hubs}, merge", 7, () => {
-    for at in 1..pages { _ = tree.merge(page(at), into: page(0)) }
-    tree.size
+  check_change("book of {hubs}, merge", limit(), edit tree, (edit own) => {
+    for at in 1..pages { _ = own.merge(page(at), into: page(0)) }
+    own.size == 7
   })
 }
 
@@ -120,37 +124,53 @@ fn solid(key_count: Int) {
   keys = List.filled_by(key_count, key => key)
   half = 1 << (key_count - 1)
   var tree = Tree.new(2 * half - 1)
-  timed("solid, insert", tree.budget, () => tree.insert(keys, 1.0))
-  timed("solid, lower", 0, () => tree.insert(keys, 0.0))
+  check_change("solid, insert", limit(), edit tree, (edit own) => {
+    own.insert(keys, 1.0) == own.budget
+  })
+
+  check_change("solid, lower", limit(), edit tree, (edit own) => own.insert(keys, 0.0) == 0)
 
   // The tree is full, so a refusal has no need to visit the stored subsets.
   for size in [key_count + 1, 40, 56] {
     too_many = List.filled_by(size, key => key)
-    timed("solid, refuse {size} keys", 10_000, () => total(10_000, _ => {
-      tree.insert(too_many, 0.0) catch :over_budget(_) { return 1 }
-      0
-    }))
+    check_change("solid, refuse {size} keys", limit(), edit tree, (edit own) => {
+      refusals = total(10_000, _ => {
+        own.insert(too_many, 0.0) catch :over_budget(_) { return 1 }
+        0
+      })
+
+      refusals == 10_000
+    })
   }
 
-  timed("solid, correct up", 1, () => raise(edit tree, [key_count - 1], 2.0))
-  timed("solid, correct down", 1, () => Int(tree.correct_level(keys, -1.0) == 2.0))
+  check_change("solid, correct up", limit(), edit tree, (edit own) => {
+    raise(edit own, [key_count - 1], 2.0) == 1
+  })
+
+  check_change("solid, correct down", limit(), edit tree, (edit own) => {
+    own.correct_level(keys, -1.0) == 2.0
+  })
 
   // A key that stays below its pairs has no need to visit its larger supersets.
   for key in [0, key_count - 1] {
-    timed("solid, correct {key} alone", 100_000, () => total(100_000, _ => {
-      tree.correct_level([key], -3.0)
-      raise(edit tree, [key], -2.0)
-    }))
+    check_change("solid, correct {key} alone", limit(), edit tree, (edit own) => {
+      raises = total(100_000, _ => {
+        own.correct_level([key], -3.0)
+        raise(edit own, [key], -2.0)
+      })
+
+      raises == 100_000
+    })
   }
 
-  timed("solid, supersets", half, () => tree.supersets([key_count - 1]).size)
-  timed("solid, maximal", 1, () => tree.maximal().size)
-  timed("solid, merge", tree.budget, () => {
-    _ = tree.merge(0, into: key_count)
-    tree.size
+  check_job("solid, supersets", limit(), () => tree.supersets([key_count - 1]).size == half)
+  check_job("solid, maximal", limit(), () => tree.maximal().size == 1)
+  check_change("solid, merge", limit(), edit tree, (edit own) => {
+    _ = own.merge(0, into: key_count)
+    own.size == own.budget
   })
 
-  timed("solid, remove", half, () => tree.remove([key_count]))
+  check_change("solid, remove", limit(), edit tree, (edit own) => own.remove([key_count]) == half)
 }
 
 // Corrects a set's level, and returns 1 if that raised it.
@@ -158,7 +178,7 @@ fn raise(edit tree: Tree, keys: [Int], level: F64) -> Int {
   Int(tree.correct_level(keys, level) < level)
 }
 
-fn total(count: Int, each: fn(Int) -> Int fails simplextree.Refusal) -> Int {
+fn total(count: Int, each: fn(Int) -> Int fails Refusal) -> Int {
   var sum = 0
   for at in 0..count { sum += each(at) }
   sum

@@ -2,7 +2,8 @@
 // into quadratic time fails here. So does a slow batch of corrections to the torus.
 import math { tau }
 import random
-import simplextree { Refusal, SimplexTree }
+import simplextree { SimplexTree }
+import ./helpers/jobs { check_job, time_of }
 
 type Tree = SimplexTree<Int, ()>
 
@@ -13,24 +14,12 @@ const key_count = side * side
 // The slowest reading takes about 2 seconds, so this leaves room for a slow machine.
 const time_limit = 30s
 
-fn time_of(work: fn() fails Refusal) -> Duration {
-  start = Clock.monotonic()
-  work()
-  Clock.monotonic() - start
-}
-
 // `expected` is how many features of each dimension never close.
 fn check_listing(name: Str, tree: Tree, expected: [Size]) {
-  elapsed = time_of(() => {
+  check_job("{name}, {tree.size} sets", :time(time_limit), () => {
     lasting = tree.features(2, 0.0).filter(feature => feature.closing is none)
-    found = List.filled_by(3, dimension => lasting.count(each => each.dimension == dimension))
-    if found != expected {
-      panic("{name} should have left {expected} open, and not {found}")
-    }
+    List.filled_by(3, dimension => lasting.count(each => each.dimension == dimension)) == expected
   })
-
-  Console.print("{name}: {tree.size} sets in {elapsed}")
-  if elapsed > time_limit { panic("{name} took over {time_limit}") }
 }
 
 type Point = [F64; 3]
@@ -70,10 +59,7 @@ fn check_torus() {
   var tree = Tree.new(budget)
   insert_groups(edit tree, points, [], List.filled_by(points.size, key => key))
   check_listing("torus of {tree.sets().count(set => set.keys.size == 2)} pairs", tree, [1, 2, 1])
-
-  counting = time_of(() => {
-    if tree.count_features(2, reach) != [1, 2, 1] { panic("the torus has the wrong counts") }
-  })
+  check_job("torus, counts", :time(time_limit), () => tree.count_features(2, reach) == [1, 2, 1])
 
   // The best of a few tries isn't thrown off by a busy machine.
   var listing = time_limit, pieces = time_limit
@@ -82,8 +68,7 @@ fn check_torus() {
     pieces = min(pieces, time_of(() => { _ = tree.features(0, 0.0) }))
   }
 
-  Console.print("torus: counts in {counting}, sets in {listing}, pieces in {pieces}")
-  if counting > time_limit { panic("counting took over {time_limit}") }
+  Console.print("torus: sets in {listing}, pieces in {pieces}")
   if pieces > listing * 2 { panic("the pieces took over twice as long as the sets") }
   for size in 1..=4 {
     for direction in [1.0, -1.0] { check_corrections(tree, size, direction) }

@@ -1,7 +1,7 @@
 // Checks that a large type of value only costs memory on the sets that have a value.
 import random
-import simplextree { Refusal, SimplexTree }
-import tasks
+import simplextree { SimplexTree }
+import ./helpers/jobs { bytes_per_set, check_job }
 
 type Vector = [F32; 768]
 
@@ -9,16 +9,6 @@ fn vector(key: Int) -> Vector {
   var numbers = [F32(0); 768]
   for at, edit number in numbers { number = F32(768 * key + at) }
   numbers
-}
-
-// Runs a job, which returns whether its answers were right.
-fn check_memory(name: Str, bytes: Int, job: concurrent fn() -> Bool fails Refusal) {
-  Console.print("{name}, in {bytes.with_commas()} bytes")
-  is_right = tasks.isolated(tasks.Limits { memory: bytes }, f: job) catch tasks.StopReport(_) {
-    panic("the job was stopped")
-  }
-
-  if not is_right { panic("the job gave a wrong answer") }
 }
 
 fn labels_strip() -> Bool {
@@ -33,9 +23,6 @@ fn labels_strip() -> Bool {
 
 const budget = 20_000
 const most_values = 50
-
-// This is the allowance in memory.stet, whose values are Ints.
-const bytes_per_set = 500
 
 // Draws every kind of change. Many sets have a value at some time, but few at once.
 fn churns<V: Copy + Owned>(seed: u64, value: V) -> Bool {
@@ -64,14 +51,14 @@ fn churns<V: Copy + Owned>(seed: u64, value: V) -> Bool {
 // `bytes` is about the size of the type's largest value.
 fn check_type<V: Copy + Owned>(name: Str, bytes: Size, value: V) {
   limit = budget * bytes_per_set + 2 * most_values * bytes
-  check_memory(name, limit, () => churns(u64(bytes), value))
+  check_job(name, :bytes(limit), () => churns(u64(bytes), value))
 }
 
 data Sample { name: Text, readings: [F64; 200] }
 type Label = plain | embedded([Vector; 4])
 
 fn main() {
-  check_memory("the strip", 150_000_000, labels_strip)
+  check_job("the strip", :bytes(150_000_000), labels_strip)
   check_type("an array", 3072, vector(0))
   check_type("a record", 1600, Sample { name: "well", readings: [0.0; 200] })
   check_type("a tuple", 6144, (vector(0), vector(1)))

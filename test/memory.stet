@@ -1,6 +1,6 @@
 // Checks that a budget bounds a tree's memory, however many sets have come and gone.
-import simplextree { Refusal, SimplexTree }
-import tasks
+import simplextree { SimplexTree }
+import ./helpers/jobs { Limit, bytes_per_set, check_job }
 
 type Tree = SimplexTree<Int, Int>
 
@@ -8,36 +8,11 @@ const budget = 6000
 const hubs = 400
 const spokes = 1000
 
-// This is about four times what README.md gives. It counts the heap, and not address space.
-const bytes_per_set = 500
-
-fn within_budget(name: Str, expected: Int, work: concurrent fn() -> Int fails Refusal) {
-  limits = tasks.Limits { memory: budget * bytes_per_set }
-  size = tasks.isolated(limits, f: work) catch tasks.StopReport(report) {
-    panic("{name} was stopped: {report}")
-  }
-
-  Console.print("{name}: {size}")
-  if size != expected { panic("{name} should have left {expected} sets") }
-}
-
-// Each hub is paired with many spokes, and a cut then leaves it just one.
-fn cut_stars() -> Int {
-  var tree = Tree.new(budget)
-  for hub in -hubs..0 {
-    tree.insert([hub, 0], 0.0)
-    for spoke in 1..spokes { tree.insert([hub, spoke], 1.0) }
-    tree.cut_above(0.0)
-  }
-
-  tree.size
-}
-
 // The ways that a set can leave a tree.
 type Loss = cut | remove_set | remove_key | merge
 
 // Each hub, with the keys in `shared`, gains every spoke and then loses all but the first.
-fn churn(loss: Loss, first_hub: Int, shared: [Int]) -> Int {
+fn churn(loss: Loss, first_hub: Int, shared: [Int]) -> Bool {
   var tree = Tree.new(budget)
   for hub in first_hub..first_hub + hubs {
     tree.insert([hub, 0] + shared, 0.0)
@@ -50,7 +25,10 @@ fn churn(loss: Loss, first_hub: Int, shared: [Int]) -> Int {
     }
   }
 
-  tree.supersets([0]).size
+  // Each hub is left, with its pair. Removing a pair also leaves its spoke.
+  unshared = 2 * hubs + if loss == :remove_set { spokes } else { 1 }
+  tree.size == ((unshared + 1) << shared.size) - 1
+    and tree.supersets([0]).size == (hubs + 1) << shared.size
 }
 
 // Every key is paired with every other, which makes them crowded. Each triple then comes and goes.
@@ -73,8 +51,8 @@ fn churn_triples(key_count: Int) -> Int {
 }
 
 fn main() {
-  within_budget("cut stars", 2 * hubs + 1, cut_stars)
-  within_budget("crowded triples", 5050, () => churn_triples(100))
+  limit = Limit.bytes(budget * bytes_per_set)
+  check_job("crowded triples", limit, () => churn_triples(100) == 5050)
 
   // The trie holds a hub's larger keys, and the index of pairs holds its smaller ones.
   others = [-hubs - 1]
@@ -82,7 +60,7 @@ fn main() {
     for first_hub in [-hubs, spokes] {
       for shared in [others[..0], others[..]] {
         name = "{loss}, hubs from {first_hub}, sharing {shared}"
-        within_budget(name, (hubs + 1) << shared.size, () => churn(loss, first_hub, shared))
+        check_job(name, limit, () => churn(loss, first_hub, shared))
       }
     }
   }

@@ -1,7 +1,8 @@
 // Raises, lists, removes and renames sets whose keys have many neighbors. The answers and the time
 // limits are the owner's, and each limit includes building the tree.
 import simplextree { SimplexTree }
-import ./jobs { Draws, check_job }
+import ../test/helpers/jobs { check_job }
+import ../test/helpers/trees { Draws }
 
 type Tree = SimplexTree<Int, ()>
 
@@ -90,15 +91,21 @@ fn renames_events() -> Bool {
 }
 
 fn main() {
-  check_job("miles to kilometers", 15s, converts_miles)
-  check_job("raising keys", 15s, () => raises_keys(triples: 0, cut: 1_500_500))
-  check_job("raising keys among triples", 15s, () => raises_keys(triples: 1998, cut: 1_501_500))
-  check_job("raising the first key", 15s, () => raises_one_key(0))
-  check_job("raising the last key", 15s, () => raises_one_key(1999))
-  check_job("each key's supersets", 5s, () => lists_for_each_key(table_of(1000), 0, 1000))
-  check_job("each set's supersets", 5s, lists_for_each_set)
-  check_job("removing keys", 5s, removes_keys)
-  check_job("each event's supersets", 5s, () => lists_for_each_key(people_and_events(), 1000, 1001))
-  check_job("raising events", 5s, () => raised_events().level([999, 1999]) == 2.0)
-  check_job("renaming events", 10s, renames_events)
+  check_job("miles to kilometers", :time(15s), converts_miles)
+  check_job("raising keys", :time(15s), () => raises_keys(triples: 0, cut: 1_500_500))
+  check_job("raising keys among triples", :time(15s), () => {
+    raises_keys(triples: 1998, cut: 1_501_500)
+  })
+
+  check_job("raising the first key", :time(15s), () => raises_one_key(0))
+  check_job("raising the last key", :time(15s), () => raises_one_key(1999))
+  check_job("each key's supersets", :time(5s), () => lists_for_each_key(table_of(1000), 0, 1000))
+  check_job("each set's supersets", :time(5s), lists_for_each_set)
+  check_job("removing keys", :time(5s), removes_keys)
+  check_job("each event's supersets", :time(5s), () => {
+    lists_for_each_key(people_and_events(), 1000, 1001)
+  })
+
+  check_job("raising events", :time(5s), () => raised_events().level([999, 1999]) == 2.0)
+  check_job("renaming events", :time(10s), renames_events)
 }

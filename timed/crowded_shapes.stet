@@ -1,7 +1,8 @@
 // Reads the shapes of many overlapping groups. Except for the hinge's, the answers and the time
 // limits are the owner's. Each limit includes building the tree.
 import simplextree { Feature, Simplex, SimplexTree }
-import ./jobs { Draws, check_job }
+import ../test/helpers/jobs { check_job }
+import ../test/helpers/trees { Draws }
 
 type Tree = SimplexTree<Int, ()>
 
@@ -67,14 +68,14 @@ fn lists_hinge() -> Bool {
 }
 
 fn main() {
-  check_job("all triples of 150 keys", 10s, lists_all_triples)
-  check_job("counts at 0", 2s, () => all_triples(100).count_features(1, 0.0).is_empty())
-  check_job("counts at 5e7", 2s, () => all_triples(100).count_features(1, 5e7) == [1, 532])
-  check_job("counts at infinity", 2s, () => {
+  check_job("all triples of 150 keys", :time(10s), lists_all_triples)
+  check_job("counts at 0", :time(2s), () => all_triples(100).count_features(1, 0.0).is_empty())
+  check_job("counts at 5e7", :time(2s), () => all_triples(100).count_features(1, 5e7) == [1, 532])
+  check_job("counts at infinity", :time(2s), () => {
     all_triples(100).count_features(1, F64.infinity()) == [1, 0]
   })
 
-  check_job("45,000 groups", 10s, () => lists_groups(groups(45_000, 300), 87_225, 560))
-  check_job("80,000 groups", 30s, () => lists_groups(groups(80_000, 400), 155_252, 928))
-  check_job("hinge", 10s, lists_hinge)
+  check_job("45,000 groups", :time(10s), () => lists_groups(groups(45_000, 300), 87_225, 560))
+  check_job("80,000 groups", :time(30s), () => lists_groups(groups(80_000, 400), 155_252, 928))
+  check_job("hinge", :time(10s), lists_hinge)
 }

@@ -3,7 +3,7 @@
 // set's supersets does. So that gives the answer and the time limit.
 import random
 import simplextree { Simplex, SimplexTree }
-import ./jobs { check_job }
+import ../test/helpers/jobs { Limit, check_job, time_of }
 
 type Tree = SimplexTree<Int, ()>
 
@@ -58,17 +58,20 @@ fn renames_each(original: Tree, sets: [Simplex<Int>]) -> Bool {
 }
 
 fn check_tree(name: Str, tree: Tree) {
-  start = Clock.monotonic()
-  sets = tree.sets()
-  expected = sets.sum(set => tree.subsets(set.keys).size)
-  limit = (Clock.monotonic() - start) * 12
+  var sets = List<Simplex<Int>>(), expected = 0
+  yardstick = time_of(() => {
+    sets = tree.sets()
+    expected = sets.sum(set => tree.subsets(set.keys).size)
+  })
+
+  limit = Limit.time(yardstick * 12)
   Console.print("{name}, with {tree.size} sets")
   check_job("  list", limit, () => sets.sum(set => tree.supersets(set.keys).size) == expected)
   check_job("  raise", limit, () => raises_each(tree, sets))
   check_job("  remove", limit, () => removes_each(tree, sets))
 
   // A merge lists its sets, removes them and inserts them again.
-  check_job("  rename", limit * 2, () => renames_each(tree, sets))
+  check_job("  rename", :time(yardstick * 24), () => renames_each(tree, sets))
 }
 
 fn main() {

@@ -3,7 +3,7 @@
 import bitset { BitSet }
 import random
 import simplextree { Simplex, SimplexTree }
-import ./jobs { check_job }
+import ../test/helpers/jobs { check_job, time_of }
 
 type Tree = SimplexTree<Int, ()>
 
@@ -39,10 +39,9 @@ fn textbook_closings(sets: [Simplex<Int>], max_dimension: Int) -> Closings {
 }
 
 fn check_shape(name: Str, tree: Tree, max_dimension: Size) {
-  start = Clock.monotonic()
-  expected = textbook_closings(tree.sets(), max_dimension)
-  limit = (Clock.monotonic() - start) * 2 + 200ms
-  check_job("{name}, {tree.size} sets", limit, () => {
+  var expected = Closings()
+  yardstick = time_of(() => { expected = textbook_closings(tree.sets(), max_dimension) })
+  check_job("{name}, {tree.size} sets", :time(yardstick * 2 + 200ms), () => {
     found = tree.features(max_dimension, 0.0)
     found.size == expected.size
       and found.all(each => expected[each.opening.keys] == each.closing?.keys)
