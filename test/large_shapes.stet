@@ -2,10 +2,8 @@
 // into quadratic time fails here. So does a slow batch of corrections to the torus.
 import math { tau }
 import random
-import simplextree { SimplexTree }
 import ./helpers/jobs { check_job, time_of }
-
-type Tree = SimplexTree<Int, ()>
+import ./helpers/trees { Tree, close_groups, tally }
 
 const budget = 2_000_000
 const side = 448
@@ -17,8 +15,7 @@ const time_limit = 30s
 // `expected` is how many features of each dimension never close.
 fn check_listing(name: Str, tree: Tree, expected: [Size]) {
   check_job("{name}, {tree.size} sets", :time(time_limit), () => {
-    lasting = tree.features(2, 0.0).filter(feature => feature.closing is none)
-    List.filled_by(3, dimension => lasting.count(each => each.dimension == dimension)) == expected
+    tally(tree.features(2, 0.0).filter(feature => feature.closing is none)) == expected
   })
 }
 
@@ -39,25 +36,9 @@ fn torus_points() -> List<Point> {
   })
 }
 
-// Inserts each set of up to four close points that adds some of `near` to `group`.
-// allow(deep-input): it stops at four points.
-fn insert_groups(edit tree: Tree, points: [Point], group: [Int], near: [Int]) {
-  decreases near.size
-
-  for at, key in near {
-    var level = tree.level(group) else 0.0
-    for other in group { level = max(level, distance(points[key], points[other])) }
-    tree.insert(group + [key], level)
-    if group.size == 3 { continue }
-    nearer = near[at + 1..].filter(other => distance(points[key], points[other]) <= reach)
-    insert_groups(edit tree, points, group + [key], nearer)
-  }
-}
-
 fn check_torus() {
   points = torus_points()
-  var tree = Tree.new(budget)
-  insert_groups(edit tree, points, [], List.filled_by(points.size, key => key))
+  tree = close_groups(budget, points.size, reach, (a, b) => distance(points[a], points[b]))
   check_listing("torus of {tree.sets().count(set => set.keys.size == 2)} pairs", tree, [1, 2, 1])
   check_job("torus, counts", :time(time_limit), () => tree.count_features(2, reach) == [1, 2, 1])
 

@@ -1,10 +1,7 @@
 // Raises, lists, removes and renames sets whose keys have many neighbors. The answers and the time
 // limits are the owner's, and each limit includes building the tree.
-import simplextree { SimplexTree }
 import ../test/helpers/jobs { check_job }
-import ../test/helpers/trees { Draws }
-
-type Tree = SimplexTree<Int, ()>
+import ../test/helpers/trees { Draws, Tree }
 
 const budget = 3_000_000
 

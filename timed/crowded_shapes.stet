@@ -1,10 +1,8 @@
 // Reads the shapes of many overlapping groups. Except for the hinge's, the answers and the time
 // limits are the owner's. Each limit includes building the tree.
-import simplextree { Feature, Simplex, SimplexTree }
+import simplextree { Simplex }
 import ../test/helpers/jobs { check_job }
-import ../test/helpers/trees { Draws }
-
-type Tree = SimplexTree<Int, ()>
+import ../test/helpers/trees { Draws, Tree, tally }
 
 const budget = 4_000_000
 
@@ -26,11 +24,6 @@ fn groups(count: Int, key_count: Int) -> Tree {
   }
 
   tree
-}
-
-// Counts the pieces, rings and voids.
-fn tally(features: [Feature<Int>]) -> List<Size> {
-  List.filled_by(3, dimension => features.count(each => each.dimension == dimension))
 }
 
 fn lists_all_triples() -> Bool {

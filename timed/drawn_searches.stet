@@ -2,10 +2,9 @@
 // finds. Listing each set's subsets takes no search, and finds as many sets in all as listing each
 // set's supersets does. So that gives the answer and the time limit.
 import random
-import simplextree { Simplex, SimplexTree }
+import simplextree { Simplex }
 import ../test/helpers/jobs { Limit, check_job, time_of }
-
-type Tree = SimplexTree<Int, ()>
+import ../test/helpers/trees { Tree }
 
 // Each group has a key from each of these ranges.
 data Layer { group_count: Size, ranges: List<(Size, Size)> }

@@ -2,10 +2,9 @@
 // set for each column. The tree has to find the same features, and not be much slower.
 import bitset { BitSet }
 import random
-import simplextree { Simplex, SimplexTree }
+import simplextree { Simplex }
 import ../test/helpers/jobs { check_job, time_of }
-
-type Tree = SimplexTree<Int, ()>
+import ../test/helpers/trees { Tree }
 
 // The keys of each feature's opening set, and of its closing set if it has one.
 type Closings = Map<List<Int>, List<Int>?>
