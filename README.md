@@ -193,9 +193,19 @@ No bound on the time is proved, and these shapes take more than linear time.
 
 ### What's only tested
 - That the features are the right ones, that ties are in the order of their opening sets, and that the counts match what never closes after a cut. tests/shape_model.tests compares them with the textbook method, on random trees and after random changes. Crowded shapes are read by a second method, which pairing.tests compares with the first, and timed/drawn_shapes.stet with the textbook's.
-- Speed. test/large.stet runs trees of up to 400,000 sets, and test/large_shapes.stet reads shapes of up to 1.2 million and corrects the torus. The programs in timed/ run the crowded trees above and random ones, and each has a script in test/ that runs its optimized build. The largest, slow/bit_strings.stet, is run by hand. Each fails if a job is slow.
+- Speed. test/large.stet runs trees of up to 400,000 sets, and the scripts beside it read shapes of up to 1.2 million and correct the torus. The programs in timed/ run the crowded trees above and random ones, and each has a script in test/ that runs its optimized build. The largest, slow/bit_strings.stet, is run by hand. Each fails if a job is slow.
 - That removed sets give their memory back (test/memory.stet), and that sets with no value have no room for one (test/large_values.stet).
 - That the tree's index of pairs forgets those that are removed. A stale one would waste time and memory, but change no answer.
 - That a program can import the package without proving it again (test/importer.sh).
 
 Beside the proofs, tests/model.tests compares random calls with a plain model of every set of six keys. Its keys are small Ints, extreme Ints, texts and lists of text. tests/crowded.tests checks the searches as keys become crowded.
+
+## Working on the package
+A change has to pass `stet prove --thorough`, and then `stet test --thorough --scripts`.
+
+| Folder | What it holds |
+|-|-|
+| tests/ | Tests of the answers, which `stet test` runs along with the .tests file beside each module. |
+| test/ | Scripts that check time, memory and importing. Stet looks for scripts in a folder of this name, and only runs them with `--scripts`. What they share is in test/helpers/. |
+| timed/ | Programs whose time limits are for an optimized build. Each has a script in test/ that builds and runs it. |
+| slow/ | A program that's too slow to run on every change. Run it with `timed/run.sh slow/bit_strings.stet`. |
