@@ -3,8 +3,8 @@
 // Here a set is just its position in the tree's listing. Its faces are its subsets with one key
 // fewer, so a single key has none, and any other set has one for each key.
 
-import ./echelon { Echelon, height, is_column }
-import ./sweep { Sweep }
+import ./sparse_echelon { SparseEchelon, height, is_column }
+import ./forward_sweep { ForwardSweep }
 
 // What a set does. It opens a feature, which another set may close, or it closes another's.
 pub type Role = never_closed | closed_by(Size) | closes(Size)
@@ -85,7 +85,7 @@ fn close_holes(faces: [List<Size>], key_count: Size, edit roles: List<Role>) {
   claim are_paired(roles, faces) and only_closes_up_to(roles, faces, key_count + 1)
 
   matrix = sideways(faces, key_count + 1)
-  var echelon = Echelon.new(matrix.rows.size), sweep = Sweep.new(key_count)
+  var echelon = SparseEchelon.new(matrix.rows.size), sweep = ForwardSweep.new(key_count)
   for opening in reverse 0..faces.size {
     invariant are_paired(roles, faces) and only_closes_up_to(roles, faces, key_count + 1)
     invariant every row, set in matrix.rows {
@@ -106,7 +106,7 @@ fn close_holes(faces: [List<Size>], key_count: Size, edit roles: List<Role>) {
       invariant column.size == 0 or roles[opening] is :never_closed
       decreases height(column)
 
-      if echelon.reduce(edit column) is some(row) { pair(edit roles, opening, matrix.rows[row]) }
+      if echelon.step(edit column) is some(row) { pair(edit roles, opening, matrix.rows[row]) }
       sweep.advance(faces, roles, sweep_share * (echelon.work - head_start * F64(faces.size)))
       if sweep.is_done(faces) { return pair_the_rest(edit roles, sweep.closed) }
     }

@@ -25,7 +25,7 @@ test "a Sweep gives the Echelon's roles, wherever it stops and takes over" (seed
   var roles = List.filled(faces.size, Role.never_closed)
   close_pieces(faces, edit roles)
   for key_count in 2..8 {
-    var sweep = Sweep.new(key_count)
+    var sweep = ForwardSweep.new(key_count)
     for opening in reverse rng.below(faces.size + 1)..faces.size {
       if faces[opening].size == key_count and expected[opening] is :closed_by(closing) {
         pair(edit roles, opening, closing)

@@ -1,20 +1,23 @@
 // Gaussian elimination modulo 2, on a sparse matrix that arrives a column at a time.
 //
 // A column is a list of the rows where it has a 1, in ascending order. Its pivot is the last.
+// That's fast while the columns stay short. For columns that fill up, see PackedEchelon.
 
-pub type Echelon {
+pub type SparseEchelon {
   // For each row that's the pivot of a kept column, the rest of that column.
   tails: List<List<Size>?>,
-  // Roughly how many rows it has gone through.
+  // Roughly how many rows it has gone through. Nothing bounds this, so an Int couldn't be proved
+  // not to overflow. A float only rounds, which is harmless, since this just decides whose turn it
+  // is.
   pub readonly work: F64 = 0.0,
 }
   claim every pivot, kept in @tails {
     if kept is some(tail) { is_column(tail, pivot) }
   }
 
-pub spec fn Echelon.row_count(self) -> Int { @tails.size }
+pub spec fn SparseEchelon.row_count(self) -> Int { @tails.size }
 
-pub spec fn Echelon.has_pivot(self, row: Int) -> Bool {
+pub spec fn SparseEchelon.has_pivot(self, row: Int) -> Bool {
   0 <= row < @tails.size and @tails[row] is not none
 }
 
@@ -25,12 +28,14 @@ pub spec fn is_column(rows: [Size], limit: Int) -> Bool {
   }
 }
 
-pub fn Echelon.new(row_count: Size) -> Echelon { Echelon { tails: List.filled(row_count, none) } }
+pub fn SparseEchelon.new(row_count: Size) -> SparseEchelon {
+  SparseEchelon { tails: List.filled(row_count, none) }
+}
 
 // Takes one step with a new column. If its pivot is a new one, this keeps the column, leaves it
 // empty and returns the pivot. Otherwise it adds an earlier column, which takes that pivot away. So
 // repeated steps empty any column, and return no pivot if it was a sum of earlier ones.
-internal fn Echelon.reduce(edit self, edit column: List<Size>) -> Size? {
+internal fn SparseEchelon.step(edit self, edit column: List<Size>) -> Size? {
   proved require is_column(column, @row_count())
   claim never panics
   claim terminates
@@ -67,7 +72,7 @@ pub spec fn height(column: [Size]) -> Int {
 
 // A kept column of two rows just leads from one to the other. This points each such column on the
 // way from `start` straight at the end of their chain, as union-find does.
-fn Echelon.shorten_chain(edit self, start: Size) {
+fn SparseEchelon.shorten_chain(edit self, start: Size) {
   proved require start < @row_count()
   claim never panics
   claim terminates

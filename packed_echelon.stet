@@ -1,22 +1,26 @@
 // Gauss-Jordan elimination modulo 2, on a matrix that arrives a column at a time. It finds the same
-// pivots as an Echelon, but suits a matrix whose columns fill up as they're added together.
+// pivots as a SparseEchelon, but suits a matrix whose columns fill up as they're added together.
 //
-// Rows are packed 64 to a word. Before a kept column is used, the other pivots are cleared out of
-// it, so a new column needs just one addition for each of its rows.
+// It differs in two ways. Rows are packed 64 to a word, where a SparseEchelon lists them. And
+// before a kept column is used, the other pivots are cleared out of it. So a new column needs just
+// one addition for each of its rows, where in a SparseEchelon each addition may call for more.
 
 // The rows from 64 * at on where a column has a 1.
 data Block { at: Size, bits: u64 }
 
-pub type Reduced {
+pub type PackedEchelon {
   // For each row that's the pivot of a kept column, the rest of that column, in no order.
   tails: List<List<Block>> = [],
-  // For each row, what `latest` was when its tail was last cleared of pivots.
+  // For each row, what `latest` was when its tail was last cleared of pivots. No row becomes a
+  // pivot twice, so `latest` never repeats and can serve as a clock: while it's the same, there's
+  // no new pivot to clear.
   cleared_at: List<Size> = [],
   // Which rows are pivots, and the last that became one.
   pivots: List<u64> = [],
   latest: Size = 0,
   sum: Sum = Sum {},
-  // Roughly how many blocks it has gone through.
+  // Roughly how many blocks it has gone through. It's a float for the same reason as a
+  // SparseEchelon's.
   pub readonly work: F64 = 0.0,
 }
   claim @cleared_at.size == @tails.size and @pivots.size == @sum.words.size
@@ -25,10 +29,10 @@ pub type Reduced {
 // Keeping a block counts as this much work, so that a limit on work limits memory too.
 const block_cost = 32.0
 
-pub fn Reduced.new() -> Reduced { Reduced {} }
+pub fn PackedEchelon.new() -> PackedEchelon { PackedEchelon {} }
 
 // Adds a row at the end, where the earlier columns have a 0.
-pub fn Reduced.add_row(edit self) {
+pub fn PackedEchelon.add_row(edit self) {
   claim @row_count() == (old self).row_count() + 1
 
   @tails.push([])
@@ -39,7 +43,7 @@ pub fn Reduced.add_row(edit self) {
 
 // Adds earlier columns to the one with these rows until its pivot is a new one, and returns that
 // pivot. Returns none if the column is a sum of earlier ones.
-internal fn Reduced.add(edit self, rows: [Size]) -> Size? {
+internal fn PackedEchelon.add(edit self, rows: [Size]) -> Size? {
   proved require every row in rows { row < @row_count() }
   claim never panics
   claim terminates
@@ -75,7 +79,7 @@ type Task = visit(Size) | clear(Size)
 
 // Clears the tails of the pivots that a column has. That takes the cleared tails of the pivots that
 // they have, and so on, in a chain that's too long for recursion.
-fn Reduced.clear_tails(edit self, column: [Block]) {
+fn PackedEchelon.clear_tails(edit self, column: [Block]) {
   proved require all_fit(column, @row_count())
   claim never panics
   claim terminates
@@ -103,7 +107,7 @@ fn Reduced.clear_tails(edit self, column: [Block]) {
 }
 
 // Returns a column, with the kept column of each pivot that it has added to it.
-fn Reduced.without_pivots(edit self, column: [Block]) -> List<Block> {
+fn PackedEchelon.without_pivots(edit self, column: [Block]) -> List<Block> {
   proved require all_fit(column, @row_count())
   claim never panics
   claim terminates
@@ -122,14 +126,14 @@ fn Reduced.without_pivots(edit self, column: [Block]) -> List<Block> {
   @sum.take_blocks()
 }
 
-fn Reduced.keep(edit self, pivot: Size, take tail: List<Block>) {
+fn PackedEchelon.keep(edit self, pivot: Size, take tail: List<Block>) {
   proved require pivot < @row_count(), all_fit(tail, @row_count())
 
   @work += block_cost * F64(max(0, tail.size - @tails[pivot].size))
   @tails[pivot] = tail
 }
 
-fn Reduced.pivots_in(self, column: [Block]) -> List<Size> {
+fn PackedEchelon.pivots_in(self, column: [Block]) -> List<Size> {
   proved require all_fit(column, @row_count())
   claim never panics
   claim terminates
@@ -189,7 +193,7 @@ fn Sum.take_blocks(edit self) -> List<Block> {
 
 // The claims above are written in terms of these definitions.
 
-pub spec fn Reduced.row_count(self) -> Int { @tails.size }
+pub spec fn PackedEchelon.row_count(self) -> Int { @tails.size }
 
 spec fn Task.row(self) -> Int {
   match self {

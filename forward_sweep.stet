@@ -2,13 +2,13 @@
 // can stop after any set, and carry on later. As in pairing.stet, a set is its position.
 
 import ./pairing { Role, are_faces, can_pair }
-import ./reduced { Reduced }
+import ./packed_echelon { PackedEchelon }
 
-pub type Sweep {
+pub type ForwardSweep {
   // How many keys the opening sets have.
   key_count: Size,
   // It has a row for each opening set, and a column for each set with one more key.
-  matrix: Reduced = Reduced.new(),
+  matrix: PackedEchelon = PackedEchelon.new(),
   // The row of each set that's been passed, and the set of each row.
   rows: List<Size?> = [],
   openings: List<Size> = [],
@@ -16,13 +16,13 @@ pub type Sweep {
   pub readonly closed: List<(Size, Size)> = [],
 }
 
-pub fn Sweep.new(key_count: Size) -> Sweep { Sweep { key_count } }
+pub fn ForwardSweep.new(key_count: Size) -> ForwardSweep { ForwardSweep { key_count } }
 
-pub fn Sweep.is_done(self, faces: [List<Size>]) -> Bool { @rows.size >= faces.size }
+pub fn ForwardSweep.is_done(self, faces: [List<Size>]) -> Bool { @rows.size >= faces.size }
 
 // Carries on until it's done, or has done this much work in all. `roles` has to say which sets
 // close a feature of the dimension below.
-internal fn Sweep.advance(edit self, faces: [List<Size>], roles: [Role], work: F64) {
+internal fn ForwardSweep.advance(edit self, faces: [List<Size>], roles: [Role], work: F64) {
   proved require are_faces(faces), roles.size == faces.size, @is_of(faces, @key_count)
   claim never panics
   claim terminates
@@ -49,7 +49,7 @@ internal fn Sweep.advance(edit self, faces: [List<Size>], roles: [Role], work: F
 }
 
 // Whether all that it holds so far is about these sets.
-pub spec fn Sweep.is_of(self, faces: [List<Size>], key_count: Int) -> Bool {
+pub spec fn ForwardSweep.is_of(self, faces: [List<Size>], key_count: Int) -> Bool {
   @key_count == key_count >= 1
     and @openings.size == @matrix.row_count()
     and every each in @rows {

@@ -4,14 +4,14 @@ fn rows_of(bits: u8) -> List<Size> {
   List.filled_by(row_count, row => Size(row)).filter(row => (bits >> row) & 1 == 1)
 }
 
-fn Echelon.add(edit self, take column: List<Size>) -> Size? {
+fn SparseEchelon.add(edit self, take column: List<Size>) -> Size? {
   var pivot: Size? = none
-  while not column.is_empty() { pivot = @reduce(edit column) }
+  while not column.is_empty() { pivot = @step(edit column) }
   pivot
 }
 
 test "a column gets a new pivot, unless it's a sum of earlier ones" {
-  var echelon = Echelon.new(4)
+  var echelon = SparseEchelon.new(4)
   expect echelon.add([0, 3]) == 3
   expect echelon.add([1, 3]) == 1
   expect echelon.add([0, 1]) is none
@@ -26,7 +26,7 @@ test "toggling rows is an exclusive or" (a: u8, b: u8) {
 }
 
 fn expect_lowest_pivots(columns: [u8]) {
-  var echelon = Echelon.new(row_count), sums = Set<u8>.of([0])
+  var echelon = SparseEchelon.new(row_count), sums = Set<u8>.of([0])
   for column in columns {
     reachable = sums.map(sum => sum ^ column)
     lowest = reachable.min() else panic("there's the empty sum")
@@ -49,7 +49,7 @@ test "shortening chains changes no pivot" (links: List<(Row, Row)>, columns: Lis
 // the whole chain for each would run past the test's time limit.
 test "a long chain is only walked once" {
   length = 200_000
-  var echelon = Echelon.new(2 * length)
+  var echelon = SparseEchelon.new(2 * length)
   for row in length + 1..2 * length { _ = echelon.add([row - 1, row]) }
   for row in reverse 0..length { expect echelon.add([row, length + row]) == row + 1 }
 }
