@@ -3,7 +3,7 @@
 // Here a set is just its position in the tree's listing. Its faces are its subsets with one key
 // fewer, so a single key has none, and any other set has one for each key.
 
-import ./sparse_echelon { SparseEchelon, height, is_column }
+import ./backward_sweep { BackwardSweep }
 import ./forward_sweep { ForwardSweep }
 
 // What a set does. It opens a feature, which another set may close, or it closes another's.
@@ -71,12 +71,9 @@ fn first_in_piece(edit earlier: List<Size>, start: Size) -> Size {
 
 // Closes the features whose opening sets have `key_count` keys. Those with fewer have to be done.
 //
-// This reduces the matrix of faces turned on its side, with both orders reversed, which gives the
-// same pairs (persistent cohomology). That way the larger sets, which are often many more, need no
-// columns, and nor do those that are already known to close something.
-//
-// Among many overlapping groups those columns fill up, and a Sweep is far faster. A Sweep can take
-// quadratic time on a thin shape, though. So the two take turns, until either has finished.
+// Either sweep would find the same pairs. The backward one is fast on a thin shape, where the
+// forward one can take quadratic time. Among many overlapping groups, the forward one is far
+// faster. So the two take turns, until either has finished.
 fn close_holes(faces: [List<Size>], key_count: Size, edit roles: List<Role>) {
   proved require are_faces(faces), key_count >= 2
   proved require are_paired(roles, faces), only_closes_up_to(roles, faces, key_count)
@@ -84,77 +81,32 @@ fn close_holes(faces: [List<Size>], key_count: Size, edit roles: List<Role>) {
   claim terminates
   claim are_paired(roles, faces) and only_closes_up_to(roles, faces, key_count + 1)
 
-  matrix = sideways(faces, key_count + 1)
-  var echelon = SparseEchelon.new(matrix.rows.size), sweep = ForwardSweep.new(key_count)
-  for opening in reverse 0..faces.size {
+  var backward = BackwardSweep.new(faces, key_count), forward = ForwardSweep.new(key_count)
+  while not backward.is_done() {
     invariant are_paired(roles, faces) and only_closes_up_to(roles, faces, key_count + 1)
-    invariant every row, set in matrix.rows {
-      if roles[set] is :closes(_) { echelon.has_pivot(row) }
-    }
+    invariant backward.is_of(faces, roles, key_count) and forward.is_of(faces, key_count)
+    decreases (backward.sets_left(), backward.rows_left())
 
-    invariant sweep.is_of(faces, key_count)
-
-    if roles[opening] is not :never_closed { continue }
-    var column = copy matrix.columns[opening]
-    while not column.is_empty() {
-      invariant are_paired(roles, faces) and only_closes_up_to(roles, faces, key_count + 1)
-      invariant every row, set in matrix.rows {
-        if roles[set] is :closes(_) { echelon.has_pivot(row) }
-      }
-
-      invariant is_column(column, height(matrix.columns[opening]))
-      invariant column.size == 0 or roles[opening] is :never_closed
-      decreases height(column)
-
-      if echelon.step(edit column) is some(row) { pair(edit roles, opening, matrix.rows[row]) }
-      sweep.advance(faces, roles, sweep_share * (echelon.work - head_start * F64(faces.size)))
-      if sweep.is_done(faces) { return pair_the_rest(edit roles, sweep.closed) }
-    }
+    backward.step(faces, edit roles)
+    forward.advance(faces, roles, forward_share * (backward.work() - head_start * F64(faces.size)))
+    if forward.is_done(faces) { return pair_the_rest(edit roles, forward.closed) }
   }
 }
 
-// The Echelon does this much work for each set before the Sweep starts, so that a thin shape
-// spends no time or memory on it.
+// The backward sweep does this much work for each set before the forward one starts, so that a thin
+// shape spends no time or memory on that.
 const head_start = 128.0
 
-// From then on, the Sweep does this many times as much work as the Echelon.
-const sweep_share = 4.0
+// From then on, the forward sweep does this many times as much work as the backward one.
+const forward_share = 4.0
 
-// `rows` is some sets, from the last to the first. Each set has a column, of the rows that it's a
-// face of.
-data Matrix { rows: List<Size>, columns: List<List<Size>> }
-
-// Makes the matrix whose rows are the sets with `key_count` keys.
-fn sideways(faces: [List<Size>], key_count: Int) -> Matrix {
-  proved require are_faces(faces)
-  claim never panics
-  claim is_sideways(result.rows, result.columns, faces, key_count)
-
-  var rows = List<Size>(), columns = List.filled(faces.size, List<Size>())
-  for set, own in reverse faces {
-    invariant every later in rows { later >= set }
-
-    if own.size != key_count { continue }
-    spec before = columns
-    for done, face in own {
-      invariant every at in 0..faces.size {
-        columns[at] == if own[..done].has(at) { before[at] + [rows.size] } else { before[at] }
-      }
-
-      columns[face].push(rows.size)
-    }
-
-    rows.push(set)
-  }
-
-  Matrix { rows, columns }
-}
-
-fn pair(edit roles: List<Role>, opening: Size, closing: Size) {
+pub fn pair(edit roles: List<Role>, opening: Size, closing: Size) {
   roles[opening] = :closed_by(closing)
   roles[closing] = :closes(opening)
 }
 
+// `closed` has all of a dimension's pairs, so this skips those that the backward sweep has made.
+// That the sweeps agree is only tested. Checking both roles is what proves that no set gets two.
 fn pair_the_rest(edit roles: List<Role>, closed: [(Size, Size)]) {
   for (opening, closing) in closed {
     if roles[opening] is :never_closed and roles[closing] is :never_closed {
@@ -201,28 +153,10 @@ pub spec fn can_pair(closed: [(Size, Size)], faces: [List<Size>], key_count: Int
   }
 }
 
-spec fn only_closes_up_to(roles: [Role], faces: [List<Size>], key_count: Int) -> Bool {
+pub spec fn only_closes_up_to(roles: [Role], faces: [List<Size>], key_count: Int) -> Bool {
   every set, role in roles {
     if role is :closes(_) { key_count_of(faces, set) <= key_count }
   }
-}
-
-spec fn is_sideways(
-  rows: [Size],
-  columns: [List<Size>],
-  faces: [List<Size>],
-  key_count: Int,
-) -> Bool {
-  columns.size == faces.size
-    and every j, set in rows {
-      set < faces.size and faces[set].size == key_count and every i in 0..j { rows[i] > set }
-    }
-    and every face, column in columns {
-      is_column(column, rows.size)
-        and if column.last() is some(row) {
-          face < rows[row] and key_count_of(faces, face) + 1 == key_count
-        }
-    }
 }
 
 // These three describe union-find's links.

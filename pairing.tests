@@ -17,8 +17,8 @@ fn drawn_faces(edit rng: random.Rng) -> List<List<Size>> {
   faces
 }
 
-// A shape this small is finished within the Echelon's head start.
-test "a Sweep gives the Echelon's roles, wherever it stops and takes over" (seed: u64) {
+// A shape this small is finished within the backward sweep's head start.
+test "a forward sweep gives a backward one's roles, wherever it takes over" (seed: u64) {
   var rng = random.new(seed)
   faces = drawn_faces(edit rng)
   expected = roles_of(faces)
