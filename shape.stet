@@ -76,22 +76,31 @@ internal fn counts<K: Key + Ordered + Copy + Owned>(
     )
   }
 
-  var highest = -1
-  for at, set in sets {
-    invariant every seen in sets[..at] {
-      if seen.level <= level { seen.keys.size - 1 <= highest }
-    }
-
-    invariant highest == -1 or (highest >= 0 and reaches(sets, highest, level))
-
-    if set.level <= level { highest = max(highest, set.keys.size - 1) }
-  }
-
-  if highest == -1 { return [] }
+  highest = highest_dimension(sets, level) else return []
   found = all_features(sets, max_dimension)
   List.filled_by(min(highest, max_dimension) + 1, dimension => {
     found.count(feature => feature.dimension == dimension and feature.is_open_at(level))
   })
+}
+
+// The highest dimension that a set at or below `level` could open, or none if there's no such set.
+fn highest_dimension<K: Key + Ordered + Copy + Owned>(sets: [Simplex<K>], level: F64) -> Size? {
+  claim every dimension: Size {
+    reaches(sets, dimension, level) == (result is some(highest) and dimension <= highest)
+  }
+
+  var most_keys = 0
+  for at, set in sets {
+    invariant every seen in sets[..at] {
+      if seen.level <= level { seen.keys.size <= most_keys }
+    }
+
+    invariant most_keys == 0 or reaches(sets, most_keys - 1, level)
+
+    if set.level <= level { most_keys = max(most_keys, set.keys.size) }
+  }
+
+  if most_keys == 0 { none } else { most_keys - 1 }
 }
 
 fn Feature.is_open_at(self, level: F64) -> Bool {
