@@ -8,7 +8,9 @@
 // panic without it has a `proved require`, and has to be `internal`. On a `pub` function, that
 // would be proved again by each importer's release, for their own type of key.
 
-part proofs/trie, proofs/counting
+part proofs/trie/closure, proofs/trie/counting, proofs/trie/leaves, proofs/trie/searching
+part proofs/trie/inserting, proofs/trie/raising, proofs/trie/removing, proofs/trie/cutting
+part proofs/trie/indexes
 
 import ./crowd { Crowd }
 import ./pairs { Pairs }

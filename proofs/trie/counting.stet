@@ -1,4 +1,4 @@
-// The lemmas that count a trie's nodes, which show that a merge has room.
+// The lemmas that count a trie's nodes. They show that a merge has room, and that paths are short.
 part of trie
 
 // Lists the way to this node, which is `start`, and to each one under it.
@@ -73,22 +73,46 @@ pub proof fn lost_paths_make_room<K: Key + Ordered + Copy + Owned, V: Owned>(
   pigeonhole(kept + lost, each => each, all)
 }
 
-// If each set that's one key short of `keys` is stored, only the set itself can be missing.
-pub proof fn one_missing<K: Key + Ordered + Copy + Owned, V: Owned>(node: Node<K, V>, keys: [K]) {
-  require node.is_closed(), every at in 0..keys.size { node.at(keys.without(at)) is not none }
-  decreases keys.size
-  claim node.missing(keys) <= 1
+// How many nodes are in the branches that start with one of `keys`.
+spec fn Node.size_among(self, keys: [K]) -> Int {
+  @children.entry_list().sum(entry => if keys.has(entry.key) { 1 + entry.value.size } else { 0 })
+}
 
-  if keys.size > 0 {
-    rest = keys[1..]
-    none_missing(node, rest)
-    if node.children.get(keys[0]) is some(child) {
-      children_are_closed(node, keys[0], child)
-      prove every at in 0..rest.size { child.at(rest.without(at)) is not none } by {
-        prove node.at(keys.without(at + 1)) is not none
-      }
+proof fn size_among_step<K: Key + Ordered + Copy + Owned, V: Owned>(node: Node<K, V>, keys: [K]) {
+  require keys.size > 0, is_path(keys), node.children.has(keys[0])
+  claim node.size_among(keys) == node.size_among(keys[1..]) + 1 + node.children[keys[0]].size
 
-      one_missing(child, rest)
-    } else if rest.size > 0 {}
+  entries = node.children.entry_list()
+  if entries.find_where(entry => entry.key == keys[0]) is some(at) {
+    sum_differs_at(
+      entries,
+      at,
+      entry => if keys.has(entry.key) { 1 + entry.value.size } else { 0 },
+      entry => if keys[1..].has(entry.key) { 1 + entry.value.size } else { 0 },
+    )
   }
+}
+
+proof fn subsets_take_room<K: Key + Ordered + Copy + Owned, V: Owned>(node: Node<K, V>, path: [K]) {
+  require node.is_closed(), node.at(path) is not none
+  decreases path.size
+  claim (1 << path.size) - 1 <= node.size_among(path) <= node.size
+
+  if path.size > 0 {
+    closed_at(node, path, path[1..])
+    subsets_take_room(node, path[1..])
+    children_are_closed(node, path[0], node.children[path[0]])
+    subsets_take_room(node.children[path[0]], path[1..])
+    size_among_step(node, path)
+  }
+}
+
+pub proof fn paths_are_short<K: Key + Ordered + Copy + Owned, V: Owned>(
+  node: Node<K, V>,
+  path: [K],
+) {
+  require node.is_closed()
+  claim if node.at(path) is not none { is_path(path) and path.size <= 56 }
+
+  if node.at(path) is not none { subsets_take_room(node, path) }
 }
