@@ -8,7 +8,7 @@
 
 pub module
 
-part proofs/simplextree, proofs/merge_values, proofs/merge_budget
+part proofs/simplextree, proofs/merge_levels, proofs/merge_values, proofs/merge_budget
 
 import ./crowd { Crowd, few_pairs }
 import ./pairs { Pairs }
