@@ -108,6 +108,10 @@ pub proof fn one_missing<K: Key + Ordered + Copy + Owned, V: Owned>(node: Node<K
       }
 
       one_missing(child, rest)
-    } else if rest.size > 0 {}
+    } else {
+      // The first key isn't stored, so it's the only one. Dropping another would leave a stored
+      // set.
+      prove keys.size == 1
+    }
   }
 }
