@@ -16,35 +16,35 @@ pub const few_pairs = 64
 
 pub type Crowd<K: Key + Ordered + Copy + Owned> {
   keys: Set<K>,
-  // For each pair of those keys, the keys below the larger that make a stored triple with it. It
-  // may also have those of triples that have since been removed.
+  // A pair's thirds are the keys below its larger one that make a stored triple with it. This has
+  // them for each pair of crowded keys, and may also have those of triples that have since been
+  // removed.
   thirds: Map<(K, K), Set<K>>,
 }
 
 pub fn Crowd.new() -> Crowd<K> {
-  claim every set: Keys<K> { result.knows(set.list) }
+  claim every set: Keys<K> { result.covers_set(set.list) }
 
   Crowd { keys: Set(), thirds: Map() }
 }
 
 pub fn Crowd.has_key(self, key: K) -> Bool { @keys.has(key) }
 
-// Whether it can help with the set `start + end`.
-pub fn Crowd.tracks(self, start: [K], end: [K]) -> Bool {
-  claim result == @is_tracked(start + end)
+pub fn Crowd.has_keys(self, keys: [K]) -> Bool {
+  claim result == @are_crowded(keys)
 
-  start.size + end.size > 1 and start.all(key => @keys.has(key)) and end.all(key => @keys.has(key))
+  keys.all(key => @keys.has(key))
 }
 
-// Returns some keys that include all that can go into a tracked set at position `gap`, or none if
-// no key can.
-pub fn Crowd.candidates(self, set: [K], gap: Size) -> read Set<K>? {
+// Returns the thirds of one of a set's pairs, or none if one has none. If the set's keys are all
+// crowded, those include each key that can go into it at position `gap`.
+pub fn Crowd.fewest_thirds(self, set: [K], gap: Size) -> read Set<K>? {
   from self
 
   require set.size > 1, gap < set.size
 
   claim every key: K {
-    if @allows(set, gap, key) { result is some(found) and found.has(key) }
+    if @is_third_of_each(set, gap, key) { result is some(found) and found.has(key) }
   }
 
   // Any of the pairs may be in many triples, so this finds the one that's in the fewest.
@@ -52,7 +52,7 @@ pub fn Crowd.candidates(self, set: [K], gap: Size) -> read Set<K>? {
   for high in gap..set.size {
     for low in 0..min(high, set.size - 2) {
       invariant every key: K {
-        if @allows(set, gap, key) { fewest.has(key) }
+        if @is_third_of_each(set, gap, key) { fewest.has(key) }
       }
 
       thirds = try @thirds.get((set[low], set[high]))
@@ -63,16 +63,16 @@ pub fn Crowd.candidates(self, set: [K], gap: Size) -> read Set<K>? {
   fewest
 }
 
-// Adds every triple of these keys, which are in ascending order.
-pub fn Crowd.add_all(edit self, set: [K]) {
-  claim @knows_all_of(old self) and @knows(set)
+// Adds the thirds that a set gives to its pairs of crowded keys. Its keys are in ascending order.
+pub fn Crowd.add_set(edit self, set: [K]) {
+  claim @has_grown_from(old self) and @covers_set(set)
 
   for high in 2..set.size {
     if not @keys.has(set[high]) { continue }
     spec before = self
     for low in 0..high {
       invariant @has_grown_from(before)
-      invariant every done in 0..low { @knows_pair(set, done, high) }
+      invariant every done in 0..low { @covers_pair(set, done, high) }
 
       if @keys.has(set[low]) { @add_thirds(set, low, high) }
     }
@@ -82,7 +82,7 @@ pub fn Crowd.add_all(edit self, set: [K]) {
 fn Crowd.add_thirds(edit self, set: [K], low: Size, high: Size) {
   require low < high < set.size
 
-  claim @has_grown_from(old self) and @knows_pair(set, low, high)
+  claim @has_grown_from(old self) and @covers_pair(set, low, high)
 
   edit thirds = @thirds.get_or_insert((set[low], set[high]), Set())
   thirds.extend(set[..low])
@@ -91,9 +91,9 @@ fn Crowd.add_thirds(edit self, set: [K], low: Size, high: Size) {
 
 // Adds a key that has become crowded. `sets` has to be all that have it.
 pub fn Crowd.add_key(edit self, key: K, sets: [Simplex<K>]) {
-  claim @knows_triples_of(sets)
+  claim every set in sets { set.keys.size != 3 or @covers_set(set.keys) }
   claim every set: Keys<K> {
-    if (old self).knows(set.list) and not set.list.has(key) { @knows(set.list) }
+    if (old self).covers_set(set.list) and not set.list.has(key) { @covers_set(set.list) }
   }
 
   @keys.add(key)
@@ -101,71 +101,70 @@ pub fn Crowd.add_key(edit self, key: K, sets: [Simplex<K>]) {
 }
 
 fn Crowd.add_triples(edit self, sets: [Simplex<K>]) {
-  claim @knows_all_of(old self) and @knows_triples_of(sets)
+  claim @has_grown_from(old self)
+  claim every set in sets { set.keys.size != 3 or @covers_set(set.keys) }
 
   for set in sets {
-    if set.keys.size == 3 { @add_all(set.keys) }
+    if set.keys.size == 3 { @add_set(set.keys) }
   }
 }
 
 // Forgets the triples that `root` has lost, and the keys too.
 pub fn Crowd.rebuild<K, V: Owned>(edit self, root: Node<K, V>) {
-  claim if root.is_closed() and root.is_known(old self, []) { root.is_known(self, []) }
+  claim if root.is_closed() and (old self).covers(root, []) { @covers(root, []) }
 
   @keys.retain(key => root.find([key]) is not none)
   @keys.shrink_to_fit()
-  proof other_sets_stay_known(old self, self, [])
+  proof fewer_keys_need_no_more(old self, self)
   if @thirds.is_empty() { return }
 
   @thirds = Map()
   var sets = List<Simplex<K>>()
   root.list_all([], edit sets)
   @add_triples(sets)
-  proof if root.is_closed() { listed_are_known(self, root, sets) }
+  proof if root.is_closed() { covered_by_listing(self, root, sets) }
 }
 
 // The claims above are written in terms of these definitions.
 
-pub spec fn Crowd.is_tracked(self, set: [K]) -> Bool {
-  set.size > 1 and every key in set { @keys.has(key) }
+// Whether it covers each set under `node`, if `prefix` is the way to that.
+pub spec fn Crowd.covers<K, V: Owned>(self, node: Node<K, V>, prefix: [K]) -> Bool {
+  opaque
+  every rest: Keys<K> {
+    if node.at(rest.list) is not none { @covers_set(prefix + rest.list) }
+  }
+}
+
+// Whether it has all the thirds that a set gives to its pairs of crowded keys.
+pub spec fn Crowd.covers_set(self, set: [K]) -> Bool {
+  opaque
+  every high in 0..set.size {
+    every low in 0..high { @covers_pair(set, low, high) }
+  }
+}
+
+spec fn Crowd.covers_pair(self, set: [K], low: Int, high: Int) -> Bool {
+  if 0 <= low < high < set.size and @keys.has(set[low]) and @keys.has(set[high]) {
+    every at in 0..high { at == low or @has_third(set[low], set[high], set[at]) }
+  }
+}
+
+pub spec fn Crowd.are_crowded(self, keys: [K]) -> Bool {
+  every key in keys { @keys.has(key) }
 }
 
 pub spec fn Crowd.has_third(self, low: K, high: K, key: K) -> Bool {
   @thirds.get((low, high)) is some(keys) and keys.has(key)
 }
 
-// Whether `key` makes a triple with each of a set's pairs that ends at position `gap` or later.
-pub spec fn Crowd.allows(self, set: [K], gap: Int, key: K) -> Bool {
+// Whether `key` is a third of each of a set's pairs that ends at position `gap` or later.
+pub spec fn Crowd.is_third_of_each(self, set: [K], gap: Int, key: K) -> Bool {
   every high in 0..set.size {
     every low in 0..high { high < gap or @has_third(set[low], set[high], key) }
   }
 }
 
-// Whether it has all that it should of a set's triples.
-pub spec fn Crowd.knows(self, set: [K]) -> Bool {
-  opaque
-  every high in 0..set.size {
-    every low in 0..high { @knows_pair(set, low, high) }
-  }
-}
-
-pub spec fn Crowd.knows_pair(self, set: [K], low: Int, high: Int) -> Bool {
-  if 0 <= low < high < set.size and @keys.has(set[low]) and @keys.has(set[high]) {
-    every at in 0..high { at == low or @has_third(set[low], set[high], set[at]) }
-  }
-}
-
-pub spec fn Crowd.knows_triples_of(self, sets: [Simplex<K>]) -> Bool {
-  every set in sets { set.keys.size != 3 or @knows(set.keys) }
-}
-
-pub spec fn Crowd.knows_all_of(self, before: Crowd<K>) -> Bool {
-  every set: Keys<K> {
-    if before.knows(set.list) { @knows(set.list) }
-  }
-}
-
-spec fn Crowd.has_grown_from(self, before: Crowd<K>) -> Bool {
+pub spec fn Crowd.has_grown_from(self, before: Crowd<K>) -> Bool {
   identical(@keys, before.keys) and every low: K {
     every high: K {
       every key: K {

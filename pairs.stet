@@ -2,6 +2,7 @@
 // so without this, a search for supersets would have to try every smaller key in the tree.
 
 import ./paths { is_path }
+import ./trie { Node }
 
 pub type Pairs<K: Key + Ordered + Copy + Owned> { smaller: Map<K, Set<K>> }
   claim every high, lows in @smaller {
@@ -19,6 +20,15 @@ pub spec fn Pairs.has_each(self, low: K, keys: [K]) -> Bool {
   claim if result and keys.size > 0 { low < keys[0] }
 
   every high in keys { @has(low, high) }
+}
+
+// Whether it has each pair under `node`.
+pub spec fn Pairs.covers<K, V: Owned>(self, node: Node<K, V>) -> Bool {
+  every low: K {
+    every high: K {
+      if node.has_pair(low, high) { @has(low, high) }
+    }
+  }
 }
 
 pub fn Pairs.new() -> Pairs<K> { Pairs { smaller: Map() } }

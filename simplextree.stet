@@ -47,8 +47,8 @@ pub type SimplexTree<K: Key + Ordered + Copy + Owned, V: Owned> {
 }
   // Every nonempty subset of a stored set is stored, at a level no higher.
   claim @root.is_closed()
-  claim @root.is_indexed(@pairs)
-  claim @root.is_known(@crowd, [])
+  claim @pairs.covers(@root)
+  claim @crowd.covers(@root, [])
   claim @size == @root.size
   claim @size <= @budget
   claim every method { @budget == old @budget }
@@ -145,12 +145,12 @@ fn SimplexTree.add_subsets(edit self, path: [K], level: Level) {
 
   @root.add_subsets(path, level)
   has_new_pair = @pairs.add_all(path)
-  @crowd.add_all(path)
+  @crowd.add_set(path)
   @size = @root.size
   proof {
     trie.insert_keeps_closed(old @root, @root, path, level)
     trie.pairs_after_insert(old @root, @root, path, level)
-    crowd.known_after_insert(old @root, @root, path, level, old @crowd, @crowd)
+    crowd.covered_after_insert(old @root, @root, path, level, old @crowd, @crowd)
   }
 
   if has_new_pair { @add_crowded_keys(path) }
@@ -167,7 +167,7 @@ fn SimplexTree.add_crowded_keys(edit self, keys: [K]) {
       sets = @supersets([key])
       spec before = self
       @crowd.add_key(key, sets)
-      proof known_after_new_key(before, key, sets, @crowd)
+      proof covered_after_new_key(before, key, sets, @crowd)
     }
   }
 }
@@ -216,7 +216,7 @@ pub fn SimplexTree.correct_level(edit self, keys: [K], level: F64) -> ignorable 
     proof {
       trie.raise_keeps_closed(old @root, @root, path, checked_level)
       trie.pairs_after_raise(old @root, @root, path, checked_level)
-      trie.stays_known(old @root, @root, @crowd)
+      trie.stays_covered(old @root, @root, @crowd)
     }
 
     prove every set: Keys<K> { @is_correction_of(old self, keys, level, set.list) } by {
@@ -336,7 +336,7 @@ fn SimplexTree.remove_supersets(edit self, keys: [K]) -> Size {
   proof {
     trie.prune_keeps_closed(old @root, @root, path)
     trie.pairs_after_prune(old @root, @root, path)
-    trie.stays_known(old @root, @root, @crowd)
+    trie.stays_covered(old @root, @root, @crowd)
   }
 
   if path.size == 1 {

@@ -355,7 +355,7 @@ pub fn Node.shrink_to_fit(edit self) {
 // Makes an index of the pairs under this node.
 internal fn Node.pairs(self) -> Pairs<K> {
   proved require @is_closed()
-  claim @is_indexed(result)
+  claim result.covers(self)
 
   var pairs = Pairs<K>.new()
   for low, child in @children {
@@ -544,11 +544,13 @@ fn Node.candidates(self, keys: [K], pairs: Pairs<K>, crowd: Crowd<K>, path: [K])
   }
 
   // Trying so few children is quicker than looking up the set's pairs.
-  if @children.size <= path.size + keys.size or not crowd.tracks(path, keys) {
+  if not (1 < path.size + keys.size < @children.size
+      and crowd.has_keys(path)
+      and crowd.has_keys(keys)) {
     return @children_paired_with(keys, pairs)
   }
 
-  candidates = crowd.candidates(path + keys, path.size) else return []
+  candidates = crowd.fewest_thirds(path + keys, path.size) else return []
 
   // A key's neighbors are used more often, so they're quicker to go through unless they're many
   // more. After many removals, they may even be fewer.
@@ -722,24 +724,8 @@ pub spec fn Node.has_pair(self, low: K, high: K) -> Bool {
   @children.get(low) is some(child) and child.children.has(high)
 }
 
-pub spec fn Node.is_indexed(self, pairs: Pairs<K>) -> Bool {
-  every low: K {
-    every high: K {
-      if @has_pair(low, high) { pairs.has(low, high) }
-    }
-  }
-}
-
-// Whether `crowd` knows each set under this node, if `path` is the way to it.
-pub spec fn Node.is_known(self, crowd: Crowd<K>, path: [K]) -> Bool {
-  opaque
-  every rest: Keys<K> {
-    if @at(rest.list) is not none { crowd.knows(path + rest.list) }
-  }
-}
-
 pub spec fn Node.is_searchable(self, pairs: Pairs<K>, crowd: Crowd<K>, path: [K]) -> Bool {
-  @is_closed() and @is_indexed(pairs) and @is_known(crowd, path)
+  @is_closed() and pairs.covers(self) and crowd.covers(self, path)
 }
 
 // Whether `branches` are all below `keys`, and include each key that can be put in front of them.

@@ -1,87 +1,83 @@
-// The lemmas behind the claims about the index of crowded sets.
+// The lemmas behind the claims about the index of triples.
 part of crowd
 
-// Only a set with a newly crowded key can need more in the index.
-proof fn other_sets_stay_known<K: Key + Ordered + Copy + Owned>(
+// A key that's no longer crowded leaves each set covered.
+proof fn fewer_keys_need_no_more<K: Key + Ordered + Copy + Owned>(
   before: Crowd<K>,
   after: Crowd<K>,
-  added: [K],
 ) {
   require identical(after.thirds, before.thirds)
   require every key: K {
-    if after.keys.has(key) { before.keys.has(key) or added.has(key) }
+    if after.keys.has(key) { before.keys.has(key) }
   }
 
   claim every set: Keys<K> {
-    if before.knows(set.list) and every key in added { not set.list.has(key) } {
-      after.knows(set.list)
-    }
+    if before.covers_set(set.list) { after.covers_set(set.list) }
   }
 }
 
 // In a closed trie, each triple of a stored set is stored.
-pub proof fn known_by_triples<K: Key + Ordered + Copy + Owned, V: Owned>(
+pub proof fn covered_by_triples<K: Key + Ordered + Copy + Owned, V: Owned>(
   crowd: Crowd<K>,
   root: Node<K, V>,
 ) {
   require root.is_closed()
   require every path: Keys<K> {
-    if path.list.size == 3 and root.at(path.list) is not none { crowd.knows(path.list) }
+    if path.list.size == 3 and root.at(path.list) is not none { crowd.covers_set(path.list) }
   }
 
-  claim root.is_known(crowd, [])
+  claim crowd.covers(root, [])
 
   prove every path: Keys<K> {
-    if root.at(path.list) is not none { crowd.knows(path.list) }
+    if root.at(path.list) is not none { crowd.covers_set(path.list) }
   } by {
     set = path.list
     if root.at(set) is not none {
       prove every high in 0..set.size {
         every middle in 0..high {
-          every low in 0..middle { crowd.knows_triple(set[low], set[middle], set[high]) }
+          every low in 0..middle {
+            if crowd.keys.has(set[high]) {
+              (not crowd.keys.has(set[low]) or crowd.has_third(set[low], set[high], set[middle]))
+                and (not crowd.keys.has(set[middle])
+                  or crowd.has_third(set[middle], set[high], set[low]))
+            }
+          }
         }
       } by {
         triple = Keys<K> { list: [set[low], set[middle], set[high]] }
         trie.closed_at(root, set, triple.list)
-        prove crowd.knows_pair(triple.list, 0, 2) and crowd.knows_pair(triple.list, 1, 2)
+        prove crowd.covers_pair(triple.list, 0, 2) and crowd.covers_pair(triple.list, 1, 2)
       }
     }
   }
 }
 
-spec fn Crowd.knows_triple(self, low: K, middle: K, high: K) -> Bool {
-  if @keys.has(high) {
-    (not @keys.has(low) or @has_third(low, high, middle))
-      and (not @keys.has(middle) or @has_third(middle, high, low))
-  }
-}
-
-proof fn listed_are_known<K: Key + Ordered + Copy + Owned, V: Owned>(
+proof fn covered_by_listing<K: Key + Ordered + Copy + Owned, V: Owned>(
   crowd: Crowd<K>,
   root: Node<K, V>,
   sets: [Simplex<K>],
 ) {
   require every set: Simplex<K> { trie.times(sets, set) == Int(root.holds([], set)) }
-  require root.is_closed(), crowd.knows_triples_of(sets)
-  claim root.is_known(crowd, [])
+  require root.is_closed(), every set in sets { set.keys.size != 3 or crowd.covers_set(set.keys) }
+  claim crowd.covers(root, [])
 
   prove every path: Keys<K> {
-    if path.list.size == 3 and root.at(path.list) is not none { crowd.knows(path.list) }
+    if path.list.size == 3 and root.at(path.list) is not none { crowd.covers_set(path.list) }
   } by {
     if path.list.size == 3 and root.at(path.list) is some(slot) {
       prove trie.times(sets, Simplex<K> { keys: path.list, level: slot.level }) == 1
     }
   }
 
-  known_by_triples(crowd, root)
+  covered_by_triples(crowd, root)
 }
 
-proof fn part_is_known<K: Key + Ordered + Copy + Owned>(crowd: Crowd<K>, part: [K], set: [K]) {
-  require is_path(set), is_part(part, set), crowd.knows(set)
-  claim crowd.knows(part)
+proof fn part_is_covered<K: Key + Ordered + Copy + Owned>(crowd: Crowd<K>, part: [K], set: [K]) {
+  require is_path(set), is_part(part, set), crowd.covers_set(set)
+  claim crowd.covers_set(part)
 }
 
-pub proof fn known_after_insert<K: Key + Ordered + Copy + Owned, V: Owned>(
+pub proof fn covered_after_insert<K: Key + Ordered + Copy + Owned, V: Owned>(
   before: Node<K, V>,
   after: Node<K, V>,
   set: [K],
@@ -90,12 +86,12 @@ pub proof fn known_after_insert<K: Key + Ordered + Copy + Owned, V: Owned>(
   crowd: Crowd<K>,
 ) {
   require is_path(set), trie.is_inserted(before, after, set, level)
-  require before.is_known(earlier, []), crowd.knows_all_of(earlier), crowd.knows(set)
-  claim after.is_known(crowd, [])
+  require earlier.covers(before, []), crowd.has_grown_from(earlier), crowd.covers_set(set)
+  claim crowd.covers(after, [])
 
   prove every path: Keys<K> {
-    if after.at(path.list) is not none { crowd.knows(path.list) }
+    if after.at(path.list) is not none { crowd.covers_set(path.list) }
   } by {
-    if is_part(path.list, set) { part_is_known(crowd, path.list, set) }
+    if is_part(path.list, set) { part_is_covered(crowd, path.list, set) }
   }
 }

@@ -5,29 +5,29 @@ proof fn pair_at<K: Key + Ordered + Copy + Owned, V: Owned>(node: Node<K, V>, lo
   claim node.has_pair(low, high) == (node.at([low, high]) is not none)
 }
 
-// Applies `is_known` to one path.
-pub proof fn known_at<K: Key + Ordered + Copy + Owned, V: Owned>(
+// Applies `Crowd.covers` to one path.
+pub proof fn covered_at<K: Key + Ordered + Copy + Owned, V: Owned>(
   node: Node<K, V>,
   crowd: Crowd<K>,
   path: [K],
   rest: [K],
 ) {
-  require node.is_known(crowd, path)
-  claim if node.at(rest) is not none { crowd.knows(path + rest) }
+  require crowd.covers(node, path)
+  claim if node.at(rest) is not none { crowd.covers_set(path + rest) }
 }
 
-// A change that adds no set needs nothing of the index of crowded sets.
-pub proof fn stays_known<K: Key + Ordered + Copy + Owned, V: Owned>(
+// A change that adds no set needs nothing of the index of triples.
+pub proof fn stays_covered<K: Key + Ordered + Copy + Owned, V: Owned>(
   before: Node<K, V>,
   after: Node<K, V>,
   crowd: Crowd<K>,
 ) {
-  require before.is_known(crowd, [])
+  require crowd.covers(before, [])
   require every path: Keys<K> {
     if after.at(path.list) is not none { before.at(path.list) is not none }
   }
 
-  claim after.is_known(crowd, [])
+  claim crowd.covers(after, [])
 }
 
 // Both indexes have each key that can be put in front of `keys`.
@@ -41,11 +41,11 @@ proof fn branch_is_indexed<K: Key + Ordered + Copy + Owned, V: Owned>(
 ) {
   require node.is_searchable(pairs, crowd, path), keys.size > 0, node.at([key] + keys) is not none
   claim node.children.has(key) and key < keys[0] and pairs.has_each(key, keys)
-  claim if crowd.is_tracked(path + keys) { crowd.allows(path + keys, path.size, key) }
+  claim if crowd.are_crowded(path + keys) { crowd.is_third_of_each(path + keys, path.size, key) }
 
   rest = [key] + keys
   prove every high in keys { pairs.has(key, high) } by { closed_at(node, rest, [key, high]) }
-  known_at(node, crowd, path, rest)
+  covered_at(node, crowd, path, rest)
 }
 
 proof fn indexes_have_branches<K: Key + Ordered + Copy + Owned, V: Owned>(
@@ -62,7 +62,8 @@ proof fn indexes_have_branches<K: Key + Ordered + Copy + Owned, V: Owned>(
   require every key: K {
     if node.children.has(key) and pairs.has_each(key, keys) {
       found.has(key)
-        or (crowd.is_tracked(path + keys) and not crowd.allows(path + keys, path.size, key))
+        or (crowd.are_crowded(path + keys)
+          and not crowd.is_third_of_each(path + keys, path.size, key))
     }
   }
 

@@ -22,13 +22,13 @@ proof fn child_is_sound<K: Key + Ordered + Copy + Owned, V: Owned>(
   }
 
   prove every rest: Keys<K> {
-    if child.at(rest.list) is not none { crowd.knows(path + [key] + rest.list) }
+    if child.at(rest.list) is not none { crowd.covers_set(path + [key] + rest.list) }
   } by {
-    known_at(node, crowd, path, [key] + rest.list)
+    covered_at(node, crowd, path, [key] + rest.list)
   }
 }
 
-// A stored superset of `keys` starts with their first key, or with one that's paired below each.
+// A stored superset of `keys` starts with their first key, or with one of `branches`.
 proof fn split_superset<K: Key + Ordered + Copy + Owned, V: Owned>(
   node: Node<K, V>,
   branches: [K],
