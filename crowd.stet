@@ -8,11 +8,12 @@
 
 part proofs/crowd
 
+import ./pairs { Pairs }
 import ./paths { Keys, is_part, is_path }
 import ./trie { Node, Simplex }
 
 // A key is crowded once it has been in more pairs than this.
-pub const few_pairs = 64
+const few_pairs = 64
 
 pub type Crowd<K: Key + Ordered + Copy + Owned> {
   keys: Set<K>,
@@ -28,7 +29,15 @@ pub fn Crowd.new() -> Crowd<K> {
   Crowd { keys: Set(), thirds: Map() }
 }
 
-pub fn Crowd.has_key(self, key: K) -> Bool { @keys.has(key) }
+// Whether a key has become crowded, and has yet to be added.
+pub fn Crowd.is_newly_crowded<K, V: Owned>(
+  self,
+  key: K,
+  root: Node<K, V>,
+  pairs: Pairs<K>,
+) -> Bool {
+  not @keys.has(key) and pairs.count_below(key) + root.pairs_from(key) > few_pairs
+}
 
 pub fn Crowd.has_keys(self, keys: [K]) -> Bool {
   claim result == @are_crowded(keys)

@@ -10,8 +10,7 @@ pub module
 
 part proofs/simplextree, proofs/merge_levels, proofs/merge_values, proofs/merge_budget
 
-import ./crowd { Crowd, few_pairs }
-import ./pairs { Pairs }
+import ./index { Index }
 import ./paths { Keys, ascending, has_all, has_same, is_one_short, is_path, path_of, replaced }
 import ./shape
 import ./trie { Node, lowered, revalued, times }
@@ -40,15 +39,13 @@ pub type SimplexTree<K: Key + Ordered + Copy + Owned, V: Owned> {
   // How many sets it holds.
   pub readonly size: Size,
   root: Node<K, V>,
-  pairs: Pairs<K>,
-  crowd: Crowd<K>,
+  index: Index<K>,
   // How many sets have been removed since their memory was last freed.
   unfreed: Size,
 }
   // Every nonempty subset of a stored set is stored, at a level no higher.
   claim @root.is_closed()
-  claim @pairs.covers(@root)
-  claim @crowd.covers(@root, [])
+  claim @index.covers(@root, [])
   claim @size == @root.size
   claim @size <= @budget
   claim every method { @budget == old @budget }
@@ -78,7 +75,7 @@ pub fn SimplexTree.new(budget: Size) -> SimplexTree<K, V> {
   claim every set: Keys<K> { result.stored(set.list) is none }
 
   root = Node<K, V>.new(-F64.infinity())
-  SimplexTree { budget, size: 0, root, pairs: Pairs.new(), crowd: Crowd.new(), unfreed: 0 }
+  SimplexTree { budget, size: 0, root, index: Index.new(), unfreed: 0 }
 }
 
 // Returns a set's level, or none if it isn't stored.
@@ -144,31 +141,15 @@ fn SimplexTree.add_subsets(edit self, path: [K], level: Level) {
   claim every set: Keys<K> { @is_insert_of(old self, path, level, set.list) }
 
   @root.add_subsets(path, level)
-  has_new_pair = @pairs.add_all(path)
-  @crowd.add_set(path)
   @size = @root.size
   proof {
     trie.insert_keeps_closed(old @root, @root, path, level)
-    trie.pairs_after_insert(old @root, @root, path, level)
-    crowd.covered_after_insert(old @root, @root, path, level, old @crowd, @crowd)
+    index.only_inserted_are_new(old @root, @root, @index, path, level)
   }
 
-  if has_new_pair { @add_crowded_keys(path) }
+  @index.add(@root, path)
   prove every set: Keys<K> { @is_insert_of(old self, path, level, set.list) } by {
     trie.inserted_at(old @root, @root, path, level, path_of(set.list))
-  }
-}
-
-fn SimplexTree.add_crowded_keys(edit self, keys: [K]) {
-  claim identical(@root, old @root) and @size == old @size and @budget == old @budget
-
-  for key in keys {
-    if not @crowd.has_key(key) and @pairs.count_below(key) + @root.pairs_from(key) > few_pairs {
-      sets = @supersets([key])
-      spec before = self
-      @crowd.add_key(key, sets)
-      proof covered_after_new_key(before, key, sets, @crowd)
-    }
   }
 }
 
@@ -212,11 +193,10 @@ pub fn SimplexTree.correct_level(edit self, keys: [K], level: F64) -> ignorable 
     }
   } else {
     var way = List<K>()
-    @root.raise_supersets(path, @pairs, @crowd, edit way, checked_level)
+    @root.raise_supersets(path, @index, edit way, checked_level)
     proof {
       trie.raise_keeps_closed(old @root, @root, path, checked_level)
-      trie.pairs_after_raise(old @root, @root, path, checked_level)
-      trie.stays_covered(old @root, @root, @crowd)
+      index.stays_covered(old @root, @root, @index)
     }
 
     prove every set: Keys<K> { @is_correction_of(old self, keys, level, set.list) } by {
@@ -285,7 +265,7 @@ fn SimplexTree.replace_value(edit self, keys: [K], take value: V?) -> V? {
   replaced = @root.replace_value(path, value)
   proof {
     trie.new_value_keeps_closed(old @root, @root, path, old value)
-    trie.pairs_after_new_value(old @root, @root, path, old value)
+    index.stays_covered(old @root, @root, @index)
   }
 
   prove every set: Keys<K> { @is_new_value_of(old self, keys, old value, set.list) } by {
@@ -324,28 +304,9 @@ fn SimplexTree.remove_supersets(edit self, keys: [K]) -> Size {
   claim every set: Keys<K> { @is_removal_of(old self, keys, set.list) }
 
   path = ascending(keys)
-  larger_keys = if path.size == 1 and @root.find(path) is some(node) {
-    node.child_keys()
-  } else {
-    []
-  }
-
-  var way = List<K>()
-  removed = @root.remove_supersets(path, @pairs, @crowd, edit way)
+  removed = @index.remove_from(edit @root, path)
   @size -= removed
-  proof {
-    trie.prune_keeps_closed(old @root, @root, path)
-    trie.pairs_after_prune(old @root, @root, path)
-    trie.stays_covered(old @root, @root, @crowd)
-  }
-
-  if path.size == 1 {
-    @pairs.remove_below(path[0])
-    for high in larger_keys { @pairs.remove(path[0], high) }
-  } else if path.size == 2 {
-    @pairs.remove(path[0], path[1])
-  }
-
+  proof trie.prune_keeps_closed(old @root, @root, path)
   @free_memory(removed)
   prove every set: Keys<K> { @is_removal_of(old self, keys, set.list) } by {
     prove has_all(set.list, keys) == has_all(path_of(set.list), path)
@@ -372,7 +333,7 @@ pub fn SimplexTree.cut_above(edit self, level: F64) -> ignorable Size fails Refu
   size_before = @size
   @root.cut_above(checked_level)
   @size = @root.size
-  @pairs = @root.pairs()
+  @index.follow_cut(@root)
   @free_memory(size_before - @size)
   prove every set: Keys<K> { @is_cut_of(old self, level, set.list) } by {
     trie.cut_at(old @root, @root, checked_level, path_of(set.list))
@@ -392,8 +353,7 @@ fn SimplexTree.free_memory(edit self, removed: Size) {
   }
 
   @root.shrink_to_fit()
-  @pairs = @root.pairs()
-  @crowd.rebuild(@root)
+  @index.rebuild(@root)
   @unfreed = 0
 }
 
@@ -617,7 +577,7 @@ pub fn SimplexTree.supersets(self, keys: [K]) -> List<Simplex<K>> {
 
   proof held_by_root(self)
   var found = List<Simplex<K>>()
-  @root.list_supersets(ascending(keys), @pairs, @crowd, [], edit found)
+  @root.list_supersets(ascending(keys), @index, [], edit found)
   in_order(found)
 }
 

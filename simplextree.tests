@@ -1,3 +1,5 @@
+import ./pairs { Pairs }
+
 type Tree = SimplexTree<Int, Text>
 
 const nan = 0.0 / 0.0
@@ -118,7 +120,7 @@ test "removed sets give their room back" {
 fn expect_no_stale_pairs(tree: Tree) {
   var fresh = Pairs<Int>.new()
   for set in tree.sets() { fresh.add_all(set.keys) }
-  for key in 0..5 { expect tree.pairs.below(key) == fresh.below(key) }
+  for key in 0..5 { expect tree.index.pairs.below(key) == fresh.below(key) }
 }
 
 test "the index of pairs forgets what's removed" {

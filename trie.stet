@@ -10,9 +10,9 @@
 
 part proofs/trie/closure, proofs/trie/counting, proofs/trie/leaves, proofs/trie/searching
 part proofs/trie/inserting, proofs/trie/raising, proofs/trie/removing, proofs/trie/cutting
-part proofs/trie/indexes
 
-import ./crowd { Crowd }
+import ./crowd
+import ./index { Index }
 import ./pairs { Pairs }
 import ./paths { Keys, has_all, is_part, is_path }
 
@@ -153,14 +153,8 @@ fn unboxed<V: Owned>(take box: Box<V>) -> V { box.value }
 
 // Removes the nodes whose paths from here have all of `keys`, and returns how many there were.
 // allow(deep-input): it goes no deeper than the trie, or than a set that fits a budget.
-pub fn Node.remove_supersets(
-  edit self,
-  keys: [K],
-  pairs: Pairs<K>,
-  crowd: Crowd<K>,
-  edit path: List<K>,
-) -> Size {
-  spec is_sound = (old self).is_searchable(pairs, crowd, old path) and is_path(keys)
+pub fn Node.remove_supersets(edit self, keys: [K], index: Index<K>, edit path: List<K>) -> Size {
+  spec is_sound = (old self).is_searchable(index, old path) and is_path(keys)
 
   require not keys.is_empty()
   decreases (keys.size, @size)
@@ -177,7 +171,7 @@ pub fn Node.remove_supersets(
   }
 
   first = keys[0]
-  branches = @children_before(keys, pairs, crowd, path)
+  branches = @children_before(keys, index, path)
   var removed = 0
   for at, key in branches {
     invariant total_size(@children) == @size - removed and 0 <= removed <= @size
@@ -192,18 +186,18 @@ pub fn Node.remove_supersets(
     }
 
     prove not branches[..at].has(key)
-    proof if is_sound { child_is_sound(old self, key, pairs, crowd, path) }
+    proof if is_sound { child_is_sound(old self, key, index, path) }
     prove @children[key].size < old @size
     path.push(key)
-    removed += @children[key].remove_supersets(keys, pairs, crowd, edit path)
+    removed += @children[key].remove_supersets(keys, index, edit path)
     _ = path.pop()
   }
 
   prove not branches.has(first)
-  proof if is_sound { child_is_sound(old self, first, pairs, crowd, path) }
+  proof if is_sound { child_is_sound(old self, first, index, path) }
   if keys.size > 1 {
     path.push(first)
-    removed += @children[first].remove_supersets(keys[1..], pairs, crowd, edit path)
+    removed += @children[first].remove_supersets(keys[1..], index, edit path)
     _ = path.pop()
   } else {
     removed += 1 + @children[first].size
@@ -220,12 +214,11 @@ pub fn Node.remove_supersets(
 pub fn Node.raise_supersets(
   edit self,
   keys: [K],
-  pairs: Pairs<K>,
-  crowd: Crowd<K>,
+  index: Index<K>,
   edit path: List<K>,
   level: Level,
 ) {
-  spec is_sound = (old self).is_searchable(pairs, crowd, old path) and is_path(keys)
+  spec is_sound = (old self).is_searchable(index, old path) and is_path(keys)
 
   decreases (keys.size, @size)
   claim terminates
@@ -243,7 +236,7 @@ pub fn Node.raise_supersets(
   }
 
   first = keys[0]
-  branches = @children_before(keys, pairs, crowd, path)
+  branches = @children_before(keys, index, path)
   for at, key in branches {
     invariant total_size(@children) == @size
     invariant path == old path
@@ -257,17 +250,17 @@ pub fn Node.raise_supersets(
     }
 
     prove not branches[..at].has(key)
-    proof if is_sound { child_is_sound(old self, key, pairs, crowd, path) }
+    proof if is_sound { child_is_sound(old self, key, index, path) }
     prove @children[key].size < old @size
     path.push(key)
-    @children[key].raise_supersets(keys, pairs, crowd, edit path, level)
+    @children[key].raise_supersets(keys, index, edit path, level)
     _ = path.pop()
   }
 
   prove not branches.has(first)
-  proof if is_sound { child_is_sound(old self, first, pairs, crowd, path) }
+  proof if is_sound { child_is_sound(old self, first, index, path) }
   path.push(first)
-  @children[first].raise_supersets(keys[1..], pairs, crowd, edit path, level)
+  @children[first].raise_supersets(keys[1..], index, edit path, level)
   _ = path.pop()
   proof if is_sound { raise_step(old self, self, keys, branches, level) }
 }
@@ -453,12 +446,11 @@ pub fn Node.list_subsets(self, keys: Set<K>, path: [K], edit out: List<Simplex<K
 pub fn Node.list_supersets(
   self,
   keys: [K],
-  pairs: Pairs<K>,
-  crowd: Crowd<K>,
+  index: Index<K>,
   path: [K],
   edit out: List<Simplex<K>>,
 ) {
-  spec is_sound = @is_searchable(pairs, crowd, path) and is_path(keys)
+  spec is_sound = @is_searchable(index, path) and is_path(keys)
 
   claim if is_sound {
     every set: Simplex<K> {
@@ -480,7 +472,7 @@ pub fn Node.list_supersets(
   }
 
   first = keys[0]
-  branches = @children_before(keys, pairs, crowd, path)
+  branches = @children_before(keys, index, path)
   for at, key in branches {
     invariant if is_sound {
       every set: Simplex<K> {
@@ -492,20 +484,20 @@ pub fn Node.list_supersets(
 
     prove not branches[..at].has(key)
     proof if is_sound {
-      child_is_sound(self, key, pairs, crowd, path)
+      child_is_sound(self, key, index, path)
       superset_held_by_child(self, branches, keys, path, key)
     }
 
-    @children[key].list_supersets(keys, pairs, crowd, path + [key], edit out)
+    @children[key].list_supersets(keys, index, path + [key], edit out)
   }
 
   prove not branches.has(first)
   proof if is_sound {
-    child_is_sound(self, first, pairs, crowd, path)
+    child_is_sound(self, first, index, path)
     superset_held_by_child(self, branches, keys, path, first)
   }
 
-  @children[first].list_supersets(keys[1..], pairs, crowd, path + [first], edit out)
+  @children[first].list_supersets(keys[1..], index, path + [first], edit out)
 }
 
 fn Node.list_self(self, path: [K], edit out: List<Simplex<K>>) {
@@ -519,43 +511,43 @@ fn Node.list_self(self, path: [K], edit out: List<Simplex<K>>) {
 }
 
 // Returns the keys of the children that have all of `keys` somewhere under them.
-fn Node.children_before(self, keys: [K], pairs: Pairs<K>, crowd: Crowd<K>, path: [K]) -> List<K> {
+fn Node.children_before(self, keys: [K], index: Index<K>, path: [K]) -> List<K> {
   require not keys.is_empty()
 
   claim every each in result { @children.has(each) and each < keys[0] }
   claim result.all_distinct(each => each)
-  claim if @is_searchable(pairs, crowd, path) { @are_branches(result, keys) }
+  claim if @is_searchable(index, path) { @are_branches(result, keys) }
 
   // The search would turn back from the other candidates anyway. But in one tight loop, their waits
   // for memory overlap.
-  var found = @candidates(keys, pairs, crowd, path)
+  var found = @candidates(keys, index, path)
   found.retain(each => @children.get(each)?.find(keys) is not none)
   found
 }
 
 // Returns the keys of the children that the indexes can't rule out.
-fn Node.candidates(self, keys: [K], pairs: Pairs<K>, crowd: Crowd<K>, path: [K]) -> List<K> {
+fn Node.candidates(self, keys: [K], index: Index<K>, path: [K]) -> List<K> {
   require not keys.is_empty()
 
   claim every each in result { @children.has(each) and each < keys[0] }
   claim result.all_distinct(each => each)
-  claim if @is_searchable(pairs, crowd, path) { @are_branches(result, keys) } by {
-    indexes_have_branches(self, pairs, crowd, path, keys, result)
+  claim if @is_searchable(index, path) { @are_branches(result, keys) } by {
+    indexes_have_branches(self, index, path, keys, result)
   }
 
-  // Trying so few children is quicker than looking up the set's pairs.
+  // Trying so few children is quicker than looking up the set's index.pairs.
   if not (1 < path.size + keys.size < @children.size
-      and crowd.has_keys(path)
-      and crowd.has_keys(keys)) {
-    return @children_paired_with(keys, pairs)
+      and index.crowd.has_keys(path)
+      and index.crowd.has_keys(keys)) {
+    return @children_paired_with(keys, index.pairs)
   }
 
-  candidates = crowd.fewest_thirds(path + keys, path.size) else return []
+  candidates = index.crowd.fewest_thirds(path + keys, path.size) else return []
 
   // A key's neighbors are used more often, so they're quicker to go through unless they're many
   // more. After many removals, they may even be fewer.
-  if keys.any(key => pairs.count_below(key) < 2 * candidates.size) {
-    return @children_paired_with(keys, pairs)
+  if keys.any(key => index.pairs.count_below(key) < 2 * candidates.size) {
+    return @children_paired_with(keys, index.pairs)
   }
 
   var found = @children_among(candidates)
@@ -724,8 +716,8 @@ pub spec fn Node.has_pair(self, low: K, high: K) -> Bool {
   @children.get(low) is some(child) and child.children.has(high)
 }
 
-pub spec fn Node.is_searchable(self, pairs: Pairs<K>, crowd: Crowd<K>, path: [K]) -> Bool {
-  @is_closed() and pairs.covers(self) and crowd.covers(self, path)
+pub spec fn Node.is_searchable(self, index: Index<K>, path: [K]) -> Bool {
+  @is_closed() and index.covers(self, path)
 }
 
 // Whether `branches` are all below `keys`, and include each key that can be put in front of them.

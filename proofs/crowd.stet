@@ -1,6 +1,17 @@
 // The lemmas behind the claims about the index of triples.
 part of crowd
 
+// Applies `Crowd.covers` to one prefix.
+pub proof fn covered_at<K: Key + Ordered + Copy + Owned, V: Owned>(
+  node: Node<K, V>,
+  crowd: Crowd<K>,
+  prefix: [K],
+  rest: [K],
+) {
+  require crowd.covers(node, prefix)
+  claim if node.at(rest) is not none { crowd.covers_set(prefix + rest) }
+}
+
 // A key that's no longer crowded leaves each set covered.
 proof fn fewer_keys_need_no_more<K: Key + Ordered + Copy + Owned>(
   before: Crowd<K>,
@@ -17,7 +28,7 @@ proof fn fewer_keys_need_no_more<K: Key + Ordered + Copy + Owned>(
 }
 
 // In a closed trie, each triple of a stored set is stored.
-pub proof fn covered_by_triples<K: Key + Ordered + Copy + Owned, V: Owned>(
+proof fn covered_by_triples<K: Key + Ordered + Copy + Owned, V: Owned>(
   crowd: Crowd<K>,
   root: Node<K, V>,
 ) {
@@ -72,26 +83,42 @@ proof fn covered_by_listing<K: Key + Ordered + Copy + Owned, V: Owned>(
   covered_by_triples(crowd, root)
 }
 
-proof fn part_is_covered<K: Key + Ordered + Copy + Owned>(crowd: Crowd<K>, part: [K], set: [K]) {
+pub proof fn part_is_covered<K: Key + Ordered + Copy + Owned>(
+  crowd: Crowd<K>,
+  part: [K],
+  set: [K],
+) {
   require is_path(set), is_part(part, set), crowd.covers_set(set)
   claim crowd.covers_set(part)
 }
 
-pub proof fn covered_after_insert<K: Key + Ordered + Copy + Owned, V: Owned>(
-  before: Node<K, V>,
-  after: Node<K, V>,
-  set: [K],
-  level: trie.Level,
-  earlier: Crowd<K>,
-  crowd: Crowd<K>,
+// Only the sets with a newly crowded key can need more thirds.
+pub proof fn covered_after_new_key<K: Key + Ordered + Copy + Owned, V: Owned>(
+  before: Crowd<K>,
+  after: Crowd<K>,
+  root: Node<K, V>,
+  key: K,
+  sets: [Simplex<K>],
 ) {
-  require is_path(set), trie.is_inserted(before, after, set, level)
-  require earlier.covers(before, []), crowd.has_grown_from(earlier), crowd.covers_set(set)
-  claim crowd.covers(after, [])
+  require root.is_closed(), before.covers(root, [])
+  require every set: Simplex<K> {
+    trie.times(sets, set) == Int(root.holds_superset([], set, [key]))
+  }
+
+  require every set in sets { set.keys.size != 3 or after.covers_set(set.keys) }
+  require every set: Keys<K> {
+    if before.covers_set(set.list) and not set.list.has(key) { after.covers_set(set.list) }
+  }
+
+  claim after.covers(root, [])
 
   prove every path: Keys<K> {
-    if after.at(path.list) is not none { crowd.covers_set(path.list) }
+    if path.list.size == 3 and root.at(path.list) is not none { after.covers_set(path.list) }
   } by {
-    if is_part(path.list, set) { part_is_covered(crowd, path.list, set) }
+    if path.list.size == 3 and path.list.has(key) and root.at(path.list) is some(slot) {
+      prove trie.times(sets, Simplex<K> { keys: path.list, level: slot.level }) == 1
+    }
   }
+
+  covered_by_triples(after, root)
 }

@@ -306,29 +306,3 @@ proof fn maximal_are_leaves<K: Key + Ordered + Copy + Owned, V: Owned>(
     }
   }
 }
-
-proof fn covered_after_new_key<K: Key + Ordered + Copy + Owned, V: Owned>(
-  tree: SimplexTree<K, V>,
-  key: K,
-  sets: [Simplex<K>],
-  grown: Crowd<K>,
-) {
-  require tree.lists_sets_with(key, sets),
-    every set in sets { set.keys.size != 3 or grown.covers_set(set.keys) }
-  require every set: Keys<K> {
-    if tree.crowd.covers_set(set.list) and not set.list.has(key) { grown.covers_set(set.list) }
-  }
-
-  claim grown.covers(tree.root, [])
-
-  prove every path: Keys<K> {
-    if path.list.size == 3 and tree.root.at(path.list) is not none { grown.covers_set(path.list) }
-  } by {
-    path_is_stored(tree, path.list)
-    if path.list.has(key) and tree.root.at(path.list) is some(slot) {
-      prove times(sets, Simplex<K> { keys: path.list, level: slot.level }) == 1
-    }
-  }
-
-  crowd.covered_by_triples(grown, tree.root)
-}

@@ -1,30 +1,33 @@
 // The lemmas that share out a node's sets among the children that a search visits.
 part of trie
 
+pub proof fn pair_at<K: Key + Ordered + Copy + Owned, V: Owned>(node: Node<K, V>, low: K, high: K) {
+  claim node.has_pair(low, high) == (node.at([low, high]) is not none)
+}
+
 proof fn child_is_sound<K: Key + Ordered + Copy + Owned, V: Owned>(
   node: Node<K, V>,
   key: K,
-  pairs: Pairs<K>,
-  crowd: Crowd<K>,
+  index: Index<K>,
   path: [K],
 ) {
-  require node.is_searchable(pairs, crowd, path), node.children.has(key)
-  claim node.children[key].is_searchable(pairs, crowd, path + [key])
+  require node.is_searchable(index, path), node.children.has(key)
+  claim node.children[key].is_searchable(index, path + [key])
 
   child = node.children[key]
   children_are_closed(node, key, child)
   prove every low: K {
     every high: K {
-      if child.has_pair(low, high) { pairs.has(low, high) }
+      if child.has_pair(low, high) { index.pairs.has(low, high) }
     }
   } by {
     closed_at(node, [key, low, high], [low, high])
   }
 
   prove every rest: Keys<K> {
-    if child.at(rest.list) is not none { crowd.covers_set(path + [key] + rest.list) }
+    if child.at(rest.list) is not none { index.crowd.covers_set(path + [key] + rest.list) }
   } by {
-    covered_at(node, crowd, path, [key] + rest.list)
+    crowd.covered_at(node, index.crowd, path, [key] + rest.list)
   }
 }
 
@@ -99,5 +102,49 @@ proof fn superset_held_by_child<K: Key + Ordered + Copy + Owned, V: Owned>(
         and node.children.has(set.keys[path.size])
         and (set.keys[path.size] == keys[0] or branches.has(set.keys[path.size]))
     }
+  }
+}
+
+// Both indexes have each key that can be put in front of `keys`.
+proof fn branch_is_indexed<K: Key + Ordered + Copy + Owned, V: Owned>(
+  node: Node<K, V>,
+  index: Index<K>,
+  path: [K],
+  keys: [K],
+  key: K,
+) {
+  require node.is_searchable(index, path), keys.size > 0, node.at([key] + keys) is not none
+  claim node.children.has(key) and key < keys[0] and index.pairs.has_each(key, keys)
+  claim if index.crowd.are_crowded(path + keys) {
+    index.crowd.is_third_of_each(path + keys, path.size, key)
+  }
+
+  rest = [key] + keys
+  prove every high in keys { index.pairs.has(key, high) } by { closed_at(node, rest, [key, high]) }
+  crowd.covered_at(node, index.crowd, path, rest)
+}
+
+proof fn indexes_have_branches<K: Key + Ordered + Copy + Owned, V: Owned>(
+  node: Node<K, V>,
+  index: Index<K>,
+  path: [K],
+  keys: [K],
+  found: [K],
+) {
+  require node.is_searchable(index, path), keys.size > 0, every key in found { key < keys[0] }
+  require every key: K {
+    if node.children.has(key) and index.pairs.has_each(key, keys) {
+      found.has(key)
+        or (index.crowd.are_crowded(path + keys)
+          and not index.crowd.is_third_of_each(path + keys, path.size, key))
+    }
+  }
+
+  claim node.are_branches(found, keys)
+
+  prove every key: K {
+    if node.at([key] + keys) is not none { found.has(key) }
+  } by {
+    if node.at([key] + keys) is not none { branch_is_indexed(node, index, path, keys, key) }
   }
 }
