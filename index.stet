@@ -36,8 +36,8 @@ fn Index.add_crowded_key<K, V: Owned>(edit self, root: Node<K, V>, key: K) {
   proved require root.is_searchable(self, [])
   claim @covers(root, [])
 
-  var sets = List<Simplex<K>>()
-  root.list_supersets([key], self, [], edit sets)
+  var prefix = List<K>(), sets = List<Simplex<K>>()
+  root.list_supersets([key], self, edit prefix, edit sets)
   @crowd.add_key(key, sets)
   proof crowd.covered_after_new_key(old @crowd, @crowd, root, key, sets)
 }
@@ -88,6 +88,67 @@ internal fn Index.rebuild<K, V: Owned>(edit self, root: Node<K, V>) {
 
   @pairs = root.pairs()
   @crowd.rebuild(root)
+}
+
+// Returns the keys of a node's children that the indexes can't rule out as branches of a search for
+// `keys`. It goes by the triples where that's quicker, and otherwise by the pairs.
+pub fn Index.possible_branches<K, V: Owned>(
+  self,
+  node: Node<K, V>,
+  keys: [K],
+  prefix: [K],
+) -> List<K> {
+  require not keys.is_empty()
+
+  claim every each in result { node.has_child(each) and each < keys[0] }
+  claim result.all_distinct(each => each)
+  claim if node.is_searchable(self, prefix) { node.are_branches(result, keys) } by {
+    indexes_have_branches(node, self, prefix, keys, result)
+  }
+
+  // A single key has no pair to look up, and a few children are quicker to try than a set's pairs.
+  is_worth_asking = 1 < prefix.size + keys.size < node.child_count()
+  if is_worth_asking and @crowd.has_keys(prefix) and @crowd.has_keys(keys) {
+    thirds = @crowd.fewest_thirds(prefix + keys, prefix.size) else return []
+
+    // A key's neighbors are used more often, so they're quicker to go through unless they're many
+    // more. After many removals, they may even be fewer.
+    if keys.all(key => @pairs.count_below(key) >= 2 * thirds.size) {
+      var found = node.children_among(thirds)
+      found.retain(each => each < keys[0])
+      return found
+    }
+  }
+
+  @possible_by_pairs(node, keys)
+}
+
+// Returns the keys of the children that are the smaller key of a pair with each of `keys`.
+fn Index.possible_by_pairs<K, V: Owned>(self, node: Node<K, V>, keys: [K]) -> List<K> {
+  require not keys.is_empty()
+
+  claim every each: K {
+    result.has(each) == (node.has_child(each) and @pairs.has_each(each, keys))
+  }
+
+  claim result.all_distinct(each => each)
+
+  // Any of the keys may be a hub, so this starts from the one that has the fewest pairs.
+  rarest = keys.min_by(key => @pairs.count_below(key)) else panic("there's a key")
+  var found = node.children_among(@pairs.below(rarest) else return [])
+  for at, key in keys {
+    invariant found.all_distinct(each => each)
+    invariant every each: K {
+      found.has(each)
+        == (node.has_child(each) and @pairs.has(each, rarest) and @pairs.has_each(each, keys[..at]))
+    }
+
+    if key == rarest { continue }
+    lows = @pairs.below(key) else return []
+    found.retain(each => lows.has(each))
+  }
+
+  found
 }
 
 // The claims above are written in terms of these definitions. An index covers a set if it has all

@@ -192,8 +192,8 @@ pub fn SimplexTree.correct_level(edit self, keys: [K], level: F64) -> ignorable 
       lowering_corrects(old self, self, keys, level, set.list)
     }
   } else {
-    var way = List<K>()
-    @root.raise_supersets(path, @index, edit way, checked_level)
+    var prefix = List<K>()
+    @root.raise_supersets(path, @index, edit prefix, checked_level)
     proof {
       trie.raise_keeps_closed(old @root, @root, path, checked_level)
       index.stays_covered(old @root, @root, @index)
@@ -576,8 +576,8 @@ pub fn SimplexTree.supersets(self, keys: [K]) -> List<Simplex<K>> {
   claim is_in_order(result) and has_subsets_first(result) by { subsets_come_first(self, result) }
 
   proof held_by_root(self)
-  var found = List<Simplex<K>>()
-  @root.list_supersets(ascending(keys), @index, [], edit found)
+  var prefix = List<K>(), found = List<Simplex<K>>()
+  @root.list_supersets(ascending(keys), @index, edit prefix, edit found)
   in_order(found)
 }
 

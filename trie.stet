@@ -55,6 +55,8 @@ pub fn Node.find(self, path: [K]) -> read Node<K, V>? {
 
 pub fn Node.child_keys(self) -> List<K> { @children.keys() }
 
+pub fn Node.child_count(self) -> Size { @children.size }
+
 // Counts the pairs whose smaller key is `key`.
 pub fn Node.pairs_from(self, key: K) -> Size { @children.get(key)?.children.size else 0 }
 
@@ -149,19 +151,20 @@ internal fn Node.replace_value(edit self, path: [K], take value: V?) -> V? {
 
 fn unboxed<V: Owned>(take box: Box<V>) -> V { box.value }
 
-// In the searches for supersets, `path` is the way from the root to this node.
+// In the three searches for supersets, `prefix` is the way from the root to this node. Each adds a
+// key to it on the way down, and takes that off on the way back.
 
 // Removes the nodes whose paths from here have all of `keys`, and returns how many there were.
 // allow(deep-input): it goes no deeper than the trie, or than a set that fits a budget.
-pub fn Node.remove_supersets(edit self, keys: [K], index: Index<K>, edit path: List<K>) -> Size {
-  spec is_sound = (old self).is_searchable(index, old path) and is_path(keys)
+pub fn Node.remove_supersets(edit self, keys: [K], index: Index<K>, edit prefix: List<K>) -> Size {
+  spec is_sound = (old self).is_searchable(index, old prefix) and is_path(keys)
 
   require not keys.is_empty()
   decreases (keys.size, @size)
   claim terminates
   claim never panics except ["deep recursion"]
   claim result == old @size - @size
-  claim path == old path
+  claim prefix == old prefix
   claim if is_sound { is_pruned(old self, self, keys) }
 
   // A set that isn't stored has no stored supersets.
@@ -171,11 +174,11 @@ pub fn Node.remove_supersets(edit self, keys: [K], index: Index<K>, edit path: L
   }
 
   first = keys[0]
-  branches = @children_before(keys, index, path)
+  branches = @branches(keys, index, prefix)
   var removed = 0
   for at, key in branches {
     invariant total_size(@children) == @size - removed and 0 <= removed <= @size
-    invariant path == old path
+    invariant prefix == old prefix
     invariant every each: K {
       if branches[..at].has(each) {
         @children.get(each) is some(child)
@@ -186,19 +189,19 @@ pub fn Node.remove_supersets(edit self, keys: [K], index: Index<K>, edit path: L
     }
 
     prove not branches[..at].has(key)
-    proof if is_sound { child_is_sound(old self, key, index, path) }
+    proof if is_sound { child_is_sound(old self, key, index, prefix) }
     prove @children[key].size < old @size
-    path.push(key)
-    removed += @children[key].remove_supersets(keys, index, edit path)
-    _ = path.pop()
+    prefix.push(key)
+    removed += @children[key].remove_supersets(keys, index, edit prefix)
+    _ = prefix.pop()
   }
 
   prove not branches.has(first)
-  proof if is_sound { child_is_sound(old self, first, index, path) }
+  proof if is_sound { child_is_sound(old self, first, index, prefix) }
   if keys.size > 1 {
-    path.push(first)
-    removed += @children[first].remove_supersets(keys[1..], index, edit path)
-    _ = path.pop()
+    prefix.push(first)
+    removed += @children[first].remove_supersets(keys[1..], index, edit prefix)
+    _ = prefix.pop()
   } else {
     removed += 1 + @children[first].size
     _ = @children.swap_remove(first)
@@ -215,16 +218,16 @@ pub fn Node.raise_supersets(
   edit self,
   keys: [K],
   index: Index<K>,
-  edit path: List<K>,
+  edit prefix: List<K>,
   level: Level,
 ) {
-  spec is_sound = (old self).is_searchable(index, old path) and is_path(keys)
+  spec is_sound = (old self).is_searchable(index, old prefix) and is_path(keys)
 
   decreases (keys.size, @size)
   claim terminates
   claim never panics except ["deep recursion"]
   claim @size == old @size
-  claim path == old path
+  claim prefix == old prefix
   claim if is_sound { is_raised(old self, self, keys, level) }
 
   if keys.is_empty() { return @raise_all(level) }
@@ -236,10 +239,10 @@ pub fn Node.raise_supersets(
   }
 
   first = keys[0]
-  branches = @children_before(keys, index, path)
+  branches = @branches(keys, index, prefix)
   for at, key in branches {
     invariant total_size(@children) == @size
-    invariant path == old path
+    invariant prefix == old prefix
     invariant every each: K {
       if branches[..at].has(each) {
         @children.get(each) is some(child)
@@ -250,18 +253,18 @@ pub fn Node.raise_supersets(
     }
 
     prove not branches[..at].has(key)
-    proof if is_sound { child_is_sound(old self, key, index, path) }
+    proof if is_sound { child_is_sound(old self, key, index, prefix) }
     prove @children[key].size < old @size
-    path.push(key)
-    @children[key].raise_supersets(keys, index, edit path, level)
-    _ = path.pop()
+    prefix.push(key)
+    @children[key].raise_supersets(keys, index, edit prefix, level)
+    _ = prefix.pop()
   }
 
   prove not branches.has(first)
-  proof if is_sound { child_is_sound(old self, first, index, path) }
-  path.push(first)
-  @children[first].raise_supersets(keys[1..], index, edit path, level)
-  _ = path.pop()
+  proof if is_sound { child_is_sound(old self, first, index, prefix) }
+  prefix.push(first)
+  @children[first].raise_supersets(keys[1..], index, edit prefix, level)
+  _ = prefix.pop()
   proof if is_sound { raise_step(old self, self, keys, branches, level) }
 }
 
@@ -371,59 +374,61 @@ internal fn Node.pairs(self) -> Pairs<K> {
   pairs
 }
 
-// The functions that list sets add them to `out`. `path` is the way from the root to this node.
+// The functions that list sets add them to `out`. `prefix` is the way from the root to this node.
 
 // Lists this node and all that are under it.
-pub fn Node.list_all(self, path: [K], edit out: List<Simplex<K>>) {
+pub fn Node.list_all(self, prefix: [K], edit out: List<Simplex<K>>) {
   claim every set: Simplex<K> {
-    times(out, set) == times(old out, set) + Int(@holds(path, set))
+    times(out, set) == times(old out, set) + Int(@holds(prefix, set))
   }
 
-  claim out.size == old out.size + @size + Int(path.size > 0)
+  claim out.size == old out.size + @size + Int(prefix.size > 0)
 
   for key, child in @children {
     invariant every set: Simplex<K> {
       times(out, set)
         == times(old out, set) + Int(
-          @holds(path, set) and set.keys.size > path.size and not _rest.has(set.keys[path.size])
+          @holds(prefix, set)
+            and set.keys.size > prefix.size
+            and not _rest.has(set.keys[prefix.size])
         )
     }
 
     invariant out.size + _rest.entry_list().sum(entry => 1 + entry.value.size)
       == old out.size + @size
 
-    child.list_all(path + [key], edit out)
+    child.list_all(prefix + [key], edit out)
   }
 
-  @list_self(path, edit out)
+  @list_self(prefix, edit out)
 }
 
 // Lists the nodes that have no children.
-pub fn Node.list_leaves(self, path: [K], edit out: List<Simplex<K>>) {
+pub fn Node.list_leaves(self, prefix: [K], edit out: List<Simplex<K>>) {
   claim every set: Simplex<K> {
-    times(out, set) == times(old out, set) + Int(@holds_leaf(path, set))
+    times(out, set) == times(old out, set) + Int(@holds_leaf(prefix, set))
   }
 
   for key, child in @children {
     invariant every set: Simplex<K> {
       times(out, set)
         == times(old out, set) + Int(
-          @holds_leaf(path, set)
-            and set.keys.size > path.size
-            and not _rest.has(set.keys[path.size])
+          @holds_leaf(prefix, set)
+            and set.keys.size > prefix.size
+            and not _rest.has(set.keys[prefix.size])
         )
     }
 
-    child.list_leaves(path + [key], edit out)
+    child.list_leaves(prefix + [key], edit out)
   }
 
-  if @children.is_empty() { @list_self(path, edit out) }
+  if @children.is_empty() { @list_self(prefix, edit out) }
 }
 
 // Lists this node, and those under it that can be reached by `keys` alone.
-pub fn Node.list_subsets(self, keys: Set<K>, path: [K], edit out: List<Simplex<K>>) {
+pub fn Node.list_subsets(self, keys: Set<K>, prefix: [K], edit out: List<Simplex<K>>) {
   claim every set: Simplex<K> {
-    times(out, set) == times(old out, set) + Int(@holds_subset(path, set, keys))
+    times(out, set) == times(old out, set) + Int(@holds_subset(prefix, set, keys))
   }
 
   branches = @children_among(keys)
@@ -431,15 +436,15 @@ pub fn Node.list_subsets(self, keys: Set<K>, path: [K], edit out: List<Simplex<K
     invariant every set: Simplex<K> {
       times(out, set)
         == times(old out, set)
-          + Int(@holds_subset(path, set, keys) and goes_through(set, path, branches[..at]))
+          + Int(@holds_subset(prefix, set, keys) and goes_through(set, prefix, branches[..at]))
     }
 
     prove not branches[..at].has(key)
-    proof held_by_child(self, path, key)
-    @children[key].list_subsets(keys, path + [key], edit out)
+    proof held_by_child(self, prefix, key)
+    @children[key].list_subsets(keys, prefix + [key], edit out)
   }
 
-  @list_self(path, edit out)
+  @list_self(prefix, edit out)
 }
 
 // Lists the nodes under this one whose paths from here have all of `keys`.
@@ -447,24 +452,25 @@ pub fn Node.list_supersets(
   self,
   keys: [K],
   index: Index<K>,
-  path: [K],
+  edit prefix: List<K>,
   edit out: List<Simplex<K>>,
 ) {
-  spec is_sound = @is_searchable(index, path) and is_path(keys)
+  spec is_sound = @is_searchable(index, old prefix) and is_path(keys)
 
+  claim prefix == old prefix
   claim if is_sound {
     every set: Simplex<K> {
-      times(out, set) == times(old out, set) + Int(@holds_superset(path, set, keys))
+      times(out, set) == times(old out, set) + Int(@holds_superset(old prefix, set, keys))
     }
   }
 
-  if keys.is_empty() { return @list_all(path, edit out) }
+  if keys.is_empty() { return @list_all(prefix, edit out) }
 
   // A set that isn't stored has no stored supersets.
   if @find(keys) is none {
     proof if is_sound {
-      prove every set: Simplex<K> { not @holds_superset(path, set, keys) } by {
-        closed_at(self, set.keys[path.size..], keys)
+      prove every set: Simplex<K> { not @holds_superset(prefix, set, keys) } by {
+        closed_at(self, set.keys[prefix.size..], keys)
       }
     }
 
@@ -472,120 +478,70 @@ pub fn Node.list_supersets(
   }
 
   first = keys[0]
-  branches = @children_before(keys, index, path)
+  branches = @branches(keys, index, prefix)
   for at, key in branches {
+    invariant prefix == old prefix
     invariant if is_sound {
       every set: Simplex<K> {
         times(out, set)
-          == times(old out, set)
-            + Int(@holds_superset(path, set, keys) and goes_through(set, path, branches[..at]))
+          == times(old out, set) + Int(
+            @holds_superset(old prefix, set, keys) and goes_through(set, old prefix, branches[..at])
+          )
       }
     }
 
     prove not branches[..at].has(key)
     proof if is_sound {
-      child_is_sound(self, key, index, path)
-      superset_held_by_child(self, branches, keys, path, key)
+      child_is_sound(self, key, index, prefix)
+      superset_held_by_child(self, branches, keys, prefix, key)
     }
 
-    @children[key].list_supersets(keys, index, path + [key], edit out)
+    prefix.push(key)
+    @children[key].list_supersets(keys, index, edit prefix, edit out)
+    _ = prefix.pop()
   }
 
   prove not branches.has(first)
   proof if is_sound {
-    child_is_sound(self, first, index, path)
-    superset_held_by_child(self, branches, keys, path, first)
+    child_is_sound(self, first, index, prefix)
+    superset_held_by_child(self, branches, keys, prefix, first)
   }
 
-  @children[first].list_supersets(keys[1..], index, path + [first], edit out)
+  prefix.push(first)
+  @children[first].list_supersets(keys[1..], index, edit prefix, edit out)
+  _ = prefix.pop()
 }
 
-fn Node.list_self(self, path: [K], edit out: List<Simplex<K>>) {
+fn Node.list_self(self, prefix: [K], edit out: List<Simplex<K>>) {
   claim every set: Simplex<K> {
-    times(out, set) == times(old out, set) + Int(@holds(path, set) and set.keys.size == path.size)
+    times(out, set)
+      == times(old out, set) + Int(@holds(prefix, set) and set.keys.size == prefix.size)
   }
 
-  claim out.size == old out.size + Int(path.size > 0)
+  claim out.size == old out.size + Int(prefix.size > 0)
 
-  if not path.is_empty() { out.push(Simplex { keys: path, level: @level }) }
+  if not prefix.is_empty() { out.push(Simplex { keys: prefix, level: @level }) }
 }
 
-// Returns the keys of the children that have all of `keys` somewhere under them.
-fn Node.children_before(self, keys: [K], index: Index<K>, path: [K]) -> List<K> {
+// Returns a search's branches, which are the keys of the children that have all of `keys` under
+// them.
+fn Node.branches(self, keys: [K], index: Index<K>, prefix: [K]) -> List<K> {
   require not keys.is_empty()
 
   claim every each in result { @children.has(each) and each < keys[0] }
   claim result.all_distinct(each => each)
-  claim if @is_searchable(index, path) { @are_branches(result, keys) }
+  claim if @is_searchable(index, prefix) { @are_branches(result, keys) }
 
-  // The search would turn back from the other candidates anyway. But in one tight loop, their waits
+  // The search would turn back from the others anyway. But in one tight loop, their waits
   // for memory overlap.
-  var found = @candidates(keys, index, path)
+  var found = index.possible_branches(self, keys, prefix)
   found.retain(each => @children.get(each)?.find(keys) is not none)
   found
 }
 
-// Returns the keys of the children that the indexes can't rule out.
-fn Node.candidates(self, keys: [K], index: Index<K>, path: [K]) -> List<K> {
-  require not keys.is_empty()
-
-  claim every each in result { @children.has(each) and each < keys[0] }
-  claim result.all_distinct(each => each)
-  claim if @is_searchable(index, path) { @are_branches(result, keys) } by {
-    indexes_have_branches(self, index, path, keys, result)
-  }
-
-  // Trying so few children is quicker than looking up the set's index.pairs.
-  if not (1 < path.size + keys.size < @children.size
-      and index.crowd.has_keys(path)
-      and index.crowd.has_keys(keys)) {
-    return @children_paired_with(keys, index.pairs)
-  }
-
-  candidates = index.crowd.fewest_thirds(path + keys, path.size) else return []
-
-  // A key's neighbors are used more often, so they're quicker to go through unless they're many
-  // more. After many removals, they may even be fewer.
-  if keys.any(key => index.pairs.count_below(key) < 2 * candidates.size) {
-    return @children_paired_with(keys, index.pairs)
-  }
-
-  var found = @children_among(candidates)
-  found.retain(each => each < keys[0])
-  found
-}
-
-// Returns the keys of the children that are the smaller key of a pair with each of `keys`.
-fn Node.children_paired_with(self, keys: [K], pairs: Pairs<K>) -> List<K> {
-  require not keys.is_empty()
-
-  claim every each: K {
-    result.has(each) == (@children.has(each) and pairs.has_each(each, keys))
-  }
-
-  claim result.all_distinct(each => each)
-
-  // Any of the keys may be a hub, so this starts from the one that has the fewest pairs.
-  rarest = keys.min_by(key => pairs.count_below(key)) else panic("there's a key")
-  var found = @children_among(pairs.below(rarest) else return [])
-  for at, key in keys {
-    invariant found.all_distinct(each => each)
-    invariant every each: K {
-      found.has(each)
-        == (@children.has(each) and pairs.has(each, rarest) and pairs.has_each(each, keys[..at]))
-    }
-
-    if key == rarest { continue }
-    lows = pairs.below(key) else return []
-    found.retain(each => lows.has(each))
-  }
-
-  found
-}
-
 // Either side may be huge, so this goes through the smaller one.
-fn Node.children_among(self, keys: Set<K>) -> List<K> {
-  claim every each: K { result.has(each) == (@children.has(each) and keys.has(each)) }
+pub fn Node.children_among(self, keys: Set<K>) -> List<K> {
+  claim every each: K { result.has(each) == (@has_child(each) and keys.has(each)) }
   claim result.all_distinct(each => each)
 
   var found = List<K>()
@@ -712,16 +668,18 @@ pub spec fn raised<V: Owned>(slot: Slot<V>?, level: Level) -> Slot<V>? {
   if stored.level < level { Slot { level, value: stored.value } } else { stored }
 }
 
+pub spec fn Node.has_child(self, key: K) -> Bool { @children.has(key) }
+
 pub spec fn Node.has_pair(self, low: K, high: K) -> Bool {
   @children.get(low) is some(child) and child.children.has(high)
 }
 
-pub spec fn Node.is_searchable(self, index: Index<K>, path: [K]) -> Bool {
-  @is_closed() and index.covers(self, path)
+pub spec fn Node.is_searchable(self, index: Index<K>, prefix: [K]) -> Bool {
+  @is_closed() and index.covers(self, prefix)
 }
 
 // Whether `branches` are all below `keys`, and include each key that can be put in front of them.
-spec fn Node.are_branches(self, branches: [K], keys: [K]) -> Bool {
+pub spec fn Node.are_branches(self, branches: [K], keys: [K]) -> Bool {
   opaque
   keys.size > 0 and every key in branches { key < keys[0] } and every key: K {
     if @at([key] + keys) is not none { branches.has(key) }
@@ -767,24 +725,24 @@ pub spec fn times<K: Key + Ordered + Copy + Owned>(sets: [Simplex<K>], set: Simp
   sets.count(each => identical(each, set))
 }
 
-// Whether the set is at this node or under it, if `path` is the way to this node.
-pub spec fn Node.holds(self, path: [K], set: Simplex<K>) -> Bool {
+// Whether the set is at this node or under it, if `prefix` is the way to this node.
+pub spec fn Node.holds(self, prefix: [K], set: Simplex<K>) -> Bool {
   set.keys.size > 0
-    and path.is_prefix_of(set.keys)
-    and @at(set.keys[path.size..]) is some(slot)
+    and prefix.is_prefix_of(set.keys)
+    and @at(set.keys[prefix.size..]) is some(slot)
     and identical(F64(slot.level), set.level)
 }
 
-pub spec fn Node.holds_subset(self, path: [K], set: Simplex<K>, keys: Set<K>) -> Bool {
-  @holds(path, set) and every at in path.size..set.keys.size { keys.has(set.keys[at]) }
+pub spec fn Node.holds_subset(self, prefix: [K], set: Simplex<K>, keys: Set<K>) -> Bool {
+  @holds(prefix, set) and every at in prefix.size..set.keys.size { keys.has(set.keys[at]) }
 }
 
-pub spec fn Node.holds_superset(self, path: [K], set: Simplex<K>, keys: [K]) -> Bool {
-  @holds(path, set) and has_all(set.keys[path.size..], keys)
+pub spec fn Node.holds_superset(self, prefix: [K], set: Simplex<K>, keys: [K]) -> Bool {
+  @holds(prefix, set) and has_all(set.keys[prefix.size..], keys)
 }
 
-pub spec fn Node.holds_leaf(self, path: [K], set: Simplex<K>) -> Bool {
-  @holds(path, set) and @key_after(set.keys[path.size..]) is none
+pub spec fn Node.holds_leaf(self, prefix: [K], set: Simplex<K>) -> Bool {
+  @holds(prefix, set) and @key_after(set.keys[prefix.size..]) is none
 }
 
 // A key that leads on from `path`, if there is one.
@@ -793,13 +751,13 @@ pub spec fn Node.key_after(self, path: [K]) -> K? {
   (try @children.get(path[0])).key_after(path[1..])
 }
 
-// Whether the set's next key after `path` is one of `branches`.
+// Whether the set's next key after `prefix` is one of `branches`.
 spec fn goes_through<K: Key + Ordered + Copy + Owned>(
   set: Simplex<K>,
-  path: [K],
+  prefix: [K],
   branches: [K],
 ) -> Bool {
-  set.keys.size > path.size and branches.has(set.keys[path.size])
+  set.keys.size > prefix.size and branches.has(set.keys[prefix.size])
 }
 
 spec fn total_size<K: Key + Ordered + Copy + Owned, V: Owned>(children: Map<K, Node<K, V>>) -> Int {

@@ -77,3 +77,50 @@ proof fn pairs_after_prune<K: Key + Ordered + Copy + Owned, V: Owned>(
     trie.pair_at(before, low, high)
   }
 }
+
+// Both indexes have each key that can be put in front of `keys`.
+proof fn branch_is_indexed<K: Key + Ordered + Copy + Owned, V: Owned>(
+  node: Node<K, V>,
+  index: Index<K>,
+  prefix: [K],
+  keys: [K],
+  key: K,
+) {
+  require node.is_searchable(index, prefix), keys.size > 0, node.at([key] + keys) is not none
+  claim node.has_child(key) and key < keys[0] and index.pairs.has_each(key, keys)
+  claim if index.crowd.are_crowded(prefix + keys) {
+    index.crowd.is_third_of_each(prefix + keys, prefix.size, key)
+  }
+
+  rest = [key] + keys
+  prove every high in keys { index.pairs.has(key, high) } by {
+    trie.closed_at(node, rest, [key, high])
+  }
+
+  crowd.covered_at(node, index.crowd, prefix, rest)
+}
+
+proof fn indexes_have_branches<K: Key + Ordered + Copy + Owned, V: Owned>(
+  node: Node<K, V>,
+  index: Index<K>,
+  prefix: [K],
+  keys: [K],
+  found: [K],
+) {
+  require node.is_searchable(index, prefix), keys.size > 0, every key in found { key < keys[0] }
+  require every key: K {
+    if node.has_child(key) and index.pairs.has_each(key, keys) {
+      found.has(key)
+        or (index.crowd.are_crowded(prefix + keys)
+          and not index.crowd.is_third_of_each(prefix + keys, prefix.size, key))
+    }
+  }
+
+  claim node.are_branches(found, keys)
+
+  prove every key: K {
+    if node.at([key] + keys) is not none { found.has(key) }
+  } by {
+    if node.at([key] + keys) is not none { branch_is_indexed(node, index, prefix, keys, key) }
+  }
+}

@@ -9,10 +9,10 @@ proof fn child_is_sound<K: Key + Ordered + Copy + Owned, V: Owned>(
   node: Node<K, V>,
   key: K,
   index: Index<K>,
-  path: [K],
+  prefix: [K],
 ) {
-  require node.is_searchable(index, path), node.children.has(key)
-  claim node.children[key].is_searchable(index, path + [key])
+  require node.is_searchable(index, prefix), node.children.has(key)
+  claim node.children[key].is_searchable(index, prefix + [key])
 
   child = node.children[key]
   children_are_closed(node, key, child)
@@ -25,9 +25,9 @@ proof fn child_is_sound<K: Key + Ordered + Copy + Owned, V: Owned>(
   }
 
   prove every rest: Keys<K> {
-    if child.at(rest.list) is not none { index.crowd.covers_set(path + [key] + rest.list) }
+    if child.at(rest.list) is not none { index.crowd.covers_set(prefix + [key] + rest.list) }
   } by {
-    crowd.covered_at(node, index.crowd, path, [key] + rest.list)
+    crowd.covered_at(node, index.crowd, prefix, [key] + rest.list)
   }
 }
 
@@ -60,13 +60,13 @@ proof fn split_superset<K: Key + Ordered + Copy + Owned, V: Owned>(
 // A child holds those of its parent's sets that go through it.
 proof fn held_by_child<K: Key + Ordered + Copy + Owned, V: Owned>(
   node: Node<K, V>,
-  path: [K],
+  prefix: [K],
   key: K,
 ) {
   require node.children.has(key)
   claim every set: Simplex<K> {
-    node.children[key].holds(path + [key], set)
-      == (node.holds(path, set) and set.keys.size > path.size and set.keys[path.size] == key)
+    node.children[key].holds(prefix + [key], set)
+      == (node.holds(prefix, set) and set.keys.size > prefix.size and set.keys[prefix.size] == key)
   }
 }
 
@@ -74,7 +74,7 @@ proof fn superset_held_by_child<K: Key + Ordered + Copy + Owned, V: Owned>(
   node: Node<K, V>,
   branches: [K],
   keys: [K],
-  path: [K],
+  prefix: [K],
   key: K,
 ) {
   require node.is_closed(),
@@ -85,66 +85,24 @@ proof fn superset_held_by_child<K: Key + Ordered + Copy + Owned, V: Owned>(
   require key == keys[0] or branches.has(key)
   claim every set: Simplex<K> {
     node.children[key].holds_superset(
-      path + [key],
+      prefix + [key],
       set,
       if key == keys[0] { keys[1..] } else { keys },
     )
-      == (node.holds_superset(path, set, keys)
-        and set.keys.size > path.size
-        and set.keys[path.size] == key)
+      == (node.holds_superset(prefix, set, keys)
+        and set.keys.size > prefix.size
+        and set.keys[prefix.size] == key)
   } by {
-    if set.keys.size > path.size { split_superset(node, branches, keys, set.keys[path.size..]) }
+    if set.keys.size > prefix.size {
+      split_superset(node, branches, keys, set.keys[prefix.size..])
+    }
   }
 
   claim every set: Simplex<K> {
-    if node.holds_superset(path, set, keys) {
-      set.keys.size > path.size
-        and node.children.has(set.keys[path.size])
-        and (set.keys[path.size] == keys[0] or branches.has(set.keys[path.size]))
+    if node.holds_superset(prefix, set, keys) {
+      set.keys.size > prefix.size
+        and node.children.has(set.keys[prefix.size])
+        and (set.keys[prefix.size] == keys[0] or branches.has(set.keys[prefix.size]))
     }
-  }
-}
-
-// Both indexes have each key that can be put in front of `keys`.
-proof fn branch_is_indexed<K: Key + Ordered + Copy + Owned, V: Owned>(
-  node: Node<K, V>,
-  index: Index<K>,
-  path: [K],
-  keys: [K],
-  key: K,
-) {
-  require node.is_searchable(index, path), keys.size > 0, node.at([key] + keys) is not none
-  claim node.children.has(key) and key < keys[0] and index.pairs.has_each(key, keys)
-  claim if index.crowd.are_crowded(path + keys) {
-    index.crowd.is_third_of_each(path + keys, path.size, key)
-  }
-
-  rest = [key] + keys
-  prove every high in keys { index.pairs.has(key, high) } by { closed_at(node, rest, [key, high]) }
-  crowd.covered_at(node, index.crowd, path, rest)
-}
-
-proof fn indexes_have_branches<K: Key + Ordered + Copy + Owned, V: Owned>(
-  node: Node<K, V>,
-  index: Index<K>,
-  path: [K],
-  keys: [K],
-  found: [K],
-) {
-  require node.is_searchable(index, path), keys.size > 0, every key in found { key < keys[0] }
-  require every key: K {
-    if node.children.has(key) and index.pairs.has_each(key, keys) {
-      found.has(key)
-        or (index.crowd.are_crowded(path + keys)
-          and not index.crowd.is_third_of_each(path + keys, path.size, key))
-    }
-  }
-
-  claim node.are_branches(found, keys)
-
-  prove every key: K {
-    if node.at([key] + keys) is not none { found.has(key) }
-  } by {
-    if node.at([key] + keys) is not none { branch_is_indexed(node, index, path, keys, key) }
   }
 }
