@@ -42,10 +42,15 @@ internal fn BackwardSweep.step(edit self, faces: [List<Size>], edit roles: List<
   claim are_paired(roles, faces) and only_closes_up_to(roles, faces, @key_count + 1)
   claim (@sets_left(), @rows_left()) < ((old self).sets_left(), (old self).rows_left())
 
-  if @column.is_empty() {
+  while @column.is_empty() {
+    invariant @is_of(faces, roles, old @key_count)
+    invariant @opening < old @opening or identical(self, old self)
+    decreases @opening
+
+    if @opening == 0 { return }
     @opening -= 1
-    if roles[@opening] is not :never_closed { return }
-    @column = @matrix.columns[@opening]
+    column = @matrix.columns[@opening]
+    if not column.is_empty() and roles[@opening] is :never_closed { @column = column }
   }
 
   if @echelon.step(edit @column) is some(row) { pair(edit roles, @opening, @matrix.rows[row]) }
