@@ -1,7 +1,18 @@
 # simplextree
-A simplex tree: a store of sets of keys, in which a group can't exist without its subgroups. Each set has a *level*, such as the distance at which it forms, and may carry a value. Every nonempty subset of a stored set is stored too, at a level no higher.
+This Stet package is for shape analysis and for studies of overlapping groups. It stores points, pairs, triples and larger groups as sets of keys, in a structure called a simplex tree. You can ask which groups hold some members, which are the largest, and what pieces, rings and voids the groups make together.
 
-Add the package with `stet add DIR shapes/simplextree`, where DIR is this folder.
+Each set has a *level*, such as the distance at which it forms, and may carry a value. A group can't exist without its subgroups, so every nonempty subset of a stored set is stored too, at a level no higher.
+
+## Getting started
+Make a program and add the package to it, where DIR is this folder.
+
+```sh
+stet new study tool empty
+cd study
+stet add DIR shapes/simplextree
+```
+
+Put this in src/main.stet, and run it with `stet run`. It prints the two lines below it.
 
 ```stet
 import shapes/simplextree { SimplexTree }
@@ -14,6 +25,7 @@ fn main() {
   tree.insert([3, 4], 1.0)  // This adds [4], and lowers [3] to 1.
   tree.set_value([3, 4], "bridge")
 
+  // Keep what has formed by level 1, treat 3 as 2, and list the groups that are inside no other.
   tree.cut_above(1.0)
   _ = tree.merge(3, into: 2)
   for set in tree.maximal() {
@@ -25,7 +37,7 @@ fn main() {
 [1, 2] at 0.5: no value
 [2, 4] at 1: bridge
 ```
-demo/main.stet is a longer program, which finds the ring that some villages make around a lake, and the distances at which it opens and closes.
+demo/main.stet is a longer program, which finds the ring that some villages make around a lake, and the distances at which it opens and closes. Run it from this folder with `stet run demo/main.stet`.
 
 ## Calls
 Pass a set as a list of keys, whose order and repeats don't matter. A key can be of any type that can be ordered and be a Map's key, such as Int or Text. If sets need no values, give `()` as their type.
@@ -117,55 +129,32 @@ fn main() {
 - **What's counted.** A feature is open from its opening level up to, but not at, its closing level. The counts run from dimension 0 to `max_dimension`, or to one less than the most keys of any set at or below the level, if that's lower. With no such set there are none.
 - **`max_dimension`** is any Int from 0 up. It only selects, so asking for rings still shows the triples that close them.
 
-## Costs
-A set of n keys has 2^n - 1 nonempty subsets, and each counts toward the budget, so choose one that your memory can hold. Ten million sets of up to four Int keys took 3 seconds to insert, and 1.3 GB. Each set holds its own copy of one key, so long keys cost more: with texts of 1,000 bytes, a set took 1.1 KB. A value only takes memory on the set that has it, so 480,007 sets with few values took 70 MB, even with `[F32; 768]` as their type.
+## Choosing a budget
+The budget counts sets, including those that were added as subsets. A set of n keys has 2^n - 1 nonempty subsets, so a triple takes up to 7 places, and a group of twenty takes over a million. An insertion that won't fit is refused quickly, however large it is.
 
-- `sets`, `maximal`, `largest`, `cut_above`, `features` and `count_features` visit the whole tree.
-- `supersets`, `remove` and `merge` visit the sets that they find. For each, they may also try some keys that lead nowhere. Those are the neighbors of one of its keys, if that has up to 64. Otherwise they're about as many as the triples around one of its pairs, counting removed ones whose memory isn't freed yet.
-- `correct_level` visits at most the set's subsets to lower it. To raise it, it searches as `supersets` does, but skips the branches that are high enough. Raising a key may look at each of its pairs, even if none moves. In the torus below, a thousand corrections took 0.1 seconds when each raised a single key and all of its supersets, and less for larger sets.
-- A key that has had over 64 neighbors is *crowded*, and the tree indexes the triples around each pair of crowded keys. With all triples of 150 keys, that doubles the time to insert them, to 0.8 seconds, and takes 56 of their 142 MB. The insertion that makes a key crowded also lists its supersets once, which added about a second to a million sets in groups of ten.
-- The memory of removed sets is freed once they outnumber the stored ones. The call that frees it visits the whole tree.
+- With Int keys, allow 130 to 160 bytes for each set, so that ten million take about 1.5 GB.
+- Allow about 250 bytes if most keys are *crowded*, which means that they've been paired with over 64 others. The tree keeps an index of the triples among such keys, which also makes inserting them slower.
+- Each set holds its own copy of one key, so add a key's size if yours are long. A value only takes memory on the set that has it.
+- Reading the shape takes two to four times the tree's memory at its peak, and can take more where groups overlap at random.
+- The memory of removed sets is freed once they outnumber the stored ones.
+
+## Speed
+The times here are rough, and are for Int keys in an optimized build, which `stet build` makes. Inserting a million sets usually takes about a second. Reading their shape takes a second or two if it's thin, like a grid or a surface.
+
+- `sets`, `maximal`, `largest`, `cut_above`, `features` and `count_features` visit the whole tree, and so does the occasional call that frees memory.
+- `supersets`, `remove` and `merge` visit the sets that they find, and may try some neighboring keys for each. So does `correct_level` when it raises a set.
 - The other calls only visit the sets around their keys.
-- An insertion is refused as soon as the missing subsets that it has counted won't fit. That takes microseconds in a full tree, and took 0.05 seconds for a set that just missed fitting in room for a million.
+- Each reading of the shape starts afresh. To count at many levels, list the features once with threshold 0, and count those.
 
-### Thin shapes
-These are the times to read two shapes with Int keys, and the program's peak memory, which includes the tree. The torus has 2,000 points and 24,655 close pairs, with all their triples and quadruples. The grid of triples has 200,704 keys, with its keys and levels shuffled, which was its slowest order.
-
-| | Torus, 544,817 sets | Grid, 1,200,643 sets |
-|-|-|-|
-| The tree alone | 81 MB | 195 MB |
-| `sets` | 0.2 s, 126 MB | 0.4 s, 257 MB |
-| Only the pieces | 0.2 s, 126 MB | 0.6 s, 293 MB |
-| Listing or counting up to voids | 0.7 s, 214 MB | 1.7 s, 367 MB |
-
-- Rings and stars of 200,000 keys, made of pairs or of triples, took from 0.1 to 1.4 seconds. Ten million sets in a strip took 5 seconds and 3 GB.
-- Where a tree is mostly keys and pairs, the pieces take up to three times as long as `sets`.
-- Each call starts afresh. To count at many levels, list the features once with threshold 0, and count those.
-
-### Crowded trees
-These times are for an optimized build, and include building the tree. On a busy machine, they were up to about 60% longer. A *table* has every pair of its points, at random levels.
-
-| Tree | Job | Time |
-|-|-|-|
-| All triples of 150 keys, at random levels, 562,625 sets | Listing the rings | 2 s, in 340 MB |
-| 45,000 random triples of 300 keys, at one level | Listing the rings | 1.5 s |
-| 80,000 of 400 keys | Listing the rings | 7 s, in 180 MB |
-| Each set of up to four close bit strings among 2,500, 3,649,610 sets | Listing up to voids | 19 s, in 1.9 GB |
-| A table of 2,000 points, 2,001,000 sets | Raising every pair | 5 s |
-| The same | Raising 1,000 keys | 3 s |
-| A table of 1,000 points | Listing every set's supersets | 2 s |
-| The same | Removing every key | 1 s |
-| 1,000 people, each paired with 1,000 events | Listing every event's supersets, or raising every event | 1 s |
-| The same | Renaming every event | 3 s |
-
-### What's still slow
-No bound on the time is proved, and these shapes take more than linear time.
-
-- **Reading many groups that overlap at random,** so that thousands of features are open at once. Twice the sets can take ten times as long. 180,000 random triples of 600 keys took 78 seconds, and the 80,000 above took 24 at random levels. Reading up to voids took 12 seconds for all quadruples of 60 keys at random levels, and 7 for the torus at random levels.
+### What's slow
+- **Reading many groups that overlap at random** is slow, because thousands of features are open at once. Twice the sets can take ten times as long. Listing the rings takes 7 seconds for 80,000 random triples of 400 keys, and 78 for 180,000 of 600 keys. Random levels can triple that.
 - **Counting in such a shape** takes as long as listing, unless the level is below every set. To count at a low level, cut a copy of the tree there first.
-- **A search for each set, where each has many keys to try.** Raising every triple of 150 keys, one at a time, took 13 seconds. Tables whose keys just miss being crowded are slow too. Raising a million pairs took 8 seconds in tables of 65 points, and under 2 in tables of 66.
+- **Searching from every set in a dense tree** adds up. Raising every triple of 150 keys, one at a time, takes 13 seconds. Raising a million pairs takes 8 if they're in clusters of 65 keys that are all paired, since those just miss being crowded. To change every level, it's quicker to build a new tree.
+- **Raising a key with very many pairs** looks at each of them, even if none moves. If one key is paired with 200,000 smaller ones, raising it a thousand times takes about 15 seconds. Where you can, raise it once, to its last level.
 
 ## What's proved
+Stet's prover has checked these rules for every input, within the limits that the next section gives.
+
 - Every nonempty subset of a stored set is stored, at a level no higher.
 - An insertion adds or lowers the set and its subsets, and changes no other level and no value.
 - A correction leaves the set at the given level, and returns the one that it had. Its higher subsets and lower supersets move to that level, and no other level changes. No set comes or goes, and no value changes.
@@ -184,19 +173,19 @@ No bound on the time is proved, and these shapes take more than linear time.
 - Every call ends, and none panics, unless it runs out of memory or stack.
 
 ### Where the proofs stop
-- **Features.** The proofs say that the listed features are well formed and agree with the counts. That they're the shape's real features, with none left out, is only tested.
-- **Time.** A call is proved to end, but not to end soon. See "What's still slow", above.
+- **Features.** The proofs say that the listed features are well formed and agree with the counts. That they're the shape's real features, with none left out, is only tested. Among many overlapping groups, a second method finishes the reading, and there the rule that no set is in two features is checked on every call, by skipping a pair whose sets are taken.
+- **Time.** A call is proved to end, but not to end soon. See "What's slow", above.
 - **Types.** A proof is about particular types. All of the above is proved with Text values and keys of `Int`, `u32`, `Text`, `(Int, Int)`, `List<u8>`, `List<Text>` and a record, and with Int keys and no values (proved.stet). If a claim of yours relies on one of these, your release proves it again for the types that you use, even those above. That takes time and may not succeed. Otherwise your release has none of these to prove.
 - **Memory.** The budget counts sets, and not bytes.
 - **Stack.** The trie is recursive, and the prover can't rule out that any recursion runs out of stack. It does prove that no stored set has more than 56 keys, so the trie is at most that deep. Even so, a program that says `must not panic` can't use the tree, since even a lookup is recursive. One that says `must only panic explicitly` is fine.
-- **Guards.** `stet add` reports about 70 unproved guards, one `panic` and five loops that may not end, since it doesn't run these proofs. Thirteen of the guards are the checks on the stack. The rest stay in the built code, but for the types above, it's proved that they never fail and that the loops end.
+- **Guards.** `stet add` reports about 70 unproved guards, one `panic` and five loops that may not end, since it doesn't run these proofs. Some of the guards are the checks on the stack. The rest stay in the built code, but for the types above, it's proved that they never fail and that the loops end.
 
 ### What's only tested
-- That the features are the right ones, that ties are in the order of their opening sets, and that the counts match what never closes after a cut. tests/shape_model.tests compares them with the textbook method, on random trees and after random changes. Crowded shapes are read by a second method, which pairing.tests compares with the first, and timed/drawn_shapes.stet with the textbook's.
-- Speed. test/large.stet runs trees of up to 400,000 sets, and the scripts beside it read shapes of up to 1.2 million and correct the torus. The programs in timed/ run the crowded trees above and random ones, and each has a script in test/ that runs its optimized build. The largest, slow/bit_strings.stet, is run by hand. Each fails if a job is slow.
-- That removed sets give their memory back (test/memory.stet), and that sets with no value have no room for one (test/large_values.stet).
-- That the tree's index of pairs forgets those that are removed. A stale one would waste time and memory, but change no answer.
-- That a program can import the package without proving it again (test/importer.sh).
+- **The features are the right ones.** tests/shape_model.tests compares them with the textbook method, on random trees and after random changes. It also checks that ties are in the order of their opening sets, and that the counts match what never closes after a cut. pairing.tests compares the second method with the first, and timed/drawn_shapes.stet compares it with the textbook's.
+- **The calls are fast.** The programs in test/, timed/ and slow/ run trees of up to 3.6 million sets, and fail if a job is slow. Most of the jobs under "What's slow" were only timed by hand.
+- **Memory stays in proportion.** test/memory.stet checks that removed sets give theirs back, and test/large_values.stet checks that a set with no value has no room for one.
+- **The index of pairs forgets those that are removed.** A stale one would waste time and memory, but change no answer.
+- **A program can import the package without proving it again.** test/importer.sh releases one that does.
 
 Beside the proofs, tests/model.tests compares random calls with a plain model of every set of six keys. Its keys are small Ints, extreme Ints, texts and lists of text. tests/crowded.tests checks the searches as keys become crowded.
 
