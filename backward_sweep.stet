@@ -43,7 +43,6 @@ internal fn BackwardSweep.step(edit self, faces: [List<Size>], edit roles: List<
   claim (@sets_left(), @rows_left()) < ((old self).sets_left(), (old self).rows_left())
 
   while @column.is_empty() {
-    invariant @is_of(faces, roles, old @key_count)
     invariant @opening < old @opening or identical(self, old self)
     decreases @opening
 

@@ -26,8 +26,6 @@ internal fn Index.add<K, V: Owned>(edit self, root: Node<K, V>, path: [K]) {
   if not has_new_pair { return }
 
   for key in path {
-    invariant @covers(root, [])
-
     if @crowd.is_newly_crowded(key, root, @pairs) { @add_crowded_key(root, key) }
   }
 }
@@ -137,7 +135,6 @@ fn Index.possible_by_pairs<K, V: Owned>(self, node: Node<K, V>, keys: [K]) -> Li
   rarest = keys.min_by(key => @pairs.count_below(key)) else panic("there's a key")
   var found = node.children_among(@pairs.below(rarest) else return [])
   for at, key in keys {
-    invariant found.all_distinct(each => each)
     invariant every each: K {
       found.has(each)
         == (node.has_child(each) and @pairs.has(each, rarest) and @pairs.has_each(each, keys[..at]))

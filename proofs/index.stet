@@ -57,6 +57,7 @@ proof fn covered_after_add<K: Key + Ordered + Copy + Owned, V: Owned>(
   prove every set: Keys<K> {
     if root.at(set.list) is not none { after.crowd.covers_set(set.list) }
   } by {
+    // Only the whole set was added, but its thirds include those of its subsets.
     if is_part(set.list, path) { crowd.part_is_covered(after.crowd, set.list, path) }
   }
 }
