@@ -197,4 +197,6 @@ A change has to pass `stet prove --thorough`, and then `stet test --thorough --s
 | tests/ | Tests of the answers, which `stet test` runs along with the .tests file beside each module. |
 | test/ | Scripts that check time, memory and importing. Stet looks for scripts in a folder of this name, and only runs them with `--scripts`. What they share is in test/helpers/. |
 | timed/ | Programs whose time limits are for an optimized build. Each has a script in test/ that builds and runs it. |
-| slow/ | A program that's too slow to run on every change. Run it with `timed/run.sh slow/bit_strings.stet`. |
+| slow/ | Checks that are too slow to run on every change: `timed/run.sh slow/bit_strings.stet`, and slow/compare.sh. |
+
+The time limits are loose, so that they don't fail by chance. After changing a search, run `slow/compare.sh REVISION` on an idle machine. It times each of its jobs against that revision for about a minute, and fails if one is over 5% slower.

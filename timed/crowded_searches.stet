@@ -1,6 +1,7 @@
 // Raises, lists, removes and renames sets whose keys have many neighbors. The answers and the time
 // limits are the owner's, and each limit includes building the tree.
 import ../test/helpers/jobs { check_job }
+import ../test/helpers/repeated_searches { people_and_events }
 import ../test/helpers/trees { Draws, Tree }
 
 const budget = 3_000_000
@@ -60,15 +61,6 @@ fn removes_keys() -> Bool {
   }
 
   tree.size == 0
-}
-
-fn people_and_events() -> Tree {
-  var tree = Tree.new(budget)
-  for person in 0..1000 {
-    for event in 1000..2000 { tree.insert([person, event], 1.0) }
-  }
-
-  tree
 }
 
 fn raised_events() -> Tree {

@@ -1,0 +1,2 @@
+#!/bin/sh
+exec timed/run.sh timed/repeated_searches.stet
