@@ -532,13 +532,10 @@ fn Node.branches(self, keys: [K], index: Index<K>, prefix: [K]) -> List<K> {
   claim result.all_distinct(each => each)
   claim if @is_searchable(index, prefix) { @are_branches(result, keys) }
 
+  // The search would turn back from a wrong branch anyway. But in one tight loop, the waits for
+  // memory overlap, and the search then finds its nodes in the cache. So this pass saves time even
+  // when it drops nothing.
   var found = index.possible_branches(self, keys, prefix)
-
-  // For a single key at the root, the pairs give just the branches, so checking would waste a pass.
-  if prefix.is_empty() and keys.size == 1 { return found }
-
-  // The search would turn back from the others anyway. But in one tight loop, their waits for
-  // memory overlap.
   found.retain(each => @children.get(each)?.find(keys) is not none)
   found
 }
