@@ -150,7 +150,7 @@ The times here are rough, and are for Int keys in an optimized build, which `ste
 - **Reading many groups that overlap at random** is slow, because thousands of features are open at once. Twice the sets can take ten times as long. Listing the rings takes 7 seconds for 80,000 random triples of 400 keys, and 78 for 180,000 of 600 keys. Random levels can triple that.
 - **Counting in such a shape** takes as long as listing, unless the level is below every set. To count at a low level, cut a copy of the tree there first.
 - **Searching from every set in a dense tree** adds up. Raising every triple of 150 keys, one at a time, takes 13 seconds. Raising a million pairs takes 8 if they're in clusters of 65 keys that are all paired, since those just miss being crowded. To change every level, it's quicker to build a new tree.
-- **Raising a key with very many pairs** looks at each of them, even if none moves. If one key is paired with 200,000 smaller ones, raising it a thousand times takes about 25 seconds. Where you can, raise it once, to its last level.
+- **Raising a key with very many pairs** looks at each of them, even if none moves. If one key is paired with 200,000 smaller ones, raising it a thousand times takes about 15 seconds. Where you can, raise it once, to its last level.
 
 ## What's proved
 Stet's prover has checked these rules for every input, within the limits that the next section gives.

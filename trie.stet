@@ -233,13 +233,13 @@ pub fn Node.raise_supersets(
   if keys.is_empty() { return @raise_all(level) }
 
   // A set that's high enough already has supersets that are too.
-  if not (@find(keys) is some(node) and node.level < level) {
+  if not @has_below(level, keys) {
     proof if is_sound { already_raised(self, keys, level) }
     return
   }
 
   first = keys[0]
-  branches = @branches(keys, index, prefix)
+  branches = @branches_below(level, keys, index, prefix)
   for at, key in branches {
     invariant total_size(@children) == @size
     invariant prefix == old prefix
@@ -540,6 +540,24 @@ fn Node.branches(self, keys: [K], index: Index<K>, prefix: [K]) -> List<K> {
   found
 }
 
+// Returns those of the branches that have something to raise to `level`. Leaving out the others in
+// the same pass saves a second visit to each, which adds up for a key that has many high pairs.
+fn Node.branches_below(self, level: Level, keys: [K], index: Index<K>, prefix: [K]) -> List<K> {
+  require not keys.is_empty()
+
+  claim every each in result { @children.has(each) and each < keys[0] }
+  claim result.all_distinct(each => each)
+  claim if @is_searchable(index, prefix) { @are_branches_below(result, keys, level) }
+
+  var found = index.possible_branches(self, keys, prefix)
+  found.retain(each => @children.get(each) is some(child) and child.has_below(level, keys))
+  found
+}
+
+fn Node.has_below(self, level: Level, path: [K]) -> Bool {
+  @find(path) is some(node) and node.level < level
+}
+
 // Either side may be huge, so this goes through the smaller one.
 pub fn Node.children_among(self, keys: Set<K>) -> List<K> {
   claim every each: K { result.has(each) == (@has_child(each) and keys.has(each)) }
@@ -684,6 +702,14 @@ pub spec fn Node.are_branches(self, branches: [K], keys: [K]) -> Bool {
   opaque
   keys.size > 0 and every key in branches { key < keys[0] } and every key: K {
     if @at([key] + keys) is not none { branches.has(key) }
+  }
+}
+
+// The same, but they need only include a key if that makes a set that's below `level`.
+spec fn Node.are_branches_below(self, branches: [K], keys: [K], level: Level) -> Bool {
+  opaque
+  keys.size > 0 and every key in branches { key < keys[0] } and every key: K {
+    if @at([key] + keys) is some(slot) and slot.level < level { branches.has(key) }
   }
 }
 

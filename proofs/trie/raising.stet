@@ -63,6 +63,30 @@ proof fn raise_all_step<K: Key + Ordered + Copy + Owned, V: Owned>(
   }
 }
 
+// A superset of `keys` that's below `level` starts with their first key, or with one of `branches`.
+proof fn split_low_superset<K: Key + Ordered + Copy + Owned, V: Owned>(
+  node: Node<K, V>,
+  branches: [K],
+  keys: [K],
+  level: Level,
+  path: [K],
+) {
+  require node.is_closed(), is_path(keys), keys.size > 0, path.size > 0
+  require node.are_branches_below(branches, keys, level)
+  claim if path[0] == keys[0] { has_all(path, keys) == has_all(path[1..], keys[1..]) }
+  claim if branches.has(path[0]) {
+    path[0] != keys[0] and has_all(path, keys) == has_all(path[1..], keys)
+  }
+
+  claim if node.at(path) is some(slot) and slot.level < level and has_all(path, keys) {
+    path[0] == keys[0] or branches.has(path[0])
+  }
+
+  if node.at(path) is not none and has_all(path, keys) and path[0] != keys[0] {
+    closed_at(node, path, [path[0]] + keys)
+  }
+}
+
 proof fn raise_step<K: Key + Ordered + Copy + Owned, V: Owned>(
   before: Node<K, V>,
   after: Node<K, V>,
@@ -70,7 +94,8 @@ proof fn raise_step<K: Key + Ordered + Copy + Owned, V: Owned>(
   branches: [K],
   level: Level,
 ) {
-  require before.is_closed(), before.are_branches(branches, keys), is_path(keys), keys.size > 0
+  require before.is_closed(), is_path(keys), keys.size > 0
+  require before.are_branches_below(branches, keys, level)
   require identical(after.slot(), before.slot()), before.children.has(keys[0])
   require after.children.get(keys[0]) is some(child)
     and is_raised(before.children[keys[0]], child, keys[1..], level)
@@ -95,6 +120,6 @@ proof fn raise_step<K: Key + Ordered + Copy + Owned, V: Owned>(
       },
     )
   } by {
-    if path.list.size > 0 { split_superset(before, branches, keys, path.list) }
+    if path.list.size > 0 { split_low_superset(before, branches, keys, level, path.list) }
   }
 }
