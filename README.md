@@ -182,7 +182,7 @@ Stet's prover has checked these rules for every input, within the limits that th
 
 ### What's only tested
 - **The features are the right ones.** tests/shape_model.tests compares them with the textbook method, on random trees and after random changes. It also checks that ties are in the order of their opening sets, and that the counts match what never closes after a cut. pairing.tests compares the second method with the first, and timed/drawn_shapes.stet compares it with the textbook's.
-- **The calls are fast.** The programs in test/, timed/ and slow/ run trees of up to 3.6 million sets, and fail if a job is slow. Most of the jobs under "What's slow" were only timed by hand.
+- **The calls are fast.** The programs in test/, timed/ and slow/ run trees of up to 3.6 million sets, and fail if a job is slow. slow/compare.sh times the searches for supersets against an earlier revision. Most of the jobs under "What's slow" were only timed by hand.
 - **Memory stays in proportion.** test/memory.stet checks that removed sets give theirs back, and test/large_values.stet checks that a set with no value has no room for one.
 - **The index of pairs forgets those that are removed.** A stale one would waste time and memory, but change no answer.
 - **A program can import the package without proving it again.** test/importer.sh releases one that does.

@@ -82,6 +82,7 @@ proof fn split_low_superset<K: Key + Ordered + Copy + Owned, V: Owned>(
     path[0] == keys[0] or branches.has(path[0])
   }
 
+  // Its first key and `keys` make one of its subsets, which is stored and is no higher.
   if node.at(path) is not none and has_all(path, keys) and path[0] != keys[0] {
     closed_at(node, path, [path[0]] + keys)
   }
